@@ -1,0 +1,75 @@
+// The measuring of one hidden house, with a limited number of touches.
+import ./compass { Bearing, cost_of, direction_of }
+import ./evidence { explains, possible_pegs, proved_corners }
+import ./footprint { Footprint }
+import ./grid { Peg }
+import ./touch { Touch, slide_barrier }
+
+pub type Survey {
+  house: Footprint,
+  pub readonly allowance: Size,
+  pub readonly spent: Int = 0,
+  pub readonly touches: List<Touch> = [],
+}
+  claim explains(@house, @touches)
+  claim 0 <= @spent <= @allowance
+
+pub type Refusal = already_made | too_few_left
+
+pub fn Survey.new(house: Footprint, allowance: Size) -> Survey { Survey { house, allowance } }
+
+pub fn Survey.touches_left(self) -> Int { @allowance - @spent }
+
+// Says why the barrier can't be slid in from this bearing, or none if it can.
+pub fn Survey.refusal(self, bearing: Bearing) -> Refusal? {
+  direction = direction_of(bearing)
+  if @touches.any(touch => touch.direction == direction) { return :already_made }
+  if cost_of(bearing) > @touches_left() { return :too_few_left }
+  none
+}
+
+// Returns false, and costs nothing, if the touch is refused.
+pub fn Survey.touch_from(edit self, bearing: Bearing) -> Bool {
+  claim result == (old @refusal(bearing) is none)
+  claim if not result { identical(self, old self) }
+  claim @house == old @house
+  claim if result {
+    @touches == old @touches + [slide_barrier(@house, direction_of(bearing))]
+      and @spent == old @spent + cost_of(bearing)
+  }
+
+  // The possible outline never grows.
+  claim every peg in @possible() { (old @possible()).has(peg) }
+
+  if @refusal(bearing) is not none { return false }
+  @touches.push(slide_barrier(@house, direction_of(bearing)))
+  @spent += cost_of(bearing)
+  true
+}
+
+pub fn Survey.possible(self) -> List<Peg> {
+  // The possible outline always contains the real house.
+  claim every corner in @house.corners { result.has(corner) }
+
+  possible_pegs(@touches)
+}
+
+pub fn Survey.proved(self) -> List<Peg> {
+  // Nobody is ever told that a peg is a corner when it isn't.
+  claim every peg in result { @house.corners.has(peg) }
+
+  proved_corners(@touches)
+}
+
+// The pegs outside a drawing where a corner could still be hiding.
+pub fn Survey.pegs_outside(self, drawing: Footprint) -> List<Peg> {
+  // Wherever the real house sticks out of a drawing, there's a warning.
+  claim every corner in @house.corners { drawing.covers(corner) or result.has(corner) }
+
+  @possible().filter(peg => not drawing.covers(peg))
+}
+
+// Whether the proved corners leave no room for another.
+pub fn Survey.is_complete(self) -> Bool {
+  Footprint.around(@proved()) is some(outline) and @pegs_outside(outline).is_empty()
+}

@@ -1,0 +1,35 @@
+import ./compass { notches }
+import ./grid { pegs_at }
+
+fn cottage() -> Footprint {
+  Footprint.around(pegs_at([(-3, -2), (3, -2), (3, 2), (-3, 2)])) else panic("it's a rectangle")
+}
+
+test "a touch that's repeated or can't be paid for is refused" {
+  var survey = Survey(cottage(), 6)
+  expect survey.touch_from(90) and survey.touches_left() == 5
+  expect survey.refusal(90) == :already_made and not survey.touch_from(90)
+  expect survey.touch_from(91) and survey.touches_left() == 2
+  expect survey.refusal(92) == :too_few_left
+  expect survey.touch_from(0) and survey.touch_from(180)
+  expect survey.refusal(270) == :too_few_left
+}
+
+test "proving every corner isn't enough, while another could hide behind a wall" {
+  var survey = Survey(cottage(), 20)
+  for bearing in [44, 134, 224, 314, 0, 90, 180] { expect survey.touch_from(bearing) }
+  expect cottage().has_same_corners(survey.proved()) and not survey.is_complete()
+  expect survey.touch_from(270) and survey.is_complete()
+}
+
+test "a survey is only complete once it has found the whole house" (pegs: List<Peg>) {
+  house = Footprint.around(pegs) else return
+  var survey = Survey(house, 32)
+  for turn in 0..32 {
+    expect survey.touch_from(notches[turn * 13 % 32].bearing)
+    if survey.is_complete() {
+      expect house.has_same_corners(survey.proved())
+      return
+    }
+  }
+}
