@@ -1,0 +1,41 @@
+// A polygon is a list of points, in clockwise order.
+import ./point { Point }
+
+pub fn edges(polygon: [Point]) -> List<(Point, Point)> {
+  List.filled_by(polygon.size, i => (polygon[i], polygon[(i + 1) % polygon.size]))
+}
+
+pub fn area(polygon: [Point]) -> F64 { edges(polygon).sum(((from, to)) => from.cross(to)) / 2.0 }
+
+// Keeps the part that's no farther out along `outward` than `limit`.
+pub fn clip(polygon: [Point], outward: Point, limit: F64) -> List<Point> {
+  var kept = List<Point>()
+  for (from, to) in edges(polygon) {
+    (from_excess, to_excess) = (from.dot(outward) - limit, to.dot(outward) - limit)
+    if from_excess <= 0.0 { kept.push(from) }
+    if from_excess * to_excess < 0.0 {
+      kept.push(from.toward(to, from_excess / (from_excess - to_excess)))
+    }
+  }
+
+  kept
+}
+
+// How far a point is from a polygon that has no dents. It's zero for a point inside.
+pub fn distance_outside(polygon: [Point], place: Point) -> F64 {
+  var nearest = F64.infinity(), is_inside = true
+  for i, from in polygon {
+    to = polygon[(i + 1) % polygon.size]
+    if to.minus(from).cross(place.minus(from)) < -1e-9 { is_inside = false }
+    nearest = min(nearest, distance_from_edge(from, to, place))
+  }
+
+  if is_inside { 0.0 } else { nearest }
+}
+
+fn distance_from_edge(from: Point, to: Point, place: Point) -> F64 {
+  if from == to { return place.distance_to(from) }
+  along = to.minus(from)
+  share = (place.minus(from).dot(along) / along.dot(along)).clamp(0.0, 1.0)
+  place.distance_to(from.toward(to, share))
+}
