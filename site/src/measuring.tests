@@ -1,0 +1,76 @@
+// The first house has corners at (-2, -3), (2, -3), (2, 0) and (-2, 4).
+import test_tabs { css, open_tab, wait }
+import ./player { advice, figures, push_from }
+
+with test_tabs
+
+test "three touches trim the wrapper and prove a corner" {
+  tab = open_tab("/")
+  expect figures(tab) == ["0 of 13", "9", "0"] and tab.count(css(".peg")) == 137
+
+  // The columns east of x = 2 have 11, 11, 9 and 5 pegs.
+  push_from(tab, [(8, 0)])
+  expect tab.count(css(".peg")) == 101 and tab.count(css(".peg.touched")) == 13
+  expect tab.attribute(css(".chalk"), "d") == "M2 -8v16"
+  expect tab.attribute(css(".chalk"), "transform") == "rotate(0)"
+
+  push_from(tab, [(0, -8)])
+  expect tab.count(css(".proved")) == 0
+  expect (tab.attribute(css(".wrapper"), "points") else "").split(' ').any(place => place == "2,-3")
+
+  push_from(tab, [(6, -6)])
+  expect tab.attribute(css(".proved"), "transform") == "translate(2 -3)"
+  expect figures(tab) == ["3 of 13", "9", "1"] and tab.count(css(".pips .spent")) == 3
+}
+
+test "pushing twice from one side costs one touch" {
+  tab = open_tab("/")
+  push_from(tab, [(8, 0), (8, 0)])
+  expect figures(tab)[0] == "1 of 13" and tab.is_disabled("Push from 90°")
+}
+
+test "a barrier that's dragged in keeps its aim" {
+  tab = open_tab("/")
+  tab.point_at(css(".yard"), -8.0, 0.0)
+  tab.pointer_down()
+  tab.point_at(css(".yard"), -1.0, 2.0)
+  tab.pointer_up()
+  expect figures(tab)[0] == "1 of 13" and tab.is_disabled("Push from 270°")
+}
+
+test "a gesture that's interrupted, or let go outside the yard, costs nothing" {
+  tab = open_tab("/")
+  tab.finger_down(css(".yard"), 8.0, 0.0)
+  tab.cancel_touch()
+  tab.point_at(css(".yard"), 0.0, 8.0)
+  tab.pointer_down()
+  tab.point_at(css(".yard"), 9.0, 9.0)
+  tab.pointer_up()
+  expect figures(tab)[0] == "0 of 13"
+  push_from(tab, [(0, 8)])
+  expect figures(tab)[0] == "1 of 13"
+}
+
+test "the keys aim and push" {
+  tab = open_tab("/")
+  for key in ["right", "right", "left", "enter"] { tab.press_in(css(".yard"), key) }
+  expect figures(tab)[0] == "1 of 13" and tab.is_disabled("Push from 56°")
+}
+
+test "an odd angle proves a corner for three touches, while they last" {
+  tab = open_tab("/")
+  tab.click("Aim between the notches")
+  tab.click("Aim clockwise")
+  tab.click("Push from 46°")
+  expect figures(tab) == ["3 of 13", "9", "1"]
+
+  push_from(tab, [(8, 1), (1, 8), (-8, -1), (-8, 1)])
+  expect figures(tab) == ["12 of 13", "9", "4"]
+  expect advice(tab) == "There aren’t enough touches left for an odd angle."
+
+  tab.click("Aim between the notches")
+  tab.click("Push from 270°")
+  push_from(tab, [(8, 0)])
+  expect figures(tab)[0] == "13 of 13"
+  expect advice(tab) == "You’re out of touches. Draw your best guess."
+}

@@ -1,0 +1,114 @@
+// The first stage's picture, where the barrier is aimed and pushed with the pointer.
+import ../barrier { track_radius }
+import ../game
+import ../geometry/point { point_of }
+import ../geometry/wrapper { cut_of }
+import ../rules/compass { degrees_toward, direction_of, notches }
+import ../rules/touch { Touch }
+import ./svg
+import ./yard { Flags, Yard, yard_width }
+
+pub view MeasureScene() {
+  // The pointer that's holding the barrier.
+  var holder: Int? = none
+
+  fn aim(event: PointerEvent) {
+    place = svg.pointer_place(event, yard_width)
+
+    // Someone who drags the barrier in by hand keeps the aim that they set off with.
+    if @holder is not none and (@holder != event.id or place.length() < track_radius - 1.0) {
+      return
+    }
+
+    barrier.aim_toward(degrees_toward(place.x, place.y))
+  }
+
+  fn take_hold(event: PointerEvent) {
+    if event.button != 0 or @holder is not none { return }
+    aim(event)
+    @holder = event.id
+  }
+
+  fn let_go(event: PointerEvent) {
+    if @holder != event.id { return }
+    @holder = none
+    if svg.pointer_place(event, yard_width).length() <= yard_width / 2.0 { barrier.push() }
+  }
+
+  <svg
+    class="yard"
+    viewBox="-9.5 -9.5 19 19"
+    tabindex="0"
+    role="slider"
+    aria-label="Barrier’s bearing"
+    aria-valuemin="0"
+    aria-valuemax="359"
+    aria-valuenow={barrier.bearing}
+    on.pointerdown={take_hold(event)}
+    on.pointermove={aim(event)}
+    on.pointerup={let_go(event)}
+    on.pointercancel={@holder = none}
+    on.keydown.left.prevent={barrier.turn_counterclockwise()}
+    on.keydown.right.prevent={barrier.turn_clockwise()}
+    on.keydown.enter={barrier.push()}
+    on.keydown.space.prevent={barrier.push()}
+  >
+    <Yard/>
+    <Notches/>
+    <Flags/>
+    if barrier.slide.running and barrier.cuts.last() is some(cut) {
+      <g transform="rotate({cut.outward.angle()}) translate({cut.distance} 0)">
+        <Beam length={13.0}/>
+      </g>
+    }
+    if game.survey.touches_left() > 0 { <WaitingBarrier/> }
+  </svg>
+}
+
+view Notches() {
+  for notch in notches {
+    <g transform="rotate({notch.bearing})">
+      <path
+        class="notch"
+        class.used={game.survey.refusal(notch.bearing) == :already_made}
+        d="M0 -7.7v-0.4"
+      />
+      <text class="degrees" transform="translate(0 -8.7) rotate({-notch.bearing})">
+        "{notch.bearing}"
+      </text>
+    </g>
+  }
+}
+
+view WaitingBarrier() {
+  live outward = cut_of(Touch { direction: direction_of(barrier.bearing), reach: 0 }).outward
+  live backstop = game.proved.map(corner => point_of(corner).dot(@outward)).max()
+
+  <g
+    class="waiting"
+    class.refused={barrier.refusal is not none}
+    transform="rotate({@outward.angle()})"
+  >
+    // The barrier can't get past a proved corner, and this line helps to match it to a wall.
+    if @backstop is some(distance) { <path class="backstop" d="M{distance} -6.5v13"/> }
+    <g transform="translate({track_radius} 0)">
+      <Beam length={8.0}/>
+      <path class="arrow" d="M-0.25 -0.45L-0.85 0L-0.25 0.45Z"/>
+    </g>
+  </g>
+}
+
+// Its face is the line x = 0, and it pushes toward the west.
+view Beam(length: F64) {
+  <pattern
+    id="stripes"
+    width="1"
+    height="1"
+    patternUnits="userSpaceOnUse"
+    patternTransform="rotate(40)"
+  >
+    <rect width="1" height="1" fill="#fffaf0"/>
+    <rect width="1" height="0.5" fill="#e8622c"/>
+  </pattern>
+  <rect class="beam" y={-length / 2.0} width="0.46" height={length} rx="0.08" fill="url(#stripes)"/>
+}

@@ -1,0 +1,75 @@
+// The first stage's words and buttons.
+import icons { Icon }
+import ../barrier
+import ../game
+import ../rules/compass { odd_angle_cost }
+
+pub view MeasurePanel() {
+  <h2>"Feel for the house"</h2>
+  <p>
+    "There’s a house somewhere under that wrapper. Click or tap on any side, and the barrier slides in until it meets something solid."
+  </p>
+  <Tally/>
+  <p class="advice" class.good={game.survey.is_complete()} role="status">{advice()}</p>
+  <div class="controls">
+    <button
+      class="icon"
+      aria-label="Aim counterclockwise"
+      on.click={barrier.turn_counterclockwise()}
+    >
+      <Icon name={icons.rotate_ccw}/>
+    </button>
+    <button disabled={barrier.refusal is not none} on.click={barrier.push()}>
+      "Push from {barrier.bearing}°"
+    </button>
+    <button class="icon" aria-label="Aim clockwise" on.click={barrier.turn_clockwise()}>
+      <Icon name={icons.rotate_cw}/>
+    </button>
+  </div>
+  <label>
+    <input
+      type="checkbox"
+      role="switch"
+      checked={barrier.is_any_angle}
+      on.change={barrier.allow_any_angle(checked)}
+    />
+    "Aim between the notches"
+  </label>
+  <small class="muted">
+    "An odd angle always finds a corner, but costs {odd_angle_cost} touches."
+  </small>
+}
+
+view Tally() {
+  <dl class="figures">
+    <div><dt>"Touches"</dt><dd>"{game.survey.spent} of {game.survey.allowance}"</dd></div>
+    <div><dt>"Par"</dt><dd>"{game.job.par}"</dd></div>
+    <div><dt>"Corners proved"</dt><dd>"{game.proved.size}"</dd></div>
+  </dl>
+  <div class="pips" aria-hidden="true">
+    for pip in 0..game.survey.allowance {
+      <span class.spent={pip < game.survey.spent} class.spare={pip >= game.job.par}></span>
+    }
+  </div>
+}
+
+fn advice() -> Text {
+  if game.survey.is_complete() {
+    return "That’s the whole house. No other corner could be hiding."
+  }
+
+  if game.survey.touches_left() == 0 { return "You’re out of touches. Draw your best guess." }
+  if barrier.refusal == :too_few_left {
+    return "There aren’t enough touches left for an odd angle."
+  }
+
+  if game.survey.touches.is_empty() {
+    return "The house has no dents, and each of its corners stands on a peg."
+  }
+
+  if game.proved.is_empty() {
+    return "Every line has a corner on one of its ringed pegs. Trim a line down to one peg to prove it."
+  }
+
+  "Each flag is a proved corner. To check for another between two flags, push square to the gap."
+}
