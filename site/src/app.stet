@@ -1,4 +1,6 @@
-import ./game
+import widgets/tabs
+import ./game { Stage }
+import ./views/draw { DrawPanel, DrawScene }
 import ./views/measure { MeasureScene }
 import ./views/measure_panel { MeasurePanel }
 
@@ -9,10 +11,35 @@ view Page() {
         <h1>"The House Under Wraps"</h1>
         <p>"Job {game.job.number}: {game.job.name}, down {game.job.street}"</p>
       </hgroup>
+      <StageTabs/>
     </header>
-    <main class="stage">
-      <div class="scene"><MeasureScene/></div>
-      <section class="panel"><MeasurePanel/></section>
-    </main>
+    <main><tabs.Panel id="stages" class="stage"><CurrentStage/></tabs.Panel></main>
   </div>
+}
+
+view StageTabs() {
+  <tabs.Tabs
+    id="stages"
+    aria-label="Stages"
+    items={Stage.all}
+    selected={game.stage}
+    on.select={game.go_to(value)}
+  >
+    view label(stage) { {stage.label} }
+  </tabs.Tabs>
+}
+
+view CurrentStage() {
+  <div class="scene">
+    match game.stage {
+      :measure => <MeasureScene/>
+      :draw => <DrawScene/>
+    }
+  </div>
+  <section class="panel" tabindex="-1">
+    match game.stage {
+      :measure => <MeasurePanel/>
+      :draw => <DrawPanel/>
+    }
+  </section>
 }

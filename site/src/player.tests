@@ -16,3 +16,12 @@ pub fn push_from(tab: BrowserTab, sides: [(Int, Int)]) {
 pub fn figures(tab: BrowserTab) -> List<Text> { tab.texts(css(".figures dd")) }
 
 pub fn advice(tab: BrowserTab) -> Text { tab.texts(css(".advice")).join("") }
+
+// These eight touches find the whole of the first house.
+pub fn measure_shed(tab: BrowserTab) {
+  push_from(tab, [(8, 0), (0, -8), (6, -6), (-8, 0), (-6, -6), (4, 8), (8, 4), (6, 6)])
+}
+
+pub fn pin(tab: BrowserTab, pegs: [(Int, Int)]) {
+  for (x, y) in pegs { tab.click(css("#peg_{x}_{y}")) }
+}

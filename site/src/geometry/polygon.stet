@@ -39,3 +39,14 @@ fn distance_from_edge(from: Point, to: Point, place: Point) -> F64 {
   share = (place.minus(from).dot(along) / along.dot(along)).clamp(0.0, 1.0)
   place.distance_to(from.toward(to, share))
 }
+
+// The northwest and southeast corners of the box round some points.
+pub fn extent(places: [Point]) -> (Point, Point) {
+  var least = places[0], most = places[0]
+  for place in places {
+    least = Point(min(least.x, place.x), min(least.y, place.y))
+    most = Point(max(most.x, place.x), max(most.y, place.y))
+  }
+
+  (least, most)
+}

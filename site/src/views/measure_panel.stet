@@ -38,6 +38,12 @@ pub view MeasurePanel() {
   <small class="muted">
     "An odd angle always finds a corner, but costs {odd_angle_cost} touches."
   </small>
+  <button
+    class.primary={game.survey.is_complete() or game.survey.touches_left() == 0}
+    on.click={game.go_to(:draw)}
+  >
+    "Draw the footprint"
+  </button>
 }
 
 view Tally() {

@@ -1,0 +1,50 @@
+import test_tabs { css, open_tab }
+import ./player { advice, figures, measure_shed, pin, push_from }
+
+with test_tabs
+
+test "the string goes round the pins, and never dents" {
+  tab = open_tab("/")
+  tab.click("Draw")
+  pin(tab, [(0, 0), (2, 0), (4, 0)])
+  expect advice(tab) == "Pin at least three pegs that aren’t in one line."
+  pin(tab, [(1, 1), (0, 4)])
+  expect tab.attribute(css(".string"), "points") == "0,0 4,0 0,4"
+  expect figures(tab) == ["3", "0", "13"]
+  pin(tab, [(0, 4)])
+  expect tab.attribute(css(".string"), "points") == "0,0 4,0 1,1"
+  tab.click("Pull all pins")
+  expect tab.count(css(".string, .pin")) == 0
+}
+
+test "pegs that a drawing leaves out are circled" {
+  tab = open_tab("/")
+  measure_shed(tab)
+  expect advice(tab) == "That’s the whole house. No other corner could be hiding."
+  tab.click("Draw the footprint")
+  pin(tab, [(-2, -3), (2, -3), (2, 0), (-2, 0)])
+
+  // The rows south of y = 0 have 4, 3, 2 and 1 pegs.
+  expect advice(tab).contains("leaves out 10 circled pegs") and tab.count(css(".left-out")) == 10
+  tab.click("Pin the flags")
+  expect tab.attribute(css(".string"), "points") == "-2,-3 2,-3 2,0 -2,4"
+  expect advice(tab) == "The whole house is certain to be inside your string."
+}
+
+test "a later touch knocks out the pins that it rules out" {
+  tab = open_tab("/")
+  tab.click("Draw")
+  pin(tab, [(0, 0), (2, 0), (5, 0), (0, 3)])
+  tab.click("Measure")
+  push_from(tab, [(8, 0)])
+  tab.click("Draw")
+  expect tab.attribute(css(".string"), "points") == "0,0 2,0 0,3"
+}
+
+test "the keys move between pegs and pin them" {
+  tab = open_tab("/")
+  tab.click("Draw")
+  tab.focus("Peg -2, -6")
+  for key in ["enter", "right", "enter", "down", "space"] { tab.press(key) }
+  expect tab.attribute(css(".string"), "points") == "-2,-6 -1,-6 -1,-5"
+}

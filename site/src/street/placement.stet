@@ -1,0 +1,41 @@
+// How a house is set on the trailer.
+import ../geometry/point { Point, point_of }
+import ../geometry/polygon
+import ../geometry/pose { Pose }
+import ../rules/footprint { Footprint }
+
+pub const max_shift = 2.0
+
+// The crane turns the house about the middle of the drawing, and sets that point down this far
+// forward and to the right of the middle of the trailer.
+pub data Placement { degrees: F64 = 0.0, forward: F64 = 0.0, right: F64 = 0.0 }
+
+// The crane goes by the drawing, and the real house comes along in the same pose.
+pub fn Placement.pose_for(self, drawing: Footprint) -> Pose {
+  total = Point(drawing.corners.sum(peg => F64(peg.x)), drawing.corners.sum(peg => F64(peg.y)))
+  middle = total.times(1.0 / F64(drawing.corners.size))
+  Pose { at: Point(@forward, @right).minus(middle.turned(@degrees)), degrees: @degrees }
+}
+
+pub fn load_of(footprint: Footprint, pose: Pose) -> List<Point> {
+  pose.carry_all(footprint.corners.map(point_of))
+}
+
+// Centers a house on the trailer, turned so that it's as narrow as it can be.
+pub fn narrowest_placement(house: Footprint) -> Placement {
+  turns = house.walls().map(((from, to)) => -point_of(to).minus(point_of(from)).angle().round())
+  degrees = turns.min_by(turn => bounds(house, turn).width) else panic("it has walls")
+  middle = bounds(house, degrees).middle
+  Placement {
+    degrees,
+    forward: -middle.x.clamp(-max_shift, max_shift),
+    right: -middle.y.clamp(-max_shift, max_shift),
+  }
+}
+
+data Bounds { middle: Point, width: F64 }
+
+fn bounds(house: Footprint, degrees: F64) -> Bounds {
+  (least, most) = polygon.extent(load_of(house, Placement { degrees }.pose_for(house)))
+  Bounds { middle: least.toward(most, 0.5), width: most.y - least.y }
+}

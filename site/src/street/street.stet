@@ -1,0 +1,39 @@
+// A street, and what happens to a load that's driven down it. A load is an outline that's measured
+// from the middle of the trailer, with x toward the truck.
+import ../geometry/point { Point }
+import ../geometry/pose { Pose }
+import ./obstacle { Obstacle }
+
+// The route has the trailer's pose at every step of this length.
+pub const step_length = 0.2
+
+pub data Street { route: List<Pose>, obstacles: List<Obstacle> }
+
+pub data Snag { step: Int, obstacle: Obstacle }
+
+// All that a load would hit, in the order that it would get there.
+pub fn Street.snags(self, load: [Point]) -> List<Snag> {
+  found = @obstacles.filter_map(obstacle => {
+    first_step_near(@route, load, obstacle, 0.0).map(step => Snag { step, obstacle })
+  })
+
+  found.sorted_by(snag => snag.step)
+}
+
+pub fn first_step_near(route: [Pose], load: [Point], obstacle: Obstacle, margin: F64) -> Int? {
+  reach = (load.map(corner => corner.length()).max() else 0.0) + obstacle.farthest() + margin
+  route.find_where(trailer => {
+    trailer.at.distance_to(obstacle.pose.at) <= reach
+      and obstacle.is_near(trailer.carry_all(load), margin)
+  })
+}
+
+// The step may be a fraction. Past the end of the route, the road goes straight on.
+pub fn Street.pose_at(self, step: F64) -> Pose {
+  index = step.floor().to_int_clamped(0, @route.size - 2)
+  (from, to, share) = (@route[index], @route[index + 1], step - F64(index))
+  Pose {
+    at: from.at.toward(to.at, share),
+    degrees: from.degrees + (to.degrees - from.degrees) * share,
+  }
+}

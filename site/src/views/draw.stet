@@ -1,0 +1,102 @@
+// The second stage, where the player pins out a footprint.
+import ../game
+import ../rules/grid { Peg }
+import ./svg
+import ./yard { Flags, Yard }
+
+live left_out: List<Peg> = if game.drawing is some(drawing) {
+  game.survey.pegs_outside(drawing)
+} else {
+  []
+}
+
+pub view DrawScene() {
+  // Tab stops at just this peg, and the arrow keys move on from it.
+  var current = game.possible[0]
+
+  fn step(east: Int, south: Int) {
+    from = @current
+    ahead = game.possible.filter(peg => (peg.x - from.x) * east + (peg.y - from.y) * south > 0)
+    next = ahead.min_by(peg => (peg.x - from.x).abs() + (peg.y - from.y).abs()) else return
+    Window.focus("peg_{next.x}_{next.y}")
+  }
+
+  <svg
+    class="yard"
+    viewBox="-7.6 -7.6 15.2 15.2"
+    role="group"
+    aria-label="Pegs"
+    on.keydown.left.prevent={step(-1, 0)}
+    on.keydown.right.prevent={step(1, 0)}
+    on.keydown.up.prevent={step(0, -1)}
+    on.keydown.down.prevent={step(0, 1)}
+  >
+    <Yard/>
+    if game.drawing is some(drawing) {
+      <polygon class="string" points={svg.footprint_points(drawing)}/>
+    }
+    <Flags/>
+    for peg in game.possible key (peg.x, peg.y) {
+      <g
+        class="spot"
+        id="peg_{peg.x}_{peg.y}"
+        transform="translate({peg.x} {peg.y})"
+        role="checkbox"
+        aria-label={name_of(peg)}
+        aria-checked={game.pins.has(peg)}
+        tabindex={if peg == @current { 0 } else { -1 }}
+        on.focus={@current = peg}
+        on.click={game.toggle_pin(peg)}
+        on.keydown.enter={game.toggle_pin(peg)}
+        on.keydown.space.prevent={game.toggle_pin(peg)}
+      >
+        <circle class="target" r="0.5"/>
+        if @left_out.has(peg) { <circle class="left-out" r="0.32"/> }
+        if game.pins.has(peg) { <circle class="pin" r="0.25"/> }
+      </g>
+    }
+  </svg>
+}
+
+fn name_of(peg: Peg) -> Text {
+  kind = if game.proved.has(peg) { "Proved corner" } else { "Peg" }
+  "{kind} {peg.x}, {peg.y}"
+}
+
+pub view DrawPanel() {
+  <h2>"Draw the footprint"</h2>
+  <p>
+    "Click a peg to put in a pin, and again to pull it out. A string is drawn tight round your pins, so the footprint never has a dent."
+  </p>
+  <dl class="figures">
+    <div><dt>"Corners drawn"</dt><dd>"{game.drawing?.corners.size else 0}"</dd></div>
+    <div><dt>"Corners proved"</dt><dd>"{game.proved.size}"</dd></div>
+    <div><dt>"Touches left"</dt><dd>"{game.survey.touches_left()}"</dd></div>
+  </dl>
+  <p
+    class="advice"
+    class.good={game.drawing is not none and @left_out.is_empty()}
+    class.bad={not @left_out.is_empty()}
+    role="status"
+  >
+    {advice()}
+  </p>
+  <div class="controls">
+    <button
+      disabled={game.proved.all(corner => game.pins.has(corner))}
+      on.click={game.pin_proved_corners()}
+    >
+      "Pin the flags"
+    </button>
+    <button disabled={game.pins.is_empty()} on.click={game.clear_pins()}>"Pull all pins"</button>
+  </div>
+}
+
+fn advice() -> Text {
+  if game.drawing is none { return "Pin at least three pegs that aren’t in one line." }
+  if @left_out.is_empty() {
+    return "The whole house is certain to be inside your string."
+  }
+
+  "Your string leaves out {@left_out.size.with_noun("circled peg", "circled pegs")} where the house could have a corner."
+}
