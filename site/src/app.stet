@@ -1,6 +1,8 @@
 import widgets/tabs
 import ./game { Stage }
 import ./views/draw { DrawPanel, DrawScene }
+import ./views/load { LoadScene }
+import ./views/load_panel { LoadPanel }
 import ./views/measure { MeasureScene }
 import ./views/measure_panel { MeasurePanel }
 
@@ -23,6 +25,7 @@ view StageTabs() {
     aria-label="Stages"
     items={Stage.all}
     selected={game.stage}
+    disabled={Stage.all.filter(stage => not game.can_go_to(stage)).map(stage => Int(stage))}
     on.select={game.go_to(value)}
   >
     view label(stage) { {stage.label} }
@@ -34,12 +37,14 @@ view CurrentStage() {
     match game.stage {
       :measure => <MeasureScene/>
       :draw => <DrawScene/>
+      :load => <LoadScene/>
     }
   </div>
   <section class="panel" tabindex="-1">
     match game.stage {
       :measure => <MeasurePanel/>
       :draw => <DrawPanel/>
+      :load => <LoadPanel/>
     }
   </section>
 }

@@ -1,13 +1,18 @@
 // The job in hand, and how far the player has got with it.
+import ./geometry/point { Point }
 import ./rules/compass { Bearing }
 import ./rules/footprint { Footprint }
 import ./rules/grid { Peg }
 import ./rules/jobs { job_numbered }
 import ./rules/survey { Survey }
+import ./street/placement { Placement, load_of }
+import ./street/planner { street_for }
+import ./street/street { Snag }
 
 pub table Stage | label: Str {
   measure       | "Measure"
   draw          | "Draw"
+  load          | "Load"
 }
 
 pub var job = job_numbered(1)
@@ -20,7 +25,26 @@ pub live proved = @survey.proved()
 pub var pins: List<Peg> = []
 pub live drawing = Footprint.around(@pins)
 
-pub fn go_to(next: Stage) { @stage = next }
+pub var placement = Placement {}
+pub live street = street_for(@job)
+
+pub live drawn_load: List<Point> = if @drawing is some(drawing) {
+  load_of(drawing, @placement.pose_for(drawing))
+} else {
+  []
+}
+
+pub live expected_snag: Snag? = if @drawing is none {
+  none
+} else {
+  @street.snags(@drawn_load).first()
+}
+
+pub fn can_go_to(next: Stage) -> Bool { next != :load or @drawing is not none }
+
+pub fn go_to(next: Stage) {
+  if can_go_to(next) { @stage = next }
+}
 
 pub fn touch_from(bearing: Bearing) -> Bool {
   if not @survey.touch_from(bearing) { return false }
@@ -39,3 +63,5 @@ pub fn pin_proved_corners() {
 }
 
 pub fn clear_pins() { @pins.clear() }
+
+pub fn set_placement(wanted: Placement) { @placement = wanted.settled() }

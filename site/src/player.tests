@@ -25,3 +25,11 @@ pub fn measure_shed(tab: BrowserTab) {
 pub fn pin(tab: BrowserTab, pegs: [(Int, Int)]) {
   for (x, y) in pegs { tab.click(css("#peg_{x}_{y}")) }
 }
+
+pub const shed = [(-2, -3), (2, -3), (2, 0), (-2, 4)]
+
+pub fn draw_and_load(tab: BrowserTab, pegs: [(Int, Int)]) {
+  tab.click("Draw")
+  pin(tab, pegs)
+  tab.click("Load the trailer")
+}

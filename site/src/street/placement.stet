@@ -10,6 +10,24 @@ pub const max_shift = 2.0
 // forward and to the right of the middle of the trailer.
 pub data Placement { degrees: F64 = 0.0, forward: F64 = 0.0, right: F64 = 0.0 }
 
+pub fn Placement.shifted(self, shift: Point) -> Placement {
+  Placement { degrees: @degrees, forward: @forward + shift.x, right: @right + shift.y }
+}
+
+// The nearest placement that the crane can manage, which works in whole degrees and in tenths.
+pub fn Placement.settled(self) -> Placement {
+  Placement {
+    degrees: @degrees.round(),
+    forward: settled_shift(@forward),
+    right: settled_shift(@right),
+  }
+}
+
+fn settled_shift(shift: F64) -> F64 {
+  tenths = (shift.clamp(-max_shift, max_shift) * 10.0).round().to_int_clamped()
+  F64(tenths) / 10.0
+}
+
 // The crane goes by the drawing, and the real house comes along in the same pose.
 pub fn Placement.pose_for(self, drawing: Footprint) -> Pose {
   total = Point(drawing.corners.sum(peg => F64(peg.x)), drawing.corners.sum(peg => F64(peg.y)))
@@ -26,11 +44,7 @@ pub fn narrowest_placement(house: Footprint) -> Placement {
   turns = house.walls().map(((from, to)) => -point_of(to).minus(point_of(from)).angle().round())
   degrees = turns.min_by(turn => bounds(house, turn).width) else panic("it has walls")
   middle = bounds(house, degrees).middle
-  Placement {
-    degrees,
-    forward: -middle.x.clamp(-max_shift, max_shift),
-    right: -middle.y.clamp(-max_shift, max_shift),
-  }
+  Placement { degrees, forward: -middle.x, right: -middle.y }.settled()
 }
 
 data Bounds { middle: Point, width: F64 }

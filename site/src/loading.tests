@@ -1,0 +1,49 @@
+import test_tabs { BrowserTab, css, open_tab }
+import ./player { advice, draw_and_load, shed }
+
+with test_tabs
+
+fn drag(tab: BrowserTab, from: (F64, F64), to: (F64, F64)) {
+  tab.point_at(css(".deck"), from.0, from.1)
+  tab.pointer_down()
+  tab.point_at(css(".deck"), to.0, to.1)
+  tab.pointer_up()
+}
+
+test "there's nothing to load without a drawing" {
+  tab = open_tab("/")
+  tab.click("Draw")
+  expect tab.is_disabled("Load") and tab.is_disabled("Load the trailer")
+}
+
+test "the sliders turn the drawing about its middle, and then shift it" {
+  tab = open_tab("/")
+  draw_and_load(tab, [(0, 0), (6, 0), (0, 3)])
+  expect tab.attribute(css(".load"), "points") == "-2,-1 4,-1 -2,2"
+  tab.type("Turn", "90")
+  tab.type("Forward", "0.5")
+  tab.type("Sideways", "-1")
+  expect tab.attribute(css(".load"), "points") == "1.5,-3 1.5,3 -1.5,-3"
+}
+
+test "the shed snags sideways, and clears lengthways" {
+  tab = open_tab("/")
+  draw_and_load(tab, shed)
+  expect advice(tab).starts_with("Your drawing would hit") and tab.count(css(".snag")) == 1
+  tab.type("Turn", "-90")
+  expect advice(tab).starts_with("Your drawing clears") and tab.count(css(".snag")) == 0
+}
+
+test "dragging shifts the drawing as far as it may go, and the knob turns it" {
+  tab = open_tab("/")
+  draw_and_load(tab, shed)
+  drag(tab, (0.0, 0.0), (1.0, -5.0))
+  expect tab.texts(css(".reading")) == ["0°", "1.0", "-2.0"]
+  drag(tab, (4.6, -2.0), (1.0, 5.0))
+  expect tab.texts(css(".reading")) == ["90°", "1.0", "-2.0"]
+
+  tab.finger_down(css(".deck"), 0.0, 0.0)
+  tab.cancel_touch()
+  drag(tab, (-3.0, 0.0), (-3.0, 1.0))
+  expect tab.texts(css(".reading")) == ["90°", "1.0", "-1.0"]
+}

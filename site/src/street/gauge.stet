@@ -1,0 +1,38 @@
+// The room that a street leaves round the trailer. It's a guide for the eye, and `snags` decides.
+import ../geometry/point { Point }
+import ./street { Street }
+
+const columns = 73
+const column_width = 0.25
+const half_length = 9.0
+
+// How far a load can reach to each side, at one place along the trailer.
+data Gap { x: F64, left: F64 = -half_length, right: F64 = half_length }
+
+// The outline of the space that nothing enters during the whole trip, measured as a load is.
+pub fn clear_space(street: Street) -> List<Point> {
+  var gaps = List.filled_by(columns, i => Gap { x: F64(i) * column_width - half_length })
+  for obstacle in street.obstacles {
+    rim = obstacle.rim()
+    for trailer in street.route {
+      if trailer.at.distance_to(obstacle.pose.at) > half_length + obstacle.farthest() { continue }
+      for place in rim {
+        narrow(edit gaps, place.minus(trailer.at).turned(-trailer.degrees))
+      }
+    }
+  }
+
+  // The bends pinch the space shut at each end, and its last sliver is no use to anyone.
+  gaps.retain(gap => gap.right - gap.left > 0.5)
+  gaps.map(gap => Point(gap.x, gap.left)) + gaps.reversed().map(gap => Point(gap.x, gap.right))
+}
+
+fn narrow(edit gaps: List<Gap>, intruder: Point) {
+  column = ((intruder.x + half_length) / column_width).round().to_int(0, columns - 1) else return
+  edit gap = gaps[column]
+  if intruder.y < 0.0 {
+    gap.left = max(gap.left, intruder.y)
+  } else {
+    gap.right = min(gap.right, intruder.y)
+  }
+}

@@ -1,0 +1,108 @@
+// The third stage's pictures. They show the drawing, and never the real house.
+import ../game
+import ../geometry/point { Point }
+import ../geometry/polygon { extent }
+import ../street/gauge { clear_space }
+import ../street/placement { Placement }
+import ./scenery { Road, Roadside, Trailer, Truck, hitch }
+import ./svg
+
+const deck_width = 22.0
+const knob_distance = 3.6
+
+live clear_outline = clear_space(game.street)
+
+// A drag, and how things stood when it began.
+data Grip { pointer: Int, is_on_knob: Bool, from: Point, placement: Placement }
+
+pub view LoadScene() {
+  <div class="loading" class.snagged={game.expected_snag is not none}>
+    <Deck/>
+    <StreetMap/>
+  </div>
+}
+
+view Deck() {
+  var grip: Grip? = none
+  live pivot = Point(game.placement.forward, game.placement.right)
+  live knob = @pivot.plus(Point(knob_distance, 0.0).turned(game.placement.degrees))
+
+  fn take_hold(event: PointerEvent) {
+    if event.button != 0 or @grip is not none { return }
+    from = svg.pointer_place(event, deck_width)
+    @grip = Grip {
+      pointer: event.id,
+      is_on_knob: from.distance_to(@knob) < 1.2,
+      from,
+      placement: game.placement,
+    }
+  }
+
+  fn drag(event: PointerEvent) {
+    held = @grip else return
+    if held.pointer != event.id { return }
+    place = svg.pointer_place(event, deck_width)
+    if held.is_on_knob {
+      game.set_placement(Placement { ..held.placement, degrees: place.minus(@pivot).angle() })
+    } else {
+      game.set_placement(held.placement.shifted(place.minus(held.from)))
+    }
+  }
+
+  fn let_go(event: PointerEvent) {
+    if @grip?.pointer == event.id { @grip = none }
+  }
+
+  <svg
+    class="deck"
+    viewBox="-11 -6 22 12"
+    role="img"
+    aria-label="Your drawing on the trailer"
+    on.pointerdown={take_hold(event)}
+    on.pointermove={drag(event)}
+    on.pointerup={let_go(event)}
+    on.pointercancel={let_go(event)}
+  >
+    <polygon class="clear" points={svg.points(@clear_outline)}/>
+    <Trailer/>
+    <g transform="translate({hitch} 0)"><Truck/></g>
+    <polygon class="load" points={svg.points(game.drawn_load)}/>
+    <clipPath id="clear"><polygon points={svg.points(@clear_outline)}/></clipPath>
+    <polygon class="fitting" points={svg.points(game.drawn_load)} clip-path="url(#clear)"/>
+    <polyline class="lever" points={svg.points([@pivot, @knob])}/>
+    <g class="knob" transform="translate({@knob.x} {@knob.y})">
+      <circle r="0.5"/>
+      <path d="M0.24 0.08A0.25 0.25 0 1 1 0.2 -0.14M0.24 -0.3V-0.1H0.04"/>
+    </g>
+  </svg>
+}
+
+view StreetMap() {
+  live corners = extent(game.street.route.map(pose => pose.at))
+  live size = @corners.1.minus(@corners.0)
+
+  <svg
+    class="map"
+    viewBox="{@corners.0.x - 9.0} {@corners.0.y - 8.0} {@size.x + 18.0} {@size.y + 16.0}"
+    role="img"
+    aria-label="A map of {game.job.street}"
+  >
+    <Road street={game.street}/>
+    <Roadside street={game.street}/>
+    <Trailer/>
+    <g transform="translate({hitch} 0)"><Truck/></g>
+    <polygon class="fitting" points={svg.points(game.drawn_load)}/>
+    if game.expected_snag is some(snag) {
+      <polygon
+        class="ghost"
+        points={svg.points(game.drawn_load)}
+        transform={svg.transform(game.street.route[snag.step])}
+      />
+      <circle
+        class="snag"
+        r={snag.obstacle.farthest() + 0.3}
+        transform={svg.transform(snag.obstacle.pose)}
+      />
+    }
+  </svg>
+}

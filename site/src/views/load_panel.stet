@@ -1,0 +1,66 @@
+// The third stage's words and sliders.
+import ../game
+import ../street/placement { Placement, max_shift }
+
+pub view LoadPanel() {
+  live now = game.placement
+
+  <h2>"Set it on the trailer"</h2>
+  <p>
+    "Drag your drawing, and turn it by the yellow knob. The white space is all the room that {game.job.street} leaves, bends included."
+  </p>
+  <Slider
+    name="Turn"
+    limit={180.0}
+    step={1.0}
+    amount={@now.degrees}
+    reading="{@now.degrees.to_int_clamped()}°"
+    on.slide={game.set_placement(Placement { ..game.placement, degrees: value })}
+  />
+  <Slider
+    name="Forward"
+    limit={max_shift}
+    step={0.1}
+    amount={@now.forward}
+    reading={@now.forward.to_fixed(1)}
+    on.slide={game.set_placement(Placement { ..game.placement, forward: value })}
+  />
+  <Slider
+    name="Sideways"
+    limit={max_shift}
+    step={0.1}
+    amount={@now.right}
+    reading={@now.right.to_fixed(1)}
+    on.slide={game.set_placement(Placement { ..game.placement, right: value })}
+  />
+  <p
+    class="advice"
+    class.good={game.expected_snag is none}
+    class.bad={game.expected_snag is not none}
+    role="status"
+  >
+    {advice()}
+  </p>
+}
+
+view Slider(name: Str, limit: F64, step: F64, amount: F64, reading: Str, on.slide: F64) {
+  <div class="slider">
+    <span>{name}</span>
+    <input
+      type="range"
+      aria-label={name}
+      min={-limit}
+      max={limit}
+      step={step}
+      value={amount}
+      on.input={on.slide(value)}
+    />
+    <span class="reading">{reading}</span>
+  </div>
+}
+
+fn advice() -> Text {
+  first = game.expected_snag
+    else return "Your drawing clears the whole street. If it’s right, so will the house."
+  "Your drawing would hit {first.obstacle.kind.noun}. It’s ringed on the map."
+}
