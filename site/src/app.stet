@@ -5,6 +5,8 @@ import ./views/load { LoadScene }
 import ./views/load_panel { LoadPanel }
 import ./views/measure { MeasureScene }
 import ./views/measure_panel { MeasurePanel }
+import ./views/move { MoveScene }
+import ./views/move_panel { MovePanel }
 
 view Page() {
   <div class="app light">
@@ -38,6 +40,7 @@ view CurrentStage() {
       :measure => <MeasureScene/>
       :draw => <DrawScene/>
       :load => <LoadScene/>
+      :move => if game.trip is some(trip) { <MoveScene trip={trip}/> }
     }
   </div>
   <section class="panel" tabindex="-1">
@@ -45,6 +48,7 @@ view CurrentStage() {
       :measure => <MeasurePanel/>
       :draw => <DrawPanel/>
       :load => <LoadPanel/>
+      :move => if game.trip is some(trip) { <MovePanel trip={trip}/> }
     }
   </section>
 }

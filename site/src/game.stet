@@ -8,11 +8,13 @@ import ./rules/survey { Survey }
 import ./street/placement { Placement, load_of }
 import ./street/planner { street_for }
 import ./street/street { Snag }
+import ./street/trip { Attempt, Trip, make_trip }
 
 pub table Stage | label: Str {
   measure       | "Measure"
   draw          | "Draw"
   load          | "Load"
+  move          | "Move"
 }
 
 pub var job = job_numbered(1)
@@ -40,7 +42,16 @@ pub live expected_snag: Snag? = if @drawing is none {
   @street.snags(@drawn_load).first()
 }
 
-pub fn can_go_to(next: Stage) -> Bool { next != :load or @drawing is not none }
+pub var trip: Trip? = none
+pub var has_seen_house = false
+
+pub fn can_go_to(next: Stage) -> Bool {
+  match next {
+    :measure | :draw => @trip is none and not @has_seen_house
+    :load => @trip is none and @drawing is not none
+    :move => @trip is not none
+  }
+}
 
 pub fn go_to(next: Stage) {
   if can_go_to(next) { @stage = next }
@@ -65,3 +76,24 @@ pub fn pin_proved_corners() {
 pub fn clear_pins() { @pins.clear() }
 
 pub fn set_placement(wanted: Placement) { @placement = wanted.settled() }
+
+pub fn set_off() {
+  drawn = @drawing else return
+  attempt = Attempt {
+    survey: @survey,
+    drawing: drawn,
+    placement: @placement,
+    has_seen_house: @has_seen_house,
+  }
+
+  @trip = make_trip(@job, @street, attempt)
+  @stage = :move
+}
+
+// Returns to the trailer after a crash, with the true footprint in place of the drawing.
+pub fn back_up() {
+  @has_seen_house = true
+  @pins = @job.house.corners
+  @trip = none
+  @stage = :load
+}

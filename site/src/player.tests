@@ -33,3 +33,9 @@ pub fn draw_and_load(tab: BrowserTab, pegs: [(Int, Int)]) {
   pin(tab, pegs)
   tab.click("Load the trailer")
 }
+
+pub fn drive_lengthways(tab: BrowserTab) {
+  tab.type("Turn", "-90")
+  tab.click("Drive off")
+  tab.click("Skip to the end")
+}

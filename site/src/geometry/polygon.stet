@@ -1,11 +1,18 @@
 // A polygon is a list of points, in clockwise order.
-import ./point { Point }
+import ./point { Point, origin }
 
 pub fn edges(polygon: [Point]) -> List<(Point, Point)> {
   List.filled_by(polygon.size, i => (polygon[i], polygon[(i + 1) % polygon.size]))
 }
 
 pub fn area(polygon: [Point]) -> F64 { edges(polygon).sum(((from, to)) => from.cross(to)) / 2.0 }
+
+pub fn middle_of(corners: [Point]) -> Point {
+  var total = origin
+  for corner in corners { total = total.plus(corner) }
+
+  total.times(1.0 / F64(corners.size))
+}
 
 // Keeps the part that's no farther out along `outward` than `limit`.
 pub fn clip(polygon: [Point], outward: Point, limit: F64) -> List<Point> {

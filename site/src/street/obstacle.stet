@@ -43,3 +43,7 @@ pub fn Obstacle.rim(self) -> List<Point> {
     @pose.carry(outward.times(@kind.radius * stretch))
   })
 }
+
+pub fn Obstacle.point_nearest(self, polygon: [Point]) -> Point {
+  @rim().min_by(place => distance_outside(polygon, place)) else panic("it has a rim")
+}

@@ -30,8 +30,7 @@ fn settled_shift(shift: F64) -> F64 {
 
 // The crane goes by the drawing, and the real house comes along in the same pose.
 pub fn Placement.pose_for(self, drawing: Footprint) -> Pose {
-  total = Point(drawing.corners.sum(peg => F64(peg.x)), drawing.corners.sum(peg => F64(peg.y)))
-  middle = total.times(1.0 / F64(drawing.corners.size))
+  middle = polygon.middle_of(drawing.corners.map(point_of))
   Pose { at: Point(@forward, @right).minus(middle.turned(@degrees)), degrees: @degrees }
 }
 

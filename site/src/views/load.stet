@@ -4,7 +4,7 @@ import ../geometry/point { Point }
 import ../geometry/polygon { extent }
 import ../street/gauge { clear_space }
 import ../street/placement { Placement }
-import ./scenery { Road, Roadside, Trailer, Truck, hitch }
+import ./scenery { Rig, Road, Roadside }
 import ./svg
 
 const deck_width = 22.0
@@ -64,8 +64,7 @@ view Deck() {
     on.pointercancel={let_go(event)}
   >
     <polygon class="clear" points={svg.points(@clear_outline)}/>
-    <Trailer/>
-    <g transform="translate({hitch} 0)"><Truck/></g>
+    <Rig/>
     <polygon class="load" points={svg.points(game.drawn_load)}/>
     <clipPath id="clear"><polygon points={svg.points(@clear_outline)}/></clipPath>
     <polygon class="fitting" points={svg.points(game.drawn_load)} clip-path="url(#clear)"/>
@@ -89,8 +88,7 @@ view StreetMap() {
   >
     <Road street={game.street}/>
     <Roadside street={game.street}/>
-    <Trailer/>
-    <g transform="translate({hitch} 0)"><Truck/></g>
+    <Rig/>
     <polygon class="fitting" points={svg.points(game.drawn_load)}/>
     if game.expected_snag is some(snag) {
       <polygon

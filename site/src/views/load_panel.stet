@@ -1,4 +1,5 @@
 // The third stage's words and sliders.
+import ../drive
 import ../game
 import ../street/placement { Placement, max_shift }
 
@@ -41,6 +42,9 @@ pub view LoadPanel() {
   >
     {advice()}
   </p>
+  <button class.primary={game.expected_snag is none} on.click={drive.set_off()}>
+    if game.expected_snag is none { "Drive off" } else { "Drive off anyway" }
+  </button>
 }
 
 view Slider(name: Str, limit: F64, step: F64, amount: F64, reading: Str, on.slide: F64) {

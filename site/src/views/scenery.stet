@@ -1,7 +1,12 @@
 // The street and the truck, from above.
+import ../geometry/point { Point, origin }
+import ../geometry/pose { Pose }
 import ../street/obstacle { Obstacle }
 import ../street/street { Street }
 import ./svg
+
+// How far the truck's hitch is ahead of the middle of the trailer.
+pub const hitch = 7.1
 
 pub view Road(street: Street) {
   live last_step = F64(street.route.size - 1)
@@ -70,8 +75,17 @@ view Feature(obstacle: Obstacle, tint: Int) {
   </g>
 }
 
-pub view Trailer() {
-  <path class="drawbar" d="M4 -0.8L5.6 0L4 0.8M5.6 0H{hitch}"/>
+const parked_trailer = Pose { at: origin, degrees: 0.0 }
+const parked_truck = Pose { at: Point(hitch, 0.0), degrees: 0.0 }
+
+pub view Rig(trailer: Pose = parked_trailer, truck: Pose = parked_truck) {
+  <polyline class="drawbar" points={svg.points([trailer.carry(Point(5.6, 0.0)), truck.at])}/>
+  <g transform={svg.transform(trailer)}><Trailer/></g>
+  <g transform={svg.transform(truck)}><Truck/></g>
+}
+
+view Trailer() {
+  <path class="drawbar" d="M4 -0.8L5.6 0L4 0.8"/>
   for axle in -1..=1 {
     <rect class="tire" x={F64(axle) * 1.2 - 0.5} y="-1.75" width="1" height="3.5" rx="0.2"/>
   }
@@ -79,11 +93,8 @@ pub view Trailer() {
   <path class="planks" d="M-4 -0.7h8M-4 0h8M-4 0.7h8"/>
 }
 
-// How far the trailer's hitch is ahead of its middle.
-pub const hitch = 7.1
-
 // Its own hitch is at (0, 0).
-pub view Truck() {
+view Truck() {
   <path class="tire" d="M-0.2 -1.2h0.9v2.4h-0.9ZM2.2 -1.2h0.9v2.4h-0.9Z"/>
   <rect class="cab" x="-0.4" y="-0.85" width="4" height="1.7" rx="0.4"/>
   <rect class="glass" x="1" y="-0.9" width="1.6" height="1.8" rx="0.35"/>

@@ -1,0 +1,68 @@
+import test_tabs { css, open_tab, wait }
+import ./player { advice, draw_and_load, drive_lengthways, measure_shed, push_from, shed }
+
+with test_tabs
+
+test "a house that's proved and drawn earns three stars at par, and two at one touch more" {
+  is_over_par = each(false, true)
+  tab = open_tab("/")
+  measure_shed(tab)
+  push_from(tab, [(0, 8)])
+  if is_over_par { push_from(tab, [(-6, 6)]) }
+  draw_and_load(tab, shed)
+  drive_lengthways(tab)
+
+  var stars: List<Text> = ["Delivered in one piece", "Every corner proved and drawn"]
+  if not is_over_par { stars.push("Measured within par") }
+  expect tab.texts(css(".earned")) == stars
+  used = if is_over_par { 10 } else { 9 }
+  expect tab.is_visible("The Potting Shed has arrived. You used {used} touches, and par is 9.")
+}
+
+test "a drawing that's a little wrong can get through, but isn't exact" {
+  tab = open_tab("/")
+  measure_shed(tab)
+  draw_and_load(tab, [(-2, -3), (2, -3), (2, 0), (-2, 3)])
+  drive_lengthways(tab)
+  expect tab.texts(css(".earned")) == ["Delivered in one piece", "Measured within par"]
+
+  // Both are turned about the drawing's middle, which is (0, -0.75).
+  expect tab.attribute(css(".drawn"), "points") == "-2.25,2 -2.25,-2 0.75,-2 3.75,2"
+  expect tab.attribute(css(".house"), "points") == "-2.25,2 -2.25,-2 0.75,-2 4.75,2"
+}
+
+test "the house stays hidden until the trip, which plays out by itself" {
+  tab = open_tab("/")
+  tab.set_frame_rate(4)
+  draw_and_load(tab, shed)
+  tab.type("Turn", "-90")
+  expect tab.count(css(".house")) == 0 and tab.is_disabled("Move")
+  tab.click("Drive off")
+  wait(5s)
+  expect tab.count(css(".house")) == 1 and tab.is_visible("Off come the wraps")
+  expect tab.attribute(css(".cargo"), "transform") != "translate(0 0) rotate(0)"
+  expect tab.is_disabled("Measure") and tab.is_disabled("Draw") and tab.is_disabled("Load")
+  wait(12s)
+
+  // A lucky guess proves nothing.
+  expect tab.texts(css(".earned")) == ["Delivered in one piece", "Measured within par"]
+}
+
+test "a drawing that's too small crashes the real house, and a second try earns one star" {
+  tab = open_tab("/")
+  draw_and_load(tab, [(0, 0), (1, 0), (0, 1)])
+  tab.click("Drive off")
+  tab.click("Skip to the end")
+  expect advice(tab).ends_with("the real house sticks out of it.")
+
+  tab.click("Back up and reload")
+  expect tab.attribute(css(".load"), "points") == "-2,-2.5 2,-2.5 2,0.5 -2,4.5"
+  expect tab.is_disabled("Measure") and tab.is_disabled("Draw")
+  tab.click("Drive off anyway")
+  tab.click("Skip to the end")
+  expect advice(tab).ends_with("your drawing didn’t fit either.")
+
+  tab.click("Back up and reload")
+  drive_lengthways(tab)
+  expect tab.texts(css(".earned")) == ["Delivered in one piece"]
+}

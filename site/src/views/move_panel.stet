@@ -1,0 +1,53 @@
+// What's said during a trip, and after it.
+import icons { Icon }
+import ../drive
+import ../game
+import ../street/street { Snag }
+import ../street/trip { Star, Trip }
+
+pub view MovePanel(trip: Trip) {
+  if not drive.is_over {
+    <h2>"Off come the wraps"</h2>
+    <p>"There’s the real house at last. The dashed line is your drawing. Mind the corners…"</p>
+    <button on.click={drive.skip_to_end()}>"Skip to the end"</button>
+  } else if trip.crash is some(crash) {
+    <Crash crash={crash}/>
+  } else {
+    <Delivery stars={trip.stars}/>
+  }
+}
+
+view Crash(crash: Snag) {
+  <h2>"Crunch!"</h2>
+  <p class="advice bad" role="alert">
+    "The house hit {crash.obstacle.kind.noun}. "
+    if game.expected_snag is none {
+      "Your drawing would have got through, but the real house sticks out of it."
+    } else {
+      "Set that way on the trailer, your drawing didn’t fit either."
+    }
+  </p>
+  <p>
+    "You can reload it with its true footprint. Now that you’ve seen it, that’s worth one star."
+  </p>
+  <button class="primary" on.click={game.back_up()}>"Back up and reload"</button>
+}
+
+view Delivery(stars: List<Star>) {
+  <h2>"Home and dry"</h2>
+  <p role="alert">
+    "{game.job.name} has arrived. You used {game.survey.spent.with_noun("touch", "touches")}, and par is {game.job.par}."
+  </p>
+  <ul>
+    for star in Star.all {
+      <li class.earned={stars.has(star)}>
+        <Icon class="star" name={icons.star}/>
+        if not stars.has(star) { <span class="sr-only">"Missed: "</span> }
+        {star.goal}
+      </li>
+    }
+  </ul>
+  if game.has_seen_house {
+    <p class="muted">"After a crash, only the delivery counts."</p>
+  }
+}
