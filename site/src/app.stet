@@ -1,6 +1,8 @@
+import icons { Icon }
 import widgets/tabs
 import ./game { Stage }
 import ./views/draw { DrawPanel, DrawScene }
+import ./views/job_board { JobBoard }
 import ./views/load { LoadScene }
 import ./views/load_panel { LoadPanel }
 import ./views/measure { MeasureScene }
@@ -9,15 +11,19 @@ import ./views/move { MoveScene }
 import ./views/move_panel { MovePanel }
 
 view Page() {
+  var shows_jobs = false
+
   <div class="app light">
     <header>
       <hgroup>
         <h1>"The House Under Wraps"</h1>
         <p>"Job {game.job.number}: {game.job.name}, down {game.job.street}"</p>
       </hgroup>
+      <button class="ghost" on.click={@shows_jobs = true}><Icon name={icons.house}/>"Jobs"</button>
       <StageTabs/>
     </header>
     <main><tabs.Panel id="stages" class="stage"><CurrentStage/></tabs.Panel></main>
+    if @shows_jobs { <JobBoard on.close={@shows_jobs = false}/> }
   </div>
 }
 

@@ -1,9 +1,11 @@
 // The job in hand, and how far the player has got with it.
+import storage
 import ./geometry/point { Point }
 import ./rules/compass { Bearing }
 import ./rules/footprint { Footprint }
 import ./rules/grid { Peg }
-import ./rules/jobs { job_numbered }
+import ./rules/jobs { JobNumber, job_numbered }
+import ./rules/progress { Progress }
 import ./rules/survey { Survey }
 import ./street/placement { Placement, load_of }
 import ./street/planner { street_for }
@@ -17,7 +19,10 @@ pub table Stage | label: Str {
   move          | "Move"
 }
 
-pub var job = job_numbered(1)
+live saved = storage.slot("progress", Progress {})
+pub live progress = @saved.value
+
+pub var job = job_numbered(@progress.current)
 pub var stage = Stage.measure
 
 pub var survey = Survey(@job.house, @job.allowance())
@@ -96,4 +101,21 @@ pub fn back_up() {
   @pins = @job.house.corners
   @trip = none
   @stage = :load
+}
+
+pub fn keep_stars() {
+  number = @job.number
+  stars = @trip?.stars.size else return
+  @saved.change(it => it.record(number, stars))
+}
+
+pub fn start(number: JobNumber) {
+  @job = job_numbered(number)
+  @stage = :measure
+  @survey = Survey(@job.house, @job.allowance())
+  @pins = []
+  @placement = Placement {}
+  @trip = none
+  @has_seen_house = false
+  @saved.change(it => it.current = number)
 }

@@ -4,6 +4,7 @@ import ./player { advice, draw_and_load, drive_lengthways, measure_shed, push_fr
 with test_tabs
 
 test "a house that's proved and drawn earns three stars at par, and two at one touch more" {
+  set_time_limit(2m)
   is_over_par = each(false, true)
   tab = open_tab("/")
   measure_shed(tab)

@@ -9,6 +9,7 @@ pub fn click_yard(tab: BrowserTab, x: Int, y: Int) {
 
 // Pushes the barrier in from each of these sides of the yard.
 pub fn push_from(tab: BrowserTab, sides: [(Int, Int)]) {
+  tab.set_frame_rate(4)
   for (x, y) in sides { click_yard(tab, x, y) }
   wait(1s)
 }

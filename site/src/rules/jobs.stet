@@ -33,6 +33,11 @@ const buildings: List<Text> = ["Cabin", "Hideaway", "Library", "Lodge", "Studio"
 
 pub fn Job.allowance(self) -> Int { @par + spare_touches }
 
+pub fn name_of(number: JobNumber) -> Text {
+  if landmarks.get(number - 1) is some((name, _)) { return name }
+  "The {owners[number % owners.size]}’s {buildings[number % buildings.size]}"
+}
+
 pub fn job_numbered(number: JobNumber) -> Job {
   street = streets[(number - 1) % streets.size]
   (name, corners) = landmarks.get(number - 1) else return invented_job(number, street)
@@ -42,7 +47,7 @@ pub fn job_numbered(number: JobNumber) -> Job {
 
 fn invented_job(number: JobNumber, street: Str) -> Job {
   var rng = random.new(number)
-  name = "The {owners[number % owners.size]}’s {buildings[rng.below(buildings.size)]}"
+  name = name_of(number)
   loop {
     house = invented_house(edit rng) else continue
     return Job { number, name, street, house, par: par_for(house) else continue }

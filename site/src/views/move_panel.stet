@@ -50,4 +50,6 @@ view Delivery(stars: List<Star>) {
   if game.has_seen_house {
     <p class="muted">"After a crash, only the delivery counts."</p>
   }
+  <button class="primary" on.click={game.start(game.job.number + 1)}>"Take the next job"</button>
+  <button on.click={game.start(game.job.number)}>"Do this one again"</button>
 }

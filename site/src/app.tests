@@ -1,0 +1,58 @@
+import test_tabs { css, open_tab }
+import ./player { draw_and_load, drive_lengthways, figures, shed }
+
+with test_tabs
+
+test "the next job starts clean, and stars outlast a reload" {
+  tab = open_tab("/")
+  tab.click("Push from 45°")
+  draw_and_load(tab, shed)
+  drive_lengthways(tab)
+  tab.click("Take the next job")
+  expect figures(tab) == ["0 of 13", "9", "0"] and tab.count(css(".chalk")) == 0
+  draw_and_load(tab, [(0, 0), (6, 0), (0, 3)])
+  expect tab.attribute(css(".load"), "points") == "-2,-1 4,-1 -2,2"
+
+  tab.reload()
+  expect tab.is_visible("Job 2: The Flatiron Bakery, down Pretzel Row")
+  tab.click("Jobs")
+  expect tab.count(css(".job")) == 6 and tab.count(css(".lit")) == 2
+  expect tab.attribute(css(".job:first-child .stars"), "aria-label") == "2 stars"
+}
+
+test "a trip that's abandoned earns nothing, and a crash isn't held against a fresh start" {
+  tab = open_tab("/")
+  draw_and_load(tab, shed)
+  tab.click("Drive off anyway")
+  tab.click("Skip to the end")
+  tab.click("Back up and reload")
+  tab.type("Turn", "-90")
+  tab.click("Drive off")
+  tab.click("Jobs")
+  tab.click(css(".job:first-child"))
+  tab.click("Jobs")
+  expect tab.count(css(".lit")) == 0
+  tab.click("Close")
+
+  draw_and_load(tab, shed)
+  drive_lengthways(tab)
+  expect tab.count(css(".earned")) == 2
+}
+
+test "two tabs share their stars, but each keeps to its own job" {
+  (first, second) = (open_tab("/"), open_tab("/"))
+  draw_and_load(first, shed)
+  second.click("Jobs")
+  second.click(css(".job:nth-child(3)"))
+  drive_lengthways(first)
+  second.click("Jobs")
+  expect second.count(css(".job:first-child .lit")) == 2
+  expect second.texts(css(".job[aria-current=true]")) == ["3. The Tin Chapel"]
+}
+
+test "clicking about at random breaks nothing" {
+  set_time_limit(2m)
+  tab = open_tab("/")
+  draw_and_load(tab, shed)
+  tab.run_random_steps(60)
+}
