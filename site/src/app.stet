@@ -2,6 +2,7 @@ import icons { Icon }
 import widgets/tabs
 import ./game { Stage }
 import ./views/draw { DrawPanel, DrawScene }
+import ./views/help { Help }
 import ./views/job_board { JobBoard }
 import ./views/load { LoadScene }
 import ./views/load_panel { LoadPanel }
@@ -12,6 +13,7 @@ import ./views/move_panel { MovePanel }
 
 view Page() {
   var shows_jobs = false
+  var shows_help = false
 
   <div class="app light">
     <header>
@@ -20,9 +22,13 @@ view Page() {
         <p>"Job {game.job.number}: {game.job.name}, down {game.job.street}"</p>
       </hgroup>
       <button class="ghost" on.click={@shows_jobs = true}><Icon name={icons.house}/>"Jobs"</button>
+      <button class="ghost" on.click={@shows_help = true}>
+        <Icon name={icons.lightbulb}/>"Help"
+      </button>
       <StageTabs/>
     </header>
     <main><tabs.Panel id="stages" class="stage"><CurrentStage/></tabs.Panel></main>
+    if @shows_help { <Help on.close={@shows_help = false}/> }
     if @shows_jobs { <JobBoard on.close={@shows_jobs = false}/> }
   </div>
 }

@@ -56,3 +56,11 @@ test "clicking about at random breaks nothing" {
   draw_and_load(tab, shed)
   tab.run_random_steps(60)
 }
+
+test "the help's pictures prove a corner at the third touch, and not before" {
+  tab = open_tab("/")
+  tab.click("Help")
+  expect tab.count(css("figure .proved")) == 1 and tab.count(css("figure:last-child .proved")) == 1
+  tab.click("Got it")
+  expect tab.count(css("figure")) == 0
+}

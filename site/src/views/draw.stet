@@ -35,7 +35,7 @@ pub view DrawScene() {
     if game.drawing is some(drawing) {
       <polygon class="string" points={svg.footprint_points(drawing)}/>
     }
-    <Flags/>
+    <Flags corners={game.proved}/>
     for peg in game.possible key (peg.x, peg.y) {
       <g
         class="spot"

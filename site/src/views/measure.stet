@@ -55,7 +55,7 @@ pub view MeasureScene() {
   >
     <Yard/>
     <Notches/>
-    <Flags/>
+    <Flags corners={game.proved}/>
     if barrier.slide.running and barrier.cuts.last() is some(cut) {
       <g transform="rotate({cut.outward.angle()}) translate({cut.distance} 0)">
         <Beam length={13.0}/>

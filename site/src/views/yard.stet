@@ -1,8 +1,10 @@
 // The yard from above: the lawn, the wrapper, its pegs and the proved corners.
 import ../barrier
 import ../game
-import ../geometry/wrapper { loose_wrapper, pressed_wrapper }
+import ../geometry/wrapper { Cut, loose_wrapper, pressed_wrapper }
 import ../rules/footprint { Footprint }
+import ../rules/grid { Peg }
+import ../rules/touch { Touch }
 import ./svg
 
 pub const yard_width = 19.0
@@ -17,19 +19,28 @@ pub view Yard() {
   <clipPath id="lawn"><circle r="7.4"/></clipPath>
   <g clip-path="url(#lawn)">
     for line in -7..=7 { <path class="grid" d="M{line} -8V8M-8 {line}H8"/> }
-    for i, cut in barrier.cuts key i {
-      <path
-        class="chalk"
-        d="M{cut.distance.round_to(3)} -8v16"
-        transform="rotate({cut.outward.angle()})"
-      />
-    }
+    <ChalkLines cuts={barrier.cuts}/>
   </g>
   if @certain is some(part) {
     <polygon class="certain" points={svg.footprint_points(part)}/>
   }
-  for peg in game.possible key (peg.x, peg.y) {
-    is_touched = game.survey.touches.any(touch => touch.meets(peg))
+  <Pegs pegs={game.possible} touches={game.survey.touches}/>
+}
+
+pub view ChalkLines(cuts: List<Cut>) {
+  for i, cut in cuts key i {
+    <path
+      class="chalk"
+      d="M{cut.distance.round_to(3)} -8v16"
+      transform="rotate({cut.outward.angle()})"
+    />
+  }
+}
+
+// A peg is ringed if it's on a barrier's line.
+pub view Pegs(pegs: List<Peg>, touches: List<Touch>) {
+  for peg in pegs key (peg.x, peg.y) {
+    is_touched = touches.any(touch => touch.meets(peg))
     <circle
       class="peg"
       class.touched={is_touched}
@@ -40,8 +51,8 @@ pub view Yard() {
   }
 }
 
-pub view Flags() {
-  for corner in game.proved key (corner.x, corner.y) {
+pub view Flags(corners: List<Peg>) {
+  for corner in corners key (corner.x, corner.y) {
     <g class="proved" transform="translate({corner.x} {corner.y})">
       <g class="flag">
         <path d="M0 0V-1.05L0.68 -0.8L0 -0.52"/>

@@ -1,0 +1,49 @@
+// Explains how touches prove a corner, with a picture for each of three.
+import widgets/dialog
+import ../geometry/wrapper { cut_of, pressed_wrapper }
+import ../rules/evidence { possible_pegs, proved_corners }
+import ../rules/touch { Direction, Touch }
+import ./svg
+import ./yard { ChalkLines, Flags, Pegs }
+
+const lesson: List<Touch> = [
+  Touch { direction: Direction { x: 0, y: -1 }, reach: 0 },
+  Touch { direction: Direction { x: 1, y: 0 }, reach: 0 },
+  Touch { direction: Direction { x: 1, y: -1 }, reach: 0 },
+]
+
+pub view Help(on.close) {
+  <dialog.Dialog aria-label="How to prove a corner" on.close={on.close()}>
+    <h2>"How to prove a corner"</h2>
+    <p>
+      "The barrier always stops against a corner, and every corner stands on a peg. You learn the line where it stopped, but not which peg."
+    </p>
+    <div class="lesson">
+      <Picture touches={lesson[..1]} caption="One of these ringed pegs is a corner."/>
+      <Picture touches={lesson[..2]} caption="The house may not reach the crossing."/>
+      <Picture touches={lesson} caption="A third line has just one peg. Proved!"/>
+    </div>
+    <p>
+      "Slanting lines pass through fewer pegs, so they often need less trimming. The dashed line shows the farthest that the barrier could get before it meets a flag."
+    </p>
+    <p>
+      "You earn a star for delivering the house, one for proving and drawing every corner, and one for using no more touches than par."
+    </p>
+    <p class="muted">
+      "With the yard in focus, the arrow keys aim or move between pegs, and Enter pushes or pins."
+    </p>
+    <footer><button class="primary" on.click={on.close()}>"Got it"</button></footer>
+  </dialog.Dialog>
+}
+
+view Picture(touches: List<Touch>, caption: Str) {
+  <figure>
+    <svg viewBox="-2.6 -1.6 4.2 4.2" aria-hidden="true">
+      <polygon points={svg.points(pressed_wrapper(touches.map(cut_of)))}/>
+      <ChalkLines cuts={touches.map(cut_of)}/>
+      <Pegs pegs={possible_pegs(touches)} touches={touches}/>
+      <Flags corners={proved_corners(touches)}/>
+    </svg>
+    <figcaption>{caption}</figcaption>
+  </figure>
+}
