@@ -82,14 +82,18 @@ proof fn is_pinched(first: Touch, middle: Touch, last: Touch, peg: Peg, other: P
   spec past_last = last.direction.x * dx + last.direction.y * dy
   prove past_first <= 0 and past_middle == 0 and past_last <= 0
 
-  // The middle direction is a blend of the outer two, so the other peg is on all three lines.
+  // The middle direction is a blend of the outer two.
   prove turn(first, last) * past_middle
     == turn(middle, last) * past_first + turn(first, middle) * past_last
+
+  // So the other peg is on the first line as well as the middle one.
   prove past_first == 0
 
-  // Two lines that aren't parallel cross only once.
+  // Two lines that aren't parallel cross only once, so the pegs are in the same column.
   prove turn(first, middle) * dx
     == middle.direction.y * past_first - first.direction.y * past_middle
+
+  // For the same reason, they're in the same row.
   prove turn(first, middle) * dy
     == first.direction.x * past_middle - middle.direction.x * past_first
 }

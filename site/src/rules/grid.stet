@@ -20,10 +20,6 @@ pub fn all_pegs() -> List<Peg> {
 
   var pegs = List<Peg>()
   for y in -6..=6 {
-    invariant every peg: Peg {
-      if peg.y < y { pegs.has(peg) }
-    }
-
     for x in -6..=6 {
       invariant every peg: Peg {
         if peg.y < y or (peg.y == y and peg.x < x) { pegs.has(peg) }
