@@ -23,7 +23,10 @@ h2 { font-size: 1.5rem }
 
 .app { max-width: 78rem; margin: auto; padding: 1rem 1.5rem }
 .app > header { display: flex; flex-wrap: wrap; align-items: center; gap: 0.5rem 1rem; margin-bottom: 1rem }
-.app > header hgroup { flex: 1 1 14rem }
+.app > header hgroup { flex: 1 1 12rem }
+.app [role="tablist"] { width: 23rem; justify-content: space-between; counter-reset: stage }
+.app [role="tab"]::before { counter-increment: stage; content: counter(stage) / ""; font-weight: 700 }
+.app [role="tab"][aria-selected="true"]::before { color: var(--rust) }
 
 .stage {
   --scene-height: max(26rem, 100dvh - 7.5rem);
@@ -66,6 +69,10 @@ h2 { font-size: 1.5rem }
 @media (width < 860px) {
   h1 { font-size: 1.3rem }
   .app { padding: 0.75rem }
+  .app > header { gap: 0.25rem; margin-bottom: 0.5rem }
+  .app > header p { font-size: 0.8rem }
+  .app > header .word { display: none }
+  .app [role="tablist"] { width: 100% }
   .stage { grid-template-columns: minmax(0, 1fr) }
 }
 

@@ -11,19 +11,28 @@ import ./views/measure_panel { MeasurePanel }
 import ./views/move { MoveScene }
 import ./views/move_panel { MovePanel }
 
+// On a phone, the button for the next stage is well below the picture.
+task show_each_stage {
+  restart on game.stage
+
+  Window.scroll_to("top")
+}
+
 view Page() {
   var shows_jobs = false
   var shows_help = false
 
-  <div class="app light">
+  <div class="app light" id="top">
     <header>
       <hgroup>
         <h1>"The House Under Wraps"</h1>
         <p>"Job {game.job.number}: {game.job.name}, down {game.job.street}"</p>
       </hgroup>
-      <button class="ghost" on.click={@shows_jobs = true}><Icon name={icons.house}/>"Jobs"</button>
-      <button class="ghost" on.click={@shows_help = true}>
-        <Icon name={icons.lightbulb}/>"Help"
+      <button class="ghost" aria-label="Jobs" on.click={@shows_jobs = true}>
+        <Icon name={icons.house}/><span class="word">"Jobs"</span>
+      </button>
+      <button class="ghost" aria-label="Help" on.click={@shows_help = true}>
+        <Icon name={icons.lightbulb}/><span class="word">"Help"</span>
       </button>
       <StageTabs/>
     </header>

@@ -64,3 +64,12 @@ test "the help's pictures prove a corner at the third touch, and not before" {
   tab.click("Got it")
   expect tab.count(css("figure")) == 0
 }
+
+test "on a small phone, each stage fits and starts with its picture in view" {
+  tab = open_tab("/")
+  tab.resize(360, 600)
+  tab.click("Draw the footprint")
+  expect tab.bounding_box(css(".scene")).y > 0.0 and not tab.overflows_horizontally(css("html"))
+  draw_and_load(tab, shed)
+  expect tab.bounding_box(css(".scene")).y > 0.0 and not tab.overflows_horizontally(css("html"))
+}

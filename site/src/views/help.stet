@@ -36,7 +36,7 @@ pub view Help(on.close) {
   </dialog.Dialog>
 }
 
-view Picture(touches: List<Touch>, caption: Str) {
+view Picture(touches: [Touch], caption: Str) {
   <figure>
     <svg viewBox="-2.6 -1.6 4.2 4.2" aria-hidden="true">
       <polygon points={svg.points(pressed_wrapper(touches.map(cut_of)))}/>

@@ -6,9 +6,8 @@ import ../rules/compass { odd_angle_cost }
 
 pub view MeasurePanel() {
   <h2>"Feel for the house"</h2>
-  <p>
-    "There’s a house somewhere under that wrapper. Click or tap on any side, and the barrier slides in until it meets something solid."
-  </p>
+  <p>"There’s a house under that wrapper, and a narrow street ahead. You need its shape."</p>
+  <p>"Click or tap on any side, and the barrier slides in until it meets something solid."</p>
   <Tally/>
   <p class="advice" class.good={game.survey.is_complete()} role="status">{advice()}</p>
   <div class="controls">
@@ -36,7 +35,7 @@ pub view MeasurePanel() {
     "Aim between the notches"
   </label>
   <small class="muted">
-    "An odd angle always finds a corner, but costs {odd_angle_cost} touches."
+    "An odd angle always singles out a corner, new or not, but costs {odd_angle_cost} touches."
   </small>
   <button
     class.primary={game.survey.is_complete() or game.survey.touches_left() == 0}

@@ -38,7 +38,7 @@ pub view ChalkLines(cuts: List<Cut>) {
 }
 
 // A peg is ringed if it's on a barrier's line.
-pub view Pegs(pegs: List<Peg>, touches: List<Touch>) {
+pub view Pegs(pegs: List<Peg>, touches: [Touch]) {
   for peg in pegs key (peg.x, peg.y) {
     is_touched = touches.any(touch => touch.meets(peg))
     <circle
