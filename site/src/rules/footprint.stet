@@ -1,5 +1,8 @@
 // The outline of a house, or of a drawing of one.
 import ./grid { Peg, side }
+import ./touch { Direction }
+
+part proofs/footprint
 
 // The corners go clockwise, and each stands on a peg.
 pub type Footprint { pub readonly corners: List<Peg> }
@@ -63,8 +66,21 @@ pub fn Footprint.walls(self) -> List<(Peg, Peg)> {
   List.filled_by(@corners.size, i => (@corners[i], @corners[next_index(i, @corners.size)]))
 }
 
+// What "inside" means, with no mention of walls: from any direction, a barrier meets a corner no
+// later than it gets to the peg.
+pub spec fn shelters(footprint: Footprint, peg: Peg) -> Bool {
+  every direction: Direction { reaches_as_far(footprint, direction, peg) }
+}
+
+pub spec fn reaches_as_far(footprint: Footprint, direction: Direction, peg: Peg) -> Bool {
+  any corner in footprint.corners { direction.reach(corner) >= direction.reach(peg) }
+}
+
 // Whether a peg is inside the footprint or on one of its walls.
 pub fn Footprint.covers(self, peg: Peg) -> Bool {
+  claim result == shelters(self, peg)
+
+  proof walls_decide_shelter(self, peg)
   @walls().all(((from, to)) => side(from, to, peg) >= 0)
 }
 

@@ -1,9 +1,9 @@
 // The measuring of one hidden house, with a limited number of touches.
 import ./compass { Bearing, cost_of, direction_of }
 import ./evidence { explains, possible_pegs, proved_corners }
-import ./footprint { Footprint }
+import ./footprint { Footprint, shelters }
 import ./grid { Peg }
-import ./touch { Touch, slide_barrier }
+import ./touch { Direction, Touch, slide_barrier }
 
 pub type Survey {
   house: Footprint,
@@ -50,6 +50,9 @@ pub fn Survey.touch_from(edit self, bearing: Bearing) -> Bool {
 pub fn Survey.possible(self) -> List<Peg> {
   // The possible outline always contains the real house.
   claim every corner in @house.corners { result.has(corner) }
+  claim every peg: Peg {
+    if shelters(@house, peg) { result.has(peg) }
+  }
 
   possible_pegs(@touches)
 }
@@ -63,8 +66,19 @@ pub fn Survey.proved(self) -> List<Peg> {
 
 // The pegs outside a drawing where a corner could still be hiding.
 pub fn Survey.pegs_outside(self, drawing: Footprint) -> List<Peg> {
+  claim every peg: Peg {
+    result.has(peg) == (@possible().has(peg) and not shelters(drawing, peg))
+  }
+
   // Wherever the real house sticks out of a drawing, there's a warning.
-  claim every corner in @house.corners { drawing.covers(corner) or result.has(corner) }
+  claim every corner in @house.corners { shelters(drawing, corner) or result.has(corner) }
+
+  // "The whole house is certain to be inside your string": it reaches no farther in any direction.
+  claim if result.is_empty() {
+    every direction: Direction {
+      slide_barrier(@house, direction).reach <= slide_barrier(drawing, direction).reach
+    }
+  }
 
   @possible().filter(peg => not drawing.covers(peg))
 }
