@@ -42,6 +42,10 @@ fn next_index(index: Size, count: Size) -> Int {
 
 // The shape of a string that's pulled tight round these pegs, or none if they're all in one line.
 pub fn Footprint.around(pegs: [Peg]) -> Footprint? {
+  claim if result is some(footprint) {
+    every corner in footprint.corners { pegs.has(corner) }
+  }
+
   west_to_east = pegs.sorted_by(peg => (peg.x, peg.y))
   Footprint.from_corners(half_way_round(west_to_east) + half_way_round(west_to_east.reversed()))
 }
@@ -49,6 +53,8 @@ pub fn Footprint.around(pegs: [Peg]) -> Footprint? {
 // This is one half of Andrew's monotone chain. It leaves out the last peg, where the other half
 // starts.
 fn half_way_round(pegs: [Peg]) -> List<Peg> {
+  claim every peg in result { pegs.has(peg) }
+
   var chain = List<Peg>()
   for peg in pegs {
     while chain.size >= 2 and side(chain[chain.size - 2], chain[chain.size - 1], peg) <= 0 {
@@ -85,5 +91,18 @@ pub fn Footprint.covers(self, peg: Peg) -> Bool {
 }
 
 pub fn Footprint.has_same_corners(self, pegs: [Peg]) -> Bool {
+  claim result == every peg: Peg { @corners.has(peg) == pegs.has(peg) }
+
   @corners.all(corner => pegs.has(corner)) and pegs.all(peg => @corners.has(peg))
+}
+
+// No corner can be left out. A string round the others would cut it off.
+pub proof fn every_corner_is_needed(house: Footprint, outline: Footprint, corner: Peg) {
+  require every pin in outline.corners { house.corners.has(pin) }
+  require house.corners.has(corner) and shelters(outline, corner)
+  claim outline.corners.has(corner)
+
+  spec index = house.corners.find(corner) else never
+  spec outward = outward_at(house, index)
+  prove reaches_as_far(outline, outward, corner)
 }

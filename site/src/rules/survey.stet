@@ -1,7 +1,7 @@
 // The measuring of one hidden house, with a limited number of touches.
 import ./compass { Bearing, cost_of, direction_of }
 import ./evidence { explains, possible_pegs, proved_corners }
-import ./footprint { Footprint, shelters }
+import ./footprint { Footprint, every_corner_is_needed, shelters }
 import ./grid { Peg }
 import ./touch { Direction, Touch, slide_barrier }
 
@@ -85,5 +85,16 @@ pub fn Survey.pegs_outside(self, drawing: Footprint) -> List<Peg> {
 
 // Whether the proved corners leave no room for another.
 pub fn Survey.is_complete(self) -> Bool {
-  Footprint.around(@proved()) is some(outline) and @pegs_outside(outline).is_empty()
+  // "That's the whole house": each of its corners has a flag, and nothing else has.
+  claim if result {
+    every peg: Peg { @proved().has(peg) == @house.corners.has(peg) }
+  }
+
+  outline = Footprint.around(@proved()) else return false
+  if not @pegs_outside(outline).is_empty() { return false }
+  prove every corner in @house.corners { outline.corners.has(corner) } by {
+    every_corner_is_needed(@house, outline, corner)
+  }
+
+  true
 }

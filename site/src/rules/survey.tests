@@ -33,3 +33,17 @@ test "a survey is only complete once it has found the whole house" (pegs: List<P
     }
   }
 }
+
+test "a survey is complete as soon as each corner has a flag and no peg is left outside" (
+  pegs: List<Peg>,
+) {
+  house = Footprint.around(pegs) else return
+  var survey = Survey(house, 32)
+  for turn in 0..32 {
+    expect survey.touch_from(notches[turn * 13 % 32].bearing)
+    is_found =
+      house.has_same_corners(survey.proved()) and survey.possible().all(peg => house.covers(peg))
+
+    expect survey.is_complete() == is_found
+  }
+}

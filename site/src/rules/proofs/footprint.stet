@@ -87,3 +87,29 @@ proof fn blend_is_not_positive(
   require scale > 0 and first_weight >= 0 and second_weight >= 0 and first <= 0 and second <= 0
   claim blend <= 0
 }
+
+// A barrier from this direction meets the corner at `index`, and no other.
+spec fn outward_at(footprint: Footprint, index: Int) -> Direction {
+  require 0 <= index < footprint.corners.size
+  claim every corner in footprint.corners {
+    corner == footprint.corners[index]
+      or result.reach(corner) < result.reach(footprint.corners[index])
+  }
+
+  corners = footprint.corners
+  previous = if index == 0 { corners.size - 1 } else { index - 1 }
+  (before, after) = (corners[previous], corner_after(footprint, index))
+  outward = Direction { x: after.y - before.y, y: before.x - after.x }
+  prove every peg: Peg {
+    outward.reach(peg)
+      == outward.reach(corners[index])
+        - side(before, corners[index], peg)
+        - side(corners[index], after, peg)
+  }
+
+  prove every corner in corners {
+    side(before, corners[index], corner) >= 0 and side(corners[index], after, corner) >= 0
+  }
+
+  outward
+}
