@@ -60,5 +60,8 @@ pub fn direction_of(bearing: Bearing) -> Direction {
 }
 
 pub fn cost_of(bearing: Bearing) -> Int {
+  claim result == 1 or result == 3
+  claim (result == 1) == any notch in notches { notch.bearing == bearing }
+
   if notches.any(notch => notch.bearing == bearing) { 1 } else { odd_angle_cost }
 }

@@ -13,15 +13,28 @@ pub type Survey {
 }
   claim explains(@house, @touches)
   claim 0 <= @spent <= @allowance
+  // No touch is free, and none costs more than three.
+  claim @touches.size <= @spent <= 3 * @touches.size
 
 pub type Refusal = already_made | too_few_left
 
-pub fn Survey.new(house: Footprint, allowance: Size) -> Survey { Survey { house, allowance } }
+pub fn Survey.new(house: Footprint, allowance: Size) -> Survey {
+  claim result.house == house and result.allowance == allowance
+  claim result.spent == 0 and result.touches.is_empty()
+
+  Survey { house, allowance }
+}
 
 pub fn Survey.touches_left(self) -> Int { @allowance - @spent }
 
 // Says why the barrier can't be slid in from this bearing, or none if it can.
 pub fn Survey.refusal(self, bearing: Bearing) -> Refusal? {
+  spec is_repeat = any touch in @touches { touch.direction == direction_of(bearing) }
+  claim (result == :already_made) == is_repeat
+
+  // A new touch that can be paid for is never refused.
+  claim (result is none) == (not is_repeat and @spent + cost_of(bearing) <= @allowance)
+
   direction = direction_of(bearing)
   if @touches.any(touch => touch.direction == direction) { return :already_made }
   if cost_of(bearing) > @touches_left() { return :too_few_left }
@@ -32,7 +45,7 @@ pub fn Survey.refusal(self, bearing: Bearing) -> Refusal? {
 pub fn Survey.touch_from(edit self, bearing: Bearing) -> Bool {
   claim result == (old @refusal(bearing) is none)
   claim if not result { identical(self, old self) }
-  claim @house == old @house
+  claim @house == old @house and @allowance == old @allowance
   claim if result {
     @touches == old @touches + [slide_barrier(@house, direction_of(bearing))]
       and @spent == old @spent + cost_of(bearing)

@@ -15,6 +15,21 @@ test "a touch that's repeated or can't be paid for is refused" {
   expect survey.refusal(270) == :too_few_left
 }
 
+test "any bearing can be the first touch, and the last of the allowance can be spent" {
+  bearing = each(0..360)
+  cost = if notches.any(notch => notch.bearing == bearing) { 1 } else { 3 }
+  expect Survey(cottage(), cost - 1).refusal(bearing) == :too_few_left
+
+  var survey = Survey(cottage(), cost)
+  expect survey.touch_from(bearing) and survey.touches_left() == 0
+}
+
+test "no two bearings count as the same touch" {
+  var survey = Survey(cottage(), 32 + 328 * 3)
+  for bearing in 0..360 { expect survey.touch_from(bearing) }
+  expect survey.touches.size == 360 and survey.touches_left() == 0
+}
+
 test "proving every corner isn't enough, while another could hide behind a wall" {
   var survey = Survey(cottage(), 20)
   for bearing in [44, 134, 224, 314, 0, 90, 180] { expect survey.touch_from(bearing) }
