@@ -1,5 +1,5 @@
 import test_tabs { css, open_tab, wait }
-import ./player { advice, draw_and_load, drive_lengthways, measure_shed, push_from, shed }
+import ./player { advice, draw_and_load, drive_lengthways, figures, measure_shed, push_from, shed }
 
 with test_tabs
 
@@ -30,6 +30,17 @@ test "a drawing that's a little wrong can get through, but isn't exact" {
   // Both are turned about the drawing's middle, which is (0, -0.75).
   expect tab.attribute(css(".drawn"), "points") == "-2.25,2 -2.25,-2 0.75,-2 3.75,2"
   expect tab.attribute(css(".house"), "points") == "-2.25,2 -2.25,-2 0.75,-2 4.75,2"
+}
+
+test "a right drawing isn't exact while one of its corners has no flag" {
+  tab = open_tab("/")
+  push_from(tab, [(8, 0), (0, -8), (6, -6), (-8, 0), (-6, -6), (0, 8)])
+  expect figures(tab) == ["6 of 13", "9", "2"]
+  push_from(tab, [(-6, 6)])
+  expect figures(tab) == ["7 of 13", "9", "3"]
+  draw_and_load(tab, shed)
+  drive_lengthways(tab)
+  expect tab.texts(css(".earned")) == ["Delivered in one piece", "Measured within par"]
 }
 
 test "the house stays hidden until the trip, which plays out by itself" {

@@ -3,6 +3,7 @@
 import ../geometry/point { Point }
 import ../geometry/pose { Pose }
 import ../rules/footprint { Footprint }
+import ../rules/grid { Peg }
 import ../rules/jobs { Job }
 import ../rules/survey { Survey }
 import ./placement { Placement, load_of }
@@ -20,6 +21,27 @@ pub data Attempt { survey: Survey, drawing: Footprint, placement: Placement, has
 pub data Trip { pose: Pose, house: List<Point>, crash: Snag?, stars: List<Star> }
 
 pub fn make_trip(job: Job, street: Street, attempt: Attempt) -> Trip {
+  // It's the real house that travels, and that's tried against the street.
+  claim identical(result.house, load_of(job.house, result.pose))
+  claim (result.crash is none) == street.snags(result.house).is_empty()
+  claim if result.crash is some(crash) {
+    every snag in street.snags(result.house) { crash.step <= snag.step }
+  }
+
+  spec has_arrived = result.crash is none
+  spec is_first_try = has_arrived and not attempt.has_seen_house
+  claim result.stars.has(:delivered) == has_arrived
+  claim result.stars.has(:thrifty) == (is_first_try and attempt.survey.spent <= job.par)
+  claim result.stars.has(:exact)
+    == (is_first_try and every peg: Peg {
+      spec is_corner = job.house.corners.has(peg)
+      attempt.survey.proved().has(peg) == is_corner
+        and attempt.drawing.corners.has(peg) == is_corner
+    })
+
+  // It's the number of stars that's saved, so none may be counted twice.
+  claim result.stars.size <= if is_first_try { 3 } else if has_arrived { 1 } else { 0 }
+
   pose = attempt.placement.pose_for(attempt.drawing)
   house = load_of(job.house, pose)
   crash = street.snags(house).first()
