@@ -1,6 +1,7 @@
 import icons { Icon }
 import widgets/tabs
 import ./game { Stage }
+import ./rules/assignment { Assignment }
 import ./views/draw { DrawPanel, DrawScene }
 import ./views/help { Help }
 import ./views/job_board { JobBoard }
@@ -10,6 +11,9 @@ import ./views/measure { MeasureScene }
 import ./views/measure_panel { MeasurePanel }
 import ./views/move { MoveScene }
 import ./views/move_panel { MovePanel }
+
+// Only the start of a job makes a fresh survey, so nothing else can let the wrapper out again.
+claim never uses Assignment.new except [game.resume, game.start]
 
 // On a phone, the button for the next stage is well below the picture.
 task show_each_stage {

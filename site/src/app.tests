@@ -1,5 +1,5 @@
 import test_tabs { css, open_tab }
-import ./player { draw_and_load, drive_lengthways, figures, shed }
+import ./player { draw_and_load, drive_lengthways, figures, push_from, shed }
 
 with test_tabs
 
@@ -18,6 +18,41 @@ test "the next job starts clean, and stars outlast a reload" {
   tab.click("Jobs")
   expect tab.count(css(".job")) == 6 and tab.count(css(".lit")) == 2
   expect tab.attribute(css(".job:first-child .stars"), "aria-label") == "2 stars"
+}
+
+type Way = from_the_board | after_a_delivery | after_a_reload
+
+// The second house has corners at (-4, 4), (0, -4) and (4, 0).
+test "however a job is started, its own house is measured and moved" {
+  set_time_limit(2m)
+  way = each(Way.from_the_board, Way.after_a_delivery, Way.after_a_reload)
+  tab = open_tab("/")
+  if way == :after_a_delivery {
+    draw_and_load(tab, shed)
+    drive_lengthways(tab)
+    tab.click("Take the next job")
+  } else {
+    tab.click("Jobs")
+    tab.click(css(".job:nth-child(2)"))
+    if way == :after_a_reload { tab.reload() }
+  }
+
+  push_from(tab, [(8, 0), (0, -8), (6, -6)])
+  for (degrees, distance) in [(0, "4"), (-90, "4"), (-45, "2.828")] {
+    expect tab.attribute(css(".chalk[transform='rotate({degrees})']"), "d") == "M{distance} -8v16"
+  }
+
+  draw_and_load(tab, [(-4, 4), (0, -4), (4, 0)])
+  for (slider, amount) in [("Turn", "63"), ("Forward", "0.9"), ("Sideways", "-0.9")] {
+    tab.type(slider, amount)
+  }
+
+  tab.click("Drive off")
+  tab.click("Skip to the end")
+  expect tab.attribute(css(".house"), "points") == "-4.48,-2.648 4.464,-2.716 2.716,2.664"
+  expect tab.is_visible("The Flatiron Bakery has arrived. You used 3 touches, and par is 9.")
+  tab.click("Jobs")
+  expect tab.count(css(".job:nth-child(2) .lit")) == 2
 }
 
 test "a trip that's abandoned earns nothing, and a crash isn't held against a fresh start" {

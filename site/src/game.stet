@@ -1,12 +1,12 @@
 // The job in hand, and how far the player has got with it.
 import storage
 import ./geometry/point { Point }
+import ./rules/assignment { Assignment }
 import ./rules/compass { Bearing }
 import ./rules/footprint { Footprint }
 import ./rules/grid { Peg }
 import ./rules/jobs { JobNumber, job_numbered }
 import ./rules/progress { Progress }
-import ./rules/survey { Survey }
 import ./street/placement { Placement, load_of }
 import ./street/planner { street_for }
 import ./street/street { Snag }
@@ -22,10 +22,11 @@ pub table Stage | label: Str {
 live saved = storage.slot("progress", Progress {})
 pub live progress = @saved.value
 
-pub var job = job_numbered(@progress.current)
+var assignment = resume(@progress)
+pub live job = @assignment.job
 pub var stage = Stage.measure
 
-pub var survey = Survey(@job.house, @job.allowance())
+pub live survey = @assignment.survey
 pub live possible = @survey.possible()
 pub live proved = @survey.proved()
 
@@ -50,6 +51,9 @@ pub live expected_snag: Snag? = if @drawing is none {
 pub var trip: Trip? = none
 pub var has_seen_house = false
 
+// The page opens at the beginning of the job that was last in hand.
+fn resume(progress: Progress) -> Assignment { Assignment(job_numbered(progress.current)) }
+
 pub fn can_go_to(next: Stage) -> Bool {
   match next {
     :measure | :draw => @trip is none and not @has_seen_house
@@ -63,7 +67,7 @@ pub fn go_to(next: Stage) {
 }
 
 pub fn touch_from(bearing: Bearing) -> Bool {
-  if not @survey.touch_from(bearing) { return false }
+  if not @assignment.touch_from(bearing) { return false }
 
   // The barrier knocks out any pin that it sweeps over.
   @pins = @pins.filter(pin => @possible.has(pin))
@@ -85,13 +89,13 @@ pub fn set_placement(wanted: Placement) { @placement = wanted.settled() }
 pub fn set_off() {
   drawn = @drawing else return
   attempt = Attempt {
-    survey: @survey,
+    assignment: @assignment,
     drawing: drawn,
     placement: @placement,
     has_seen_house: @has_seen_house,
   }
 
-  @trip = make_trip(@job, @street, attempt)
+  @trip = make_trip(@street, attempt)
   @stage = :move
 }
 
@@ -110,9 +114,8 @@ pub fn keep_stars() {
 }
 
 pub fn start(number: JobNumber) {
-  @job = job_numbered(number)
+  @assignment = Assignment(job_numbered(number))
   @stage = :measure
-  @survey = Survey(@job.house, @job.allowance())
   @pins = []
   @placement = Placement {}
   @trip = none

@@ -6,7 +6,7 @@ import ./survey { Survey }
 import ./touch { Direction }
 
 // The touches that he needs to find the whole house, or none if the notches can't find it.
-pub fn par_for(house: Footprint) -> Int? {
+pub fn par_for(house: Footprint) -> Size? {
   var survey = Survey(house, notches.size)
   while not survey.is_complete() {
     possible = survey.possible()

@@ -6,7 +6,7 @@ import ./grid { all_pegs, pegs_at }
 
 pub type JobNumber = Int where it >= 1
 
-pub data Job { number: JobNumber, name: Text, street: Text, house: Footprint, par: Int }
+pub data Job { number: JobNumber, name: Text, street: Text, house: Footprint, par: Size }
 
 const spare_touches = 4
 

@@ -25,6 +25,9 @@ pub fn Survey.new(house: Footprint, allowance: Size) -> Survey {
   Survey { house, allowance }
 }
 
+// Claims can name the house, but code that's handed a survey can't read it.
+pub spec fn Survey.measured_house(self) -> Footprint { @house }
+
 pub fn Survey.touches_left(self) -> Int { @allowance - @spent }
 
 // Says why the barrier can't be slid in from this bearing, or none if it can.

@@ -2,10 +2,9 @@
 // travels.
 import ../geometry/point { Point }
 import ../geometry/pose { Pose }
+import ../rules/assignment { Assignment }
 import ../rules/footprint { Footprint }
 import ../rules/grid { Peg }
-import ../rules/jobs { Job }
-import ../rules/survey { Survey }
 import ./placement { Placement, load_of }
 import ./street { Snag, Street }
 
@@ -16,13 +15,21 @@ pub table Star | goal: Str {
 }
 
 // Once a crash has shown the house, the measuring can earn nothing more.
-pub data Attempt { survey: Survey, drawing: Footprint, placement: Placement, has_seen_house: Bool }
+pub data Attempt {
+  assignment: Assignment,
+  drawing: Footprint,
+  placement: Placement,
+  has_seen_house: Bool,
+}
 
 pub data Trip { pose: Pose, house: List<Point>, crash: Snag?, stars: List<Star> }
 
-pub fn make_trip(job: Job, street: Street, attempt: Attempt) -> Trip {
-  // It's the real house that travels, and that's tried against the street.
-  claim identical(result.house, load_of(job.house, result.pose))
+pub fn make_trip(street: Street, attempt: Attempt) -> Trip {
+  spec survey = attempt.assignment.survey
+  spec par = attempt.assignment.job.par
+
+  // The house that was measured is the one that travels, and that's tried against the street.
+  claim identical(result.house, load_of(survey.measured_house(), result.pose))
   claim (result.crash is none) == street.snags(result.house).is_empty()
   claim if result.crash is some(crash) {
     every snag in street.snags(result.house) { crash.step <= snag.step }
@@ -31,30 +38,30 @@ pub fn make_trip(job: Job, street: Street, attempt: Attempt) -> Trip {
   spec has_arrived = result.crash is none
   spec is_first_try = has_arrived and not attempt.has_seen_house
   claim result.stars.has(:delivered) == has_arrived
-  claim result.stars.has(:thrifty) == (is_first_try and attempt.survey.spent <= job.par)
+  claim result.stars.has(:thrifty) == (is_first_try and survey.spent <= par)
   claim result.stars.has(:exact)
     == (is_first_try and every peg: Peg {
-      spec is_corner = job.house.corners.has(peg)
-      attempt.survey.proved().has(peg) == is_corner
-        and attempt.drawing.corners.has(peg) == is_corner
+      spec is_corner = survey.measured_house().corners.has(peg)
+      survey.proved().has(peg) == is_corner and attempt.drawing.corners.has(peg) == is_corner
     })
 
   // It's the number of stars that's saved, so none may be counted twice.
   claim result.stars.size <= if is_first_try { 3 } else if has_arrived { 1 } else { 0 }
 
   pose = attempt.placement.pose_for(attempt.drawing)
-  house = load_of(job.house, pose)
+  house = load_of(attempt.assignment.job.house, pose)
   crash = street.snags(house).first()
-  stars = Star.all.filter(star => crash is none and is_earned(star, job, attempt))
+  stars = Star.all.filter(star => crash is none and is_earned(star, attempt))
   Trip { pose, house, crash, stars }
 }
 
-fn is_earned(star: Star, job: Job, attempt: Attempt) -> Bool {
+fn is_earned(star: Star, attempt: Attempt) -> Bool {
   if attempt.has_seen_house { return star == :delivered }
+  (job, survey) = (attempt.assignment.job, attempt.assignment.survey)
   match star {
     :delivered => true
     :exact => job.house.has_same_corners(attempt.drawing.corners)
-      and job.house.has_same_corners(attempt.survey.proved())
-    :thrifty => attempt.survey.spent <= job.par
+      and job.house.has_same_corners(survey.proved())
+    :thrifty => survey.spent <= job.par
   }
 }
