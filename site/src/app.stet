@@ -2,6 +2,8 @@ import icons { Icon }
 import widgets/tabs
 import ./game { Stage }
 import ./rules/assignment { Assignment }
+import ./rules/jobs { Job }
+import ./street/planner { street_for }
 import ./views/draw { DrawPanel, DrawScene }
 import ./views/help { Help }
 import ./views/job_board { JobBoard }
@@ -14,6 +16,10 @@ import ./views/move_panel { MovePanel }
 
 // Only the start of a job makes a fresh survey, so nothing else can let the wrapper out again.
 claim never uses Assignment.new except [game.resume, game.start]
+
+// The house stays hidden until the trip. Before that, it's only read to start a survey of it and to
+// lay out its street.
+claim never uses Job.hidden_house except [Assignment.new, street_for, game.set_off, game.back_up]
 
 // On a phone, the button for the next stage is well below the picture.
 task show_each_stage {

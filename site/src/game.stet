@@ -101,8 +101,9 @@ pub fn set_off() {
 
 // Returns to the trailer after a crash, with the true footprint in place of the drawing.
 pub fn back_up() {
+  if @trip?.crash is none { return }
   @has_seen_house = true
-  @pins = @job.house.corners
+  @pins = @job.hidden_house().corners
   @trip = none
   @stage = :load
 }

@@ -43,6 +43,23 @@ test "a right drawing isn't exact while one of its corners has no flag" {
   expect tab.texts(css(".earned")) == ["Delivered in one piece", "Measured within par"]
 }
 
+test "the trailer and the map show the drawing, and no other outline" {
+  tab = open_tab("/")
+  draw_and_load(tab, [(0, 0), (6, 0), (0, 3)])
+  drawn = "[points='-2,-1 4,-1 -2,2']"
+  expect tab.count(css(".map polygon")) == 1 and tab.count(css(".map .fitting{drawn}")) == 1
+
+  // Its other two polygons are the white space, and a mask of that.
+  expect tab.count(css(".deck polygon")) == 4 and tab.count(css(".deck polygon{drawn}")) == 2
+  clear = tab.attribute(css(".clear"), "points") else ""
+  expect tab.count(css(".deck polygon[points='{clear}']")) == 2
+
+  tab.type("Turn", "90")
+  turned = "[points='1,-2 1,4 -2,-2']"
+  expect tab.count(css(".map polygon")) == 2 and tab.count(css(".map polygon{turned}")) == 2
+  expect tab.count(css(".ghost{turned}")) == 1
+}
+
 test "the house stays hidden until the trip, which plays out by itself" {
   tab = open_tab("/")
   tab.set_frame_rate(4)

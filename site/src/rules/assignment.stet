@@ -4,7 +4,7 @@ import ./jobs { Job }
 import ./survey { Survey }
 
 pub type Assignment { pub readonly job: Job, pub readonly survey: Survey }
-  claim @survey.measured_house() == @job.house
+  claim @survey.measured_house() == @job.hidden_house()
   claim @survey.allowance == @job.allowance()
   // Whatever is done to it, it's the same job, and the possible outline doesn't grow.
   claim every method {
@@ -16,7 +16,7 @@ pub type Assignment { pub readonly job: Job, pub readonly survey: Survey }
 pub fn Assignment.new(job: Job) -> Assignment {
   claim result.job == job and result.survey.touches.is_empty()
 
-  Assignment { job, survey: Survey(job.house, job.allowance()) }
+  Assignment { job, survey: Survey(job.hidden_house(), job.allowance()) }
 }
 
 // Returns false, and costs nothing, if the touch is refused.

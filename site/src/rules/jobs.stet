@@ -6,7 +6,13 @@ import ./grid { all_pegs, pegs_at }
 
 pub type JobNumber = Int where it >= 1
 
-pub data Job { number: JobNumber, name: Text, street: Text, house: Footprint, par: Size }
+pub type Job {
+  pub readonly number: JobNumber,
+  pub readonly name: Text,
+  pub readonly street: Text,
+  pub readonly par: Size,
+  house: Footprint,
+}
 
 const spare_touches = 4
 
@@ -30,6 +36,9 @@ const owners: List<Text> = [
 ]
 
 const buildings: List<Text> = ["Cabin", "Hideaway", "Library", "Lodge", "Studio", "Villa"]
+
+// This is the only way to read the house, and a claim in app.stet says who may.
+pub fn Job.hidden_house(self) -> read Footprint { @house }
 
 pub fn Job.allowance(self) -> Int { @par + spare_touches }
 

@@ -16,7 +16,8 @@ const bends = 4
 pub fn street_for(job: Job) -> Street {
   var rng = random.new(job.number)
   route = crooked_route(edit rng)
-  load = load_of(job.house, narrowest_placement(job.house).pose_for(job.house))
+  house = job.hidden_house()
+  load = load_of(house, narrowest_placement(house).pose_for(house))
   margin = max(0.35, 0.75 - 0.07 * F64(job.number))
 
   var obstacles = List<Obstacle>()

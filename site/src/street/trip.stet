@@ -49,7 +49,7 @@ pub fn make_trip(street: Street, attempt: Attempt) -> Trip {
   claim result.stars.size <= if is_first_try { 3 } else if has_arrived { 1 } else { 0 }
 
   pose = attempt.placement.pose_for(attempt.drawing)
-  house = load_of(attempt.assignment.job.house, pose)
+  house = load_of(attempt.assignment.job.hidden_house(), pose)
   crash = street.snags(house).first()
   stars = Star.all.filter(star => crash is none and is_earned(star, attempt))
   Trip { pose, house, crash, stars }
@@ -60,8 +60,8 @@ fn is_earned(star: Star, attempt: Attempt) -> Bool {
   (job, survey) = (attempt.assignment.job, attempt.assignment.survey)
   match star {
     :delivered => true
-    :exact => job.house.has_same_corners(attempt.drawing.corners)
-      and job.house.has_same_corners(survey.proved())
+    :exact => job.hidden_house().has_same_corners(attempt.drawing.corners)
+      and job.hidden_house().has_same_corners(survey.proved())
     :thrifty => survey.spent <= job.par
   }
 }
