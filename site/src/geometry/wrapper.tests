@@ -2,23 +2,9 @@ import ../rules/compass { Bearing, nearest_notch }
 import ../rules/footprint { Footprint }
 import ../rules/grid { Peg, all_pegs }
 import ../rules/survey { Survey }
+import ./outlines { holds }
 import ./point { point_of }
-import ./polygon { area, edges }
-
-// The hem has ripples, so this counts the edges that cross a ray to the east.
-fn holds(outline: [Point], place: Point) -> Bool {
-  var is_inside = false
-  for (from, to) in edges(outline) {
-    (back, ahead) = (from.minus(place), to.minus(place))
-    if back.cross(ahead).abs() < 1e-9 and back.dot(ahead) < 1e-9 { return true }
-    if (back.y > 0.0) != (ahead.y > 0.0)
-        and back.toward(ahead, back.y / (back.y - ahead.y)).x > 0.0 {
-      is_inside = not is_inside
-    }
-  }
-
-  is_inside
-}
+import ./polygon { area }
 
 test "the drawn wrapper holds just the possible pegs, and never grows" (
   pegs: List<Peg>,
@@ -33,5 +19,5 @@ test "the drawn wrapper holds just the possible pegs, and never grows" (
     outline = pressed
   }
 
-  expect all_pegs().filter(peg => holds(outline, point_of(peg))) == survey.possible()
+  expect all_pegs().filter(peg => holds(outline, point_of(peg), 1e-9)) == survey.possible()
 }
