@@ -42,6 +42,13 @@ pub fn Job.hidden_house(self) -> read Footprint { @house }
 
 pub fn Job.allowance(self) -> Int { @par + spare_touches }
 
+// Returns none after the largest number that there is.
+pub fn job_after(number: JobNumber) -> JobNumber? {
+  claim if result is some(next) { next == number + 1 } else { number == Int.max_value() }
+
+  if number == Int.max_value() { none } else { number + 1 }
+}
+
 pub fn name_of(number: JobNumber) -> Text {
   if landmarks.get(number - 1) is some((name, _)) { return name }
   "The {owners[number % owners.size]}’s {buildings[number % buildings.size]}"

@@ -1,6 +1,8 @@
 // What's remembered between visits.
 import json { Json }
-import ./jobs { JobNumber, landmark_count }
+import ./jobs { JobNumber, job_after, landmark_count }
+
+const most_stars = 3
 
 pub data Delivery { job: JobNumber, stars: Size }
 Delivery is Json
@@ -8,21 +10,50 @@ Delivery is Json
 pub data Progress { current: JobNumber = 1, deliveries: List<Delivery> = [] }
 Progress is Json
 
+// Saved progress may have been edited by hand, so what no trip could have earned is passed over.
+fn Delivery.is_possible(self) -> Bool { 1 <= @stars <= most_stars }
+
 pub fn Progress.best(self, job: JobNumber) -> Int {
-  @deliveries.filter(delivery => delivery.job == job).map(delivery => delivery.stars).max() else 0
+  claim never panics
+  claim 0 <= result <= most_stars
+  claim result == 0 or any won in @deliveries { won.job == job and won.stars == result }
+  claim every won in @deliveries {
+    if won.job == job and won.stars <= most_stars { won.stars <= result }
+  }
+
+  wins = @deliveries.filter(delivery => delivery.job == job and delivery.is_possible())
+  wins.map(delivery => delivery.stars).max() else 0
 }
 
 pub fn Progress.record(edit self, job: JobNumber, stars: Size) {
+  require stars <= most_stars
+  claim @best(job) == max(old @best(job), stars)
+  claim every other: JobNumber { other == job or @best(other) == (old self).best(other) }
+  claim @current == old @current
+
   if stars > @best(job) { @deliveries.push(Delivery { job, stars }) }
 }
 
 // The landmarks are always on offer, and each delivery brings in the job after it.
 pub fn Progress.jobs_on_offer(self) -> List<JobNumber> {
-  var offered = List<JobNumber>()
-  for number in 1..=landmark_count { offered.push(number) }
+  claim never panics
+  claim every number: JobNumber {
+    result.has(number)
+      == (number <= landmark_count
+        or any won in @deliveries { won.job == number - 1 and 1 <= won.stars <= most_stars })
+  }
 
+  // Each is listed once, in order.
+  claim every i in 1..result.size { result[i - 1] < result[i] }
+
+  var offered: List<JobNumber> = List.filled_by(landmark_count, i => i + 1)
   for delivery in @deliveries {
-    if not offered.has(delivery.job + 1) { offered.push(delivery.job + 1) }
+    invariant every j in 0..offered.size {
+      every i in 0..j { offered[i] != offered[j] }
+    }
+
+    next = job_after(delivery.job) else continue
+    if delivery.is_possible() and not offered.has(next) { offered.push(next) }
   }
 
   offered.sorted()

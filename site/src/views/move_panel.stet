@@ -2,6 +2,7 @@
 import icons { Icon }
 import ../drive
 import ../game
+import ../rules/jobs { job_after }
 import ../street/street { Snag }
 import ../street/trip { Star, Trip }
 
@@ -50,6 +51,8 @@ view Delivery(stars: List<Star>) {
   if game.has_seen_house {
     <p class="muted">"After a crash, only the delivery counts."</p>
   }
-  <button class="primary" on.click={game.start(game.job.number + 1)}>"Take the next job"</button>
+  if job_after(game.job.number) is some(next) {
+    <button class="primary" on.click={game.start(next)}>"Take the next job"</button>
+  }
   <button on.click={game.start(game.job.number)}>"Do this one again"</button>
 }
