@@ -31,6 +31,14 @@ test "pegs that a drawing leaves out are circled" {
   expect advice(tab) == "The whole house is certain to be inside your string."
 }
 
+test "one peg left out is enough to withhold the promise" {
+  tab = open_tab("/")
+  measure_shed(tab)
+  tab.click("Draw")
+  pin(tab, [(-2, -3), (2, -3), (2, 0), (-1, 3), (-2, 3)])
+  expect advice(tab) == "Your string leaves out 1 circled peg where the house could have a corner."
+}
+
 test "a later touch knocks out the pins that it rules out" {
   tab = open_tab("/")
   tab.click("Draw")

@@ -4,20 +4,22 @@ import test_tabs { BrowserTab, css, open_blank_tab, wait }
 import ./geometry/outlines { holds }
 import ./geometry/point { Point, point_of }
 import ./geometry/polygon { middle_of }
-import ./player { figures, pin }
+import ./player { advice, figures, pin }
 import ./rules/compass { Bearing, direction_of, notches }
+import ./rules/foreman { foremans_survey }
 import ./rules/grid { Peg, all_pegs }
-import ./rules/jobs { job_numbered }
+import ./rules/jobs { Job, job_numbered }
+import ./street/placement { narrowest_placement }
 
 with test_tabs
 
 // The page rounds to a thousandth of a square.
 const slack = 0.002
 
-data Model { corners: List<Peg>, allowance: Int, spent: Int = 0, pushes: List<Bearing> = [] }
+data Model { corners: List<Peg>, par: Int, spent: Int = 0, pushes: List<Bearing> = [] }
 
 fn Model.push(edit self, bearing: Bearing, cost: Int) {
-  if @pushes.has(bearing) or @spent + cost > @allowance { return }
+  if @pushes.has(bearing) or @spent + cost > @par + 4 { return }
   @pushes.push(bearing)
   @spent += cost
 }
@@ -31,6 +33,10 @@ fn Model.overshoot(self, bearing: Bearing, place: Point) -> F64 {
   (gaps.min() else panic("it has corners")) / outward.length()
 }
 
+fn Model.meets(self, bearing: Bearing, peg: Peg) -> Bool {
+  @overshoot(bearing, point_of(peg)) == 0.0
+}
+
 fn Model.possible(self) -> List<Peg> {
   all_pegs().filter(peg => @pushes.all(bearing => @overshoot(bearing, point_of(peg)) <= 0.0))
 }
@@ -38,8 +44,21 @@ fn Model.possible(self) -> List<Peg> {
 fn Model.proved(self) -> List<Peg> {
   possible = @possible()
   @corners.filter(corner => @pushes.any(bearing => {
-    possible.filter(peg => @overshoot(bearing, point_of(peg)) == 0.0) == [corner]
+    possible.filter(peg => @meets(bearing, peg)) == [corner]
   }))
+}
+
+fn Model.outside(self, string: [Peg]) -> List<Peg> {
+  @possible().filter(peg => not holds(string.map(point_of), point_of(peg), 1e-9))
+}
+
+// The player pins three real corners, since no barrier can knock those out.
+fn Model.pins(self) -> List<Peg> { @corners[..3] }
+
+fn number_in(attribute: Text?, opening: u8, closing: u8) -> F64 {
+  text = attribute else panic("it has no such attribute")
+  (_, some(rest)) = text.bytes.cut(opening) else panic("it has no number")
+  rest.cut(closing).0.utf8_lossy().to_float() else panic("it isn't a number")
 }
 
 fn outline(tab: BrowserTab, selector: Str) -> List<Point> {
@@ -68,9 +87,41 @@ fn expect_wrapper(wrapper: [Point], model: Model) {
 
 fn expect_yard(tab: BrowserTab, model: Model) {
   expect_wrapper(outline(tab, ".wrapper"), model)
-  expect_just(tab, ".peg", model.possible().map(peg => "[cx='{peg.x}'][cy='{peg.y}']"))
-  flags = model.proved().map(peg => "[transform='translate({peg.x} {peg.y})']")
-  expect_just(tab, ".proved", flags)
+  (possible, proved) = (model.possible(), model.proved())
+  ringed = possible.filter(peg => model.pushes.any(bearing => model.meets(bearing, peg)))
+  expect_just(tab, ".peg", possible.map(peg => "[cx='{peg.x}'][cy='{peg.y}']"))
+  expect_just(tab, ".peg.touched", ringed.map(peg => "[cx='{peg.x}'][cy='{peg.y}']"))
+  expect_just(tab, ".proved", proved.map(peg => "[transform='translate({peg.x} {peg.y})']"))
+
+  expect tab.count(css(".certain")) == if proved.size >= 3 { 1 } else { 0 }
+  if proved.size >= 3 {
+    certain = outline(tab, ".certain")
+    expect certain.size == proved.size and proved.all(corner => certain.has(point_of(corner)))
+  }
+}
+
+fn expect_measure_stage(tab: BrowserTab, model: Model) {
+  expect_yard(tab, model)
+  expect figures(tab)
+    == ["{model.spent} of {model.par + 4}", "{model.par}", "{model.proved().size}"]
+  is_found = model.proved() == model.corners and model.outside(model.corners).is_empty()
+  expect advice(tab).starts_with("That’s the whole house") == is_found
+
+  // The latest chalk line is upright, at some distance east of the middle, and is then turned.
+  bearing = model.pushes.last() else return
+  distance = number_in(tab.attribute(css(".chalk:last-child"), "d"), 'M', ' ')
+  degrees = number_in(tab.attribute(css(".chalk:last-child"), "transform"), '(', ')')
+  for along in [-8.0, 8.0] {
+    expect model.overshoot(bearing, Point(distance, along).turned(degrees)).abs() <= slack
+  }
+}
+
+fn expect_draw_stage(tab: BrowserTab, model: Model) {
+  expect_yard(tab, model)
+  expect_just(tab, ".spot[aria-label^=Proved]", model.proved().map(peg => "#peg_{peg.x}_{peg.y}"))
+  left_out = model.outside(model.pins())
+  expect_just(tab, ".spot:has(.left-out)", left_out.map(peg => "#peg_{peg.x}_{peg.y}"))
+  expect advice(tab).starts_with("The whole house is certain") == left_out.is_empty()
 }
 
 // Watches a barrier slide in, a frame at a time.
@@ -84,57 +135,90 @@ fn expect_wrapper_to_shrink(tab: BrowserTab, model: Model, take before: List<Poi
   }
 }
 
+fn start_job(tab: BrowserTab, job: Job) -> Model {
+  tab.store(:local, "progress", "\{\"current\":{job.number}}")
+  tab.visit("/")
+  tab.set_frame_rate(4)
+  model = Model { corners: job.hidden_house().corners, par: job.par }
+  tab.click("Draw")
+  pin(tab, model.pins().map(corner => (Int(corner.x), Int(corner.y))))
+  tab.click("Measure")
+  model
+}
+
+// Pushes from a notch, or from a degree short of it, and then goes round the stages.
+fn push_and_look(tab: BrowserTab, edit model: Model, notch: Bearing, is_odd: Bool) {
+  for _ in notches {
+    if tab.attribute(css(".yard"), "aria-valuenow") == "{notch}" { break }
+    tab.press_in(css(".yard"), "right")
+  }
+
+  if is_odd {
+    tab.click("Aim between the notches")
+    tab.click("Aim counterclockwise")
+    model.push((notch + 359) % 360, 3)
+  } else {
+    model.push(notch, 1)
+  }
+
+  before = outline(tab, ".wrapper")
+  tab.press_in(css(".yard"), "enter")
+  expect_wrapper_to_shrink(tab, model, before)
+  if is_odd { tab.click("Aim between the notches") }
+
+  tab.click("Load")
+  tab.click("Draw")
+  expect_draw_stage(tab, model)
+  tab.click("Load")
+  tab.click("Measure")
+  expect_measure_stage(tab, model)
+}
+
 // A game takes seconds, so there's one for each landmark and for two invented houses.
 test "the yard shows what the touches have found, at every stage of a job" {
   set_time_limit(2m)
   number = each(1..=8)
-  job = job_numbered(number)
-  var model = Model { corners: job.hidden_house().corners, allowance: job.par + 4 }
   tab = open_blank_tab()
-  tab.store(:local, "progress", "\{\"current\":{number}}")
-  tab.visit("/")
-  tab.set_frame_rate(4)
-
-  // No barrier can knock these pins out.
-  tab.click("Draw")
-  pin(tab, model.corners[..3].map(corner => (Int(corner.x), Int(corner.y))))
-  tab.click("Measure")
-
-  var rng = random.new(number), notch = 4
+  var model = start_job(tab, job_numbered(number)), rng = random.new(number)
   for _ in 0..8 {
-    (turns, is_odd) = (rng.below(32), rng.chance(0.25))
-    for _ in 0..turns { tab.press_in(css(".yard"), "right") }
-    notch = (notch + turns) % 32
-    if is_odd {
-      tab.click("Aim between the notches")
-      tab.click("Aim counterclockwise")
-      model.push((notches[notch].bearing + 359) % 360, 3)
-    } else {
-      model.push(notches[notch].bearing, 1)
-    }
-
-    before = outline(tab, ".wrapper")
-    tab.press_in(css(".yard"), "enter")
-    expect_wrapper_to_shrink(tab, model, before)
-    if is_odd { tab.click("Aim between the notches") }
-    expect_yard(tab, model)
-
-    tab.click("Load")
-    tab.click("Draw")
-    expect_yard(tab, model)
-    tab.click("Load")
-    tab.click("Measure")
-    expect_yard(tab, model)
-    expect figures(tab)
-      == ["{model.spent} of {model.allowance}", "{job.par}", "{model.proved().size}"]
+    push_and_look(tab, edit model, notches[rng.below(32)].bearing, rng.chance(0.25))
   }
 
   // The crane puts the middle of the drawing on the middle of the trailer.
   tab.click("Load")
   tab.click(css(".panel > button"))
-  middle = middle_of(model.corners[..3].map(point_of))
+  middle = middle_of(model.pins().map(point_of))
   expect_wrapper(outline(tab, ".unwrapping").map(place => place.plus(middle)), model)
   house = outline(tab, ".house").map(place => place.plus(middle))
   expect house.size == model.corners.size
   for i, corner in model.corners { expect house[i].distance_to(point_of(corner)) <= slack }
+}
+
+test "a player who pushes as the foreman does finds the whole house, and can earn three stars" {
+  set_time_limit(2m)
+  job = job_numbered(each(2, 5, 6, 7))
+  tab = open_blank_tab()
+  var model = start_job(tab, job)
+  for touch in (foremans_survey(job.hidden_house()) else panic("it has a par")).touches {
+    notch = notches.first_where(notch => notch.direction == touch.direction)
+    push_and_look(tab, edit model, notch?.bearing else panic("he keeps to the notches"), false)
+  }
+
+  expect model.spent == job.par and advice(tab).starts_with("That’s the whole house")
+  tab.click("Draw")
+  if tab.is_enabled("Pin the flags") { tab.click("Pin the flags") }
+  expect advice(tab) == "The whole house is certain to be inside your string."
+  tab.click("Load")
+  best = narrowest_placement(job.hidden_house())
+  for (slider, amount) in [
+    ("Turn", best.degrees),
+    ("Forward", best.forward),
+    ("Sideways", best.right),
+  ] {
+    tab.type(slider, "{amount}")
+  }
+
+  tab.click("Drive off")
+  tab.click("Skip to the end")
+  expect tab.count(css(".earned")) == 3
 }

@@ -6,7 +6,9 @@ import ./survey { Survey }
 import ./touch { Direction }
 
 // The touches that he needs to find the whole house, or none if the notches can't find it.
-pub fn par_for(house: Footprint) -> Size? {
+pub fn par_for(house: Footprint) -> Size? { (try foremans_survey(house)).spent }
+
+pub fn foremans_survey(house: Footprint) -> Survey? {
   var survey = Survey(house, notches.size)
   while not survey.is_complete() {
     possible = survey.possible()
@@ -16,7 +18,7 @@ pub fn par_for(house: Footprint) -> Size? {
     _ = survey.touch_from(best.bearing)
   }
 
-  survey.spent
+  survey
 }
 
 // The most pegs that a touch could rule out. Each row has a corner in it somewhere, so no barrier
