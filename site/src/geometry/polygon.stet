@@ -47,6 +47,16 @@ fn distance_from_edge(from: Point, to: Point, place: Point) -> F64 {
   place.distance_to(from.toward(to, share))
 }
 
+// Whether two polygons that have no dents share any point. If they don't, one of them has an edge
+// with all of the other outside it.
+pub fn overlaps(first: [Point], second: [Point]) -> Bool {
+  not has_edge_against(first, second) and not has_edge_against(second, first)
+}
+
+fn has_edge_against(polygon: [Point], other: [Point]) -> Bool {
+  edges(polygon).any(((from, to)) => other.all(place => to.minus(from).cross(place.minus(from)) < 0.0))
+}
+
 // The northwest and southeast corners of the box round some points.
 pub fn extent(places: [Point]) -> (Point, Point) {
   var least = places[0], most = places[0]

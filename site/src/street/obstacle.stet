@@ -1,6 +1,6 @@
 // The things along a street that a house can hit.
 import ../geometry/point { Point }
-import ../geometry/polygon { distance_outside }
+import ../geometry/polygon { distance_outside, overlaps }
 import ../geometry/pose { Pose }
 
 // Each is a square or a circle, which reaches `radius` from its middle to its side.
@@ -14,14 +14,15 @@ pub table Kind | noun: Str    | is_square: Bool | radius: F64 {
 
 pub data Obstacle { kind: Kind, pose: Pose }
 
-// Whether it's within `margin` of a polygon that has no dents. Two polygons first meet at a corner
-// of one of them, so only corners are tried.
+// Whether it's within `margin` of a polygon that has no dents. Two polygons that don't overlap
+// are closest at a corner of one of them.
 pub fn Obstacle.is_near(self, polygon: [Point], margin: F64) -> Bool {
   from_middle = distance_outside(polygon, @pose.at)
   if from_middle <= @kind.radius + margin { return true }
   if not @kind.is_square or from_middle > @farthest() + margin { return false }
   square = @corners()
-  square.any(corner => distance_outside(polygon, corner) <= margin)
+  overlaps(square, polygon)
+    or square.any(corner => distance_outside(polygon, corner) <= margin)
     or polygon.any(corner => distance_outside(square, corner) <= margin)
 }
 
