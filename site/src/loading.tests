@@ -1,5 +1,9 @@
 import test_tabs { BrowserTab, css, open_tab }
 import ./player { advice, draw_and_load, shed }
+import ./rules/jobs { job_numbered }
+import ./street/gauge { clear_space }
+import ./street/planner { street_for }
+import ./views/svg
 
 with test_tabs
 
@@ -32,6 +36,20 @@ test "the shed snags sideways, and clears lengthways" {
   expect advice(tab).starts_with("Your drawing would hit") and tab.count(css(".snag")) == 1
   tab.type("Turn", "-90")
   expect advice(tab).starts_with("Your drawing clears") and tab.count(css(".snag")) == 0
+}
+
+test "the white space and the map are those of the job's own street" {
+  street = street_for(job_numbered(3))
+  tab = open_tab("/")
+  tab.click("Jobs")
+  tab.click(css(".job:nth-child(3)"))
+  draw_and_load(tab, shed)
+  expect tab.attribute(css(".clear"), "points") == svg.points(clear_space(street))
+  expect tab.count(css(".map g.shadow")) == street.obstacles.size
+  for obstacle in street.obstacles {
+    placed = "{svg.transform(obstacle.pose)} scale({obstacle.kind.radius})"
+    expect tab.count(css(".map .{obstacle.kind.name}[transform='{placed}']")) == 1
+  }
 }
 
 test "dragging shifts the drawing as far as it may go, and the knob turns it" {

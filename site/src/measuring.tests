@@ -23,6 +23,12 @@ test "three touches trim the wrapper and prove a corner" {
   expect figures(tab) == ["3 of 13", "9", "1"] and tab.count(css(".pips .spent")) == 3
 }
 
+test "the dashed line is at the proved corner that the barrier would meet first" {
+  tab = open_tab("/")
+  push_from(tab, [(8, 0), (0, -8), (6, -6), (-8, 0), (-6, -6), (8, 0)])
+  expect figures(tab)[2] == "2" and tab.attribute(css(".backstop"), "d") == "M2 -6.5v13"
+}
+
 test "pushing twice from one side costs one touch" {
   tab = open_tab("/")
   push_from(tab, [(8, 0), (8, 0)])

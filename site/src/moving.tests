@@ -77,6 +77,16 @@ test "the house stays hidden until the trip, which plays out by itself" {
   expect tab.texts(css(".earned")) == ["Delivered in one piece", "Measured within par"]
 }
 
+test "a right drawing crashes just where the map said that it would" {
+  tab = open_tab("/")
+  tab.set_frame_rate(4)
+  draw_and_load(tab, shed)
+  foreseen = tab.attribute(css("polygon.ghost"), "transform")
+  tab.click("Drive off anyway")
+  wait(20s)
+  expect tab.is_visible("Crunch!") and tab.attribute(css(".cargo"), "transform") == foreseen
+}
+
 test "a drawing that's too small crashes the real house, and a second try earns one star" {
   tab = open_tab("/")
   draw_and_load(tab, [(0, 0), (1, 0), (0, 1)])

@@ -54,7 +54,8 @@ pub fn overlaps(first: [Point], second: [Point]) -> Bool {
 }
 
 fn has_edge_against(polygon: [Point], other: [Point]) -> Bool {
-  edges(polygon).any(((from, to)) => other.all(place => to.minus(from).cross(place.minus(from)) < 0.0))
+  edges(polygon)
+    .any(((from, to)) => other.all(place => to.minus(from).cross(place.minus(from)) < 0.0))
 }
 
 // The northwest and southeast corners of the box round some points.

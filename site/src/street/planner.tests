@@ -1,4 +1,6 @@
-import ../rules/jobs { job_numbered }
+import ../rules/footprint { Footprint }
+import ../rules/grid { Peg }
+import ../rules/jobs { JobNumber, job_numbered }
 import ./placement { Placement }
 
 test "each house gets down its street lengthways, but not sideways" {
@@ -10,4 +12,32 @@ test "each house gets down its street lengthways, but not sideways" {
   expect street.snags(load_of(house, good.pose_for(house))).is_empty()
   expect street.snags(load_of(house, sideways.pose_for(house))).first() is some(snag)
     and snag.step > 0
+}
+
+test "a house with any job number gets down its street" (number: JobNumber) {
+  set_time_limit(2m)
+  job = job_numbered(number)
+  house = job.hidden_house()
+  expect street_for(job)
+    .snags(load_of(house, narrowest_placement(house).pose_for(house)))
+    .is_empty()
+}
+
+type Landmark = Int where 1 <= it <= 6
+
+// A player who has been promised that the house is inside the string goes by the string alone.
+test "a house hits nothing that a drawing round it would miss" (
+  extra: [Peg; 2],
+  degrees: u8,
+  number: Landmark,
+) {
+  set_time_limit(2m)
+  job = job_numbered(number)
+  (house, street) = (job.hidden_house(), street_for(job))
+  drawing = Footprint.around(house.corners + extra) else panic("the house isn't flat")
+  pose = Placement { degrees: F64(degrees) }.pose_for(drawing)
+  foreseen = street.snags(load_of(drawing, pose))
+  for snag in street.snags(load_of(house, pose)) {
+    expect foreseen.any(other => other.obstacle == snag.obstacle and other.step <= snag.step)
+  }
 }
