@@ -36,6 +36,8 @@ proof fn sheltered_is_behind_wall(footprint: Footprint, wall: Int, peg: Peg) {
 
   spec (from, to) = (footprint.corners[wall], corner_after(footprint, wall))
   spec outward = Direction { x: to.y - from.y, y: from.x - to.x }
+
+  // The farther a peg is to the right of the wall, the later that barrier gets to it.
   prove every other: Peg {
     outward.reach(other) == outward.reach(from) - side(from, to, other)
   }
@@ -52,7 +54,6 @@ proof fn farthest_corner_shelters(footprint: Footprint, direction: Direction, pe
   spec farthest = corners.max_by(corner => direction.reach(corner)) else never
   spec index = corners.find(farthest) else never
   spec before = if index == 0 { corners.size - 1 } else { index - 1 }
-  prove corner_after(footprint, before) == farthest
   wedge_shelters(corners[before], farthest, corner_after(footprint, index), direction, peg)
 }
 
@@ -100,6 +101,8 @@ spec fn outward_at(footprint: Footprint, index: Int) -> Direction {
   previous = if index == 0 { corners.size - 1 } else { index - 1 }
   (before, after) = (corners[previous], corner_after(footprint, index))
   outward = Direction { x: after.y - before.y, y: before.x - after.x }
+
+  // It's the sum of the two walls' outward directions, and any other corner is behind one of them.
   prove every peg: Peg {
     outward.reach(peg)
       == outward.reach(corners[index])
