@@ -1,6 +1,7 @@
 import ../rules/compass { Bearing, nearest_notch }
 import ../rules/footprint { Footprint }
-import ../rules/grid { Peg, all_pegs }
+import ../rules/grid { Peg, all_pegs, pegs_at }
+import ../rules/jobs { job_numbered }
 import ../rules/survey { Survey }
 import ./outlines { holds }
 import ./point { point_of }
@@ -20,4 +21,12 @@ test "the drawn wrapper holds just the possible pegs, and never grows" (
   }
 
   expect all_pegs().filter(peg => holds(outline, point_of(peg), 1e-9)) == survey.possible()
+}
+
+test "a flag's line has no other grid point under the wrapper, where the corner could be instead" {
+  var survey = Survey(job_numbered(6).hidden_house(), 1)
+  expect survey.touch_from(236) and survey.proved() == pegs_at([(-5, 3)])
+
+  // The barrier's line goes on through (-3, 6).
+  expect not holds(pressed_wrapper(survey.touches.map(cut_of)), Point(-3.0, 6.0), 1e-9)
 }
