@@ -7,7 +7,18 @@ import ./outlines { holds }
 import ./point { point_of }
 import ./polygon { area }
 
-test "the drawn wrapper holds just the possible pegs, and never grows" (
+// These reach well past the lawn, row by row from the north, as the pegs are listed.
+fn grid_points_under(outline: [Point], slack: F64) -> List<Point> {
+  grid = List.filled_by(21 * 21, i => Point(F64(i % 21 - 10), F64(i / 21 - 10)))
+  grid.filter(place => holds(outline, place, slack))
+}
+
+// The proofs only consider corners on pegs, so the wrapper mustn't seem to hide any other point.
+test "the loose wrapper covers just the grid points that have pegs, and clears the others" {
+  expect grid_points_under(loose_wrapper, 0.1) == all_pegs().map(point_of)
+}
+
+test "the grid points under the drawn wrapper are just the possible pegs, and it never grows" (
   pegs: List<Peg>,
   aims: [(Bearing, Bool); 6],
 ) {
@@ -20,7 +31,7 @@ test "the drawn wrapper holds just the possible pegs, and never grows" (
     outline = pressed
   }
 
-  expect all_pegs().filter(peg => holds(outline, point_of(peg), 1e-9)) == survey.possible()
+  expect grid_points_under(outline, 1e-9) == survey.possible().map(point_of)
 }
 
 test "a flag's line has no other grid point under the wrapper, where the corner could be instead" {
