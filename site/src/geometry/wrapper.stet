@@ -16,11 +16,12 @@ pub fn cut_of(touch: Touch) -> Cut {
 
 pub const loose_wrapper: List<Point> = List.filled_by(120, i => hem_at(F64(i) * 3.0))
 
-// The hem ripples, but stays outside the farthest pegs, which are 6.4 from the middle.
+// The hem weaves outside the farthest pegs, such as (5, 4), but inside the nearest grid points that
+// have no peg, such as (6, 3) and (7, 0). No corner can be at those.
 fn hem_at(degrees: F64) -> Point {
   radians = degrees.to_radians()
-  ripple = 0.11 * (7.0 * radians).sin() + 0.08 * (12.0 * radians + 1.0).sin()
-  Point(6.85 + ripple, 0.0).turned(degrees)
+  ripple = 0.16 * (8.0 * radians).cos() + 0.06 * (5.0 * radians + 1.0).sin()
+  Point(6.62 + ripple, 0.0).turned(degrees)
 }
 
 pub fn pressed_wrapper(cuts: [Cut]) -> List<Point> {
