@@ -1,12 +1,100 @@
 // Touches are scarce, so only a press that's meant for the yard may spend one.
-import test_tabs { css, open_tab }
-import ./player { figures }
+import test_tabs { BrowserTab, css, open_tab, wait }
+import ./geometry/point { Point }
+import ./player { draw_and_load, drive_lengthways, figures, shed }
 
 with test_tabs
+
+type Pointer = mouse | finger
+
+// The place is in pixels from the window's corner, whatever happens to be there.
+fn press_at(tab: BrowserTab, pointer: Pointer, place: Point) {
+  target = css(if tab.count(css("dialog")) > 0 { "dialog" } else { ".app" })
+  box = tab.bounding_box(target)
+  match pointer {
+    :mouse => {
+      tab.point_at(target, place.x - box.x, place.y - box.y)
+      tab.pointer_down()
+      tab.pointer_up()
+    }
+    :finger => {
+      tab.finger_down(target, place.x - box.x, place.y - box.y)
+      tab.finger_up()
+    }
+  }
+}
+
+// A hand drifts a little between the two halves.
+fn press_twice_at(tab: BrowserTab, pointer: Pointer, place: Point) {
+  press_at(tab, pointer, place)
+  wait(200ms)
+  press_at(tab, pointer, place.plus(Point(4.0, 3.0)))
+}
+
+fn middle_of(tab: BrowserTab, target: Str) -> Point {
+  box = tab.bounding_box(target)
+  Point(box.x + box.width / 2.0, box.y + box.height / 2.0)
+}
+
+// What a press can land on, and then find the yard in its place.
+type Cover = a_job | the_help | a_backdrop | the_next_job
+
+fn bring_up(tab: BrowserTab, cover: Cover) -> Point {
+  match cover {
+    :a_job => {
+      tab.click("Jobs")
+      middle_of(tab, css(".job:nth-child(3)"))
+    }
+    :the_help => {
+      tab.resize(800, 900)
+      tab.click("Help")
+      middle_of(tab, "Got it")
+    }
+    :a_backdrop => {
+      tab.click("Jobs")
+      Point(200.0, 400.0)
+    }
+    :the_next_job => {
+      // On a small screen, the page scrolls back to the yard as the job starts.
+      tab.resize(360, 440)
+      draw_and_load(tab, shed)
+      drive_lengthways(tab)
+      tab.focus("Do this one again")
+      middle_of(tab, "Take the next job")
+    }
+  }
+}
 
 test "a double click on a job starts it with no touch spent" {
   tab = open_tab("/")
   tab.click("Jobs")
   tab.double_click(css(".job:nth-child(3)"))
   expect figures(tab)[0] == "0 of 17"
+}
+
+test "a double press that uncovers the yard spends nothing, and the next press there does" {
+  set_time_limit(2m)
+  (cover, pointer) = (each(Cover.all), each(Pointer.all))
+  tab = open_tab("/")
+  tab.set_frame_rate(4)
+  place = bring_up(tab, cover)
+  wait(1s)
+  press_twice_at(tab, pointer, place)
+  expect figures(tab)[0].starts_with("0 of ")
+  wait(600ms)
+  press_at(tab, pointer, place)
+  expect figures(tab)[0].starts_with("1 of ")
+}
+
+test "a double press on the yard pushes once, and a quick press elsewhere pushes again" {
+  pointer = each(Pointer.all)
+  tab = open_tab("/")
+  tab.click("Aim between the notches")
+
+  // So near the middle, the drift comes to more than a degree.
+  middle = middle_of(tab, css(".yard"))
+  press_twice_at(tab, pointer, middle.plus(Point(100.0, -10.0)))
+  expect figures(tab)[0] == "3 of 13"
+  press_at(tab, pointer, middle.plus(Point(100.0, -60.0)))
+  expect figures(tab)[0] == "6 of 13"
 }
