@@ -1,5 +1,6 @@
 import icons { Icon }
 import widgets/tabs
+import ./double_press
 import ./game { Stage }
 import ./rules/assignment { Assignment }
 import ./rules/jobs { Job }
@@ -32,7 +33,7 @@ view Page() {
   var shows_jobs = false
   var shows_help = false
 
-  <div class="app light" id="top">
+  <div class="app light" id="top" on.pointerup={double_press.note_release(event)}>
     <header>
       <hgroup>
         <h1>"The House Under Wraps"</h1>

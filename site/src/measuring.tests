@@ -31,7 +31,8 @@ test "the dashed line is at the proved corner that the barrier would meet first"
 
 test "pushing twice from one side costs one touch" {
   tab = open_tab("/")
-  push_from(tab, [(8, 0), (8, 0)])
+  push_from(tab, [(8, 0)])
+  push_from(tab, [(8, 0)])
   expect figures(tab)[0] == "1 of 13" and tab.is_disabled("Push from 90°")
 }
 

@@ -1,5 +1,6 @@
 // The first stage's picture, where the barrier is aimed and pushed with the pointer.
 import ../barrier { track_radius }
+import ../double_press
 import ../game
 import ../geometry/point { point_of }
 import ../geometry/wrapper { cut_of }
@@ -24,7 +25,7 @@ pub view MeasureScene() {
   }
 
   fn take_hold(event: PointerEvent) {
-    if event.button != 0 or @holder is not none { return }
+    if event.button != 0 or @holder is not none or double_press.is_second_half(event) { return }
     aim(event)
     @holder = event.id
   }

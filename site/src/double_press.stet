@@ -1,0 +1,24 @@
+// Tells the second half of a double click or tap from a fresh press. Stet does that for controls
+// that wait for a click, but not for those that follow the pointer.
+import ./geometry/point { Point }
+
+const longest_gap_ms = 500.0
+const widest_drift_pixels = 24.0
+
+// The place is in the window, and not in the page, which may have scrolled or changed since.
+data Release { place: Point, time_ms: F64 }
+
+var last_release: Release? = none
+
+// The whole page has to report to this, since the first half may have been on anything.
+pub fn note_release(event: PointerEvent) {
+  @last_release = Release { place: place_of(event), time_ms: event.time_stamp }
+}
+
+pub fn is_second_half(press: PointerEvent) -> Bool {
+  first = @last_release else return false
+  press.time_stamp - first.time_ms < longest_gap_ms
+    and place_of(press).distance_to(first.place) < widest_drift_pixels
+}
+
+fn place_of(event: PointerEvent) -> Point { Point(event.client_x, event.client_y) }
