@@ -70,12 +70,27 @@ pub fn Survey.possible(self) -> List<Peg> {
     if shelters(@house, peg) { result.has(peg) }
   }
 
+  // Only a barrier can rule a peg out, so the outline gives nothing else away.
+  claim every peg: Peg {
+    result.has(peg) == (every touch in @touches { touch.spares(peg) })
+  }
+
   possible_pegs(@touches)
 }
 
 pub fn Survey.proved(self) -> List<Peg> {
   // Nobody is ever told that a peg is a corner when it isn't.
   claim every peg in result { @house.corners.has(peg) }
+
+  // Nor is a real corner flagged while some other house could have given the same touches.
+  claim every other: Footprint {
+    if explains(other, @touches) {
+      every peg in result { other.corners.has(peg) }
+    }
+  }
+
+  // This makes `three_touches_prove_a_corner` hold for the flags that a player gets.
+  claim result == proved_corners(@touches)
 
   proved_corners(@touches)
 }
@@ -106,10 +121,25 @@ pub fn Survey.is_complete(self) -> Bool {
     every peg: Peg { @proved().has(peg) == @house.corners.has(peg) }
   }
 
+  // "No other corner could be hiding": the touches allow no other house.
+  claim every other: Footprint {
+    if result and explains(other, @touches) {
+      every peg: Peg { other.corners.has(peg) == @house.corners.has(peg) }
+    }
+  }
+
   outline = Footprint.around(@proved()) else return false
   if not @pegs_outside(outline).is_empty() { return false }
-  prove every corner in @house.corners { outline.corners.has(corner) } by {
-    every_corner_is_needed(@house, outline, corner)
+  prove every other: Footprint {
+    if explains(other, @touches) {
+      every corner in other.corners { outline.corners.has(corner) }
+    }
+  } by {
+    if explains(other, @touches) {
+      prove every corner in other.corners { outline.corners.has(corner) } by {
+        every_corner_is_needed(other, outline, corner)
+      }
+    }
   }
 
   true
