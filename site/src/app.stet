@@ -3,7 +3,9 @@ import widgets/tabs
 import ./double_press
 import ./game { Stage }
 import ./rules/assignment { Assignment }
+import ./rules/foreman { par_for }
 import ./rules/jobs { Job }
+import ./rules/survey { Survey }
 import ./street/planner { street_for }
 import ./views/draw { DrawPanel, DrawScene }
 import ./views/help { Help }
@@ -21,6 +23,10 @@ claim never uses Assignment.new except [game.resume, game.start]
 // The house stays hidden until the trip. Before that, it's only read to start a survey of it and to
 // lay out its street.
 claim never uses Job.hidden_house except [Assignment.new, street_for, game.set_off, game.back_up]
+
+// A survey can be copied, and a touch on the copy would feel the house for free. So apart from the
+// foreman's, every touch is made on the job's own survey.
+claim never uses Survey.touch_from except [game.touch_from, par_for]
 
 // On a phone, the button for the next stage is well below the picture.
 task show_each_stage {
