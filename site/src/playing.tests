@@ -174,10 +174,11 @@ fn push_and_look(tab: BrowserTab, edit model: Model, notch: Bearing, is_odd: Boo
   expect_measure_stage(tab, model)
 }
 
-// A game takes seconds, so there's one for each landmark and for two invented houses.
+// A game takes seconds, so there's one for each landmark and for three invented houses. Job 60 is
+// off to one side, so barriers pass the middle of the yard.
 test "the yard shows what the touches have found, at every stage of a job" {
   set_time_limit(2m)
-  number = each(1..=8)
+  number = each(1, 2, 3, 4, 5, 6, 7, 8, 60)
   tab = open_blank_tab()
   var model = start_job(tab, job_numbered(number)), rng = random.new(number)
   for _ in 0..8 {

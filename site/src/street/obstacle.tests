@@ -36,3 +36,14 @@ test "a sliver that lies across a cottage's corner hits it" {
   expect cottage.is_near([Point(0.0, 3.5), Point(3.5, 0.0), Point(0.0, 3.6)], 0.0)
   expect not cottage.is_near([Point(0.0, 4.1), Point(4.1, 0.0), Point(0.0, 4.2)], 0.0)
 }
+
+test "a margin counts from a load's corner to a wall, and from a cottage's corner to a load" {
+  cottage = Obstacle { kind: :cottage, pose: Pose { at: Point(0.0, 0.0), degrees: 0.0 } }
+
+  // The first points at the east wall from 0.4 away. The second passes 0.42 from a corner.
+  load = each(
+    [Point(2.4, 1.5), Point(6.0, 1.0), Point(6.0, 2.0)],
+    [Point(0.0, 4.6), Point(4.6, 0.0), Point(6.0, 6.0)],
+  )
+  expect cottage.is_near(load, 0.45) and not cottage.is_near(load, 0.35)
+}
