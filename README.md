@@ -15,6 +15,15 @@ It's written in Stet, whose pages are experimental. This one has been tried only
     stet test           # runs the tests, some of them in Chromium
     stet prove          # proves the claims
 
+## Open questions for the owner
+
+The brief doesn't settle these. Each says what the page does today.
+
+1. **Should a job in hand be kept?** A reload loses its touches, pins and placement, and lets the wrapper out again. So does choosing any job on the board, which doesn't ask first, and pressing Enter twice on "Jobs" chooses job 1. The page could save the job, and ask before dropping it.
+2. **Should a house that's been seen still earn three stars?** Starting its job again, by a reload or from the board, gives a full allowance and forgets a crash. A guess with no touches at all can also earn "Measured within par". The page could remember which houses have been shown, or give that star only for a complete survey.
+3. **Should stars be saved as the trip sets off?** They're saved when it arrives, and it pauses in a hidden tab. Someone who leaves before then loses them.
+4. **Should the player be told when a barrier knocks out a pin?** The string then shrinks, and one that was certain to hold the house may no longer. Draw warns of that, but going straight from Measure to Load doesn't. Load could repeat the warning.
+
 ## The rules
 
 ### Proved
@@ -25,21 +34,22 @@ These hold for every house and any touches. The claims are in site/src/rules/, w
 - **A touch is true.** The barrier's line meets a corner of the house, and has passed none. Turning a bearing into that line's direction is only tested.
 - **The possible outline always contains the house.** The outline is the part of the wrapper that no barrier has swept. Its pegs are exactly those that no barrier has passed, and every peg in or on the house is among them. A barrier that has passed none of three corners has passed no point between them.
 - **The possible outline never grows.** Whatever is done to a job's survey, it keeps its earlier touches, so no peg ever comes back.
-- **A corner is proved only when the touches force it.** It's a corner of every footprint under the wrapper that would have given the same touches.
+- **A corner is proved only when the touches force it.** It's a corner of every footprint on the pegs that would have given the same touches. That the wrapper covers no other grid point is only tested.
 - **Three well-chosen touches prove a corner.** They always do if they cross at a possible peg, and come from three directions within less than half a turn.
-- **A survey is complete only when its proved corners are exactly the house's.** That's what "That's the whole house" goes by.
+- **A survey is complete only when its proved corners are exactly the house's,** and no other footprint would have given the same touches. That's what "That's the whole house" goes by.
 - **You're warned of just the possible pegs that are outside your drawing.** If there are none, the house reaches no farther than your drawing in any direction. That's what "The whole house is certain to be inside your string" goes by. A peg is outside if some barrier could pass it before meeting the drawing.
 - **You can't spend more than your job's allowance, and you can spend all of it.** A touch is accepted exactly when its direction is new and you can pay for it. It costs one at a notch and three elsewhere, and one that's refused costs nothing.
 - **The house that's measured is the job's house, and is the one that travels.** Turning it and setting it on the trailer is only tested.
-- **Each star is earned exactly by its rule.** All need a trip with no collision. The second also needs every corner proved and drawn, and no other drawn, and the third needs par or better. Those two are refused once a crash has shown the house. Finding collisions, and noting that the house has been shown, are only tested.
+- **Each star is earned exactly by its rule.** All need a trip with no collision. The second also needs every corner proved and drawn, and no other drawn, and the third needs par or better. Those two are refused once a crash has shown the house, until the job is started again. Finding collisions, and noting that the house has been shown, are only tested.
 - **Recording a trip never lowers any job's best stars.** Whatever deliveries are stored, a job's best is from 0 to 3, the jobs on offer are the six landmarks and the one after each delivery, and working those out can't panic. Saving and loading are only tested.
 
 ### Checked by the compiler
 
-These two claims, in site/src/app.stet, cover every view and handler, including any that are added later.
+These three claims, in site/src/app.stet, cover every view and handler, including any that are added later.
 
 - **Only opening the page or starting a job gives it a fresh survey.** That nothing else starts a job, or puts back an older copy of its survey, is only tested.
 - **The house stays hidden until the trip.** It's read only to set its par, start its survey, lay out its street, set off, and back up after a crash. The street is built round the house and par comes from measuring it, so both hint at its shape, on purpose. That setting off takes a press of "Drive off" is only tested.
+- **The barrier is pushed only by `game.touch_from`, and in working out par.** So no view or other handler can feel the house for free on a copy of the survey. That `game.touch_from` charges the job's own survey is only tested.
 
 ### Checked on every call
 
@@ -48,13 +58,14 @@ These two claims, in site/src/app.stet, cover every view and handler, including 
 
 ### Only tested
 
-- What the page draws and says. Eight jobs are played against a plain model, which checks the pegs, flags, chalk lines, warnings and both promises after every push, and the house and wrapper as the trip begins.
-- The wrapper's shape, which is worked out in floating point. In those games it has to hold the house and nothing past a barrier, and never to grow, even while a barrier slides. On random houses it has to hold just the possible pegs.
+- What the page draws and says. Nine jobs are played against a plain model, which checks the pegs, flags, chalk lines, warnings and both promises after every push, and the house and wrapper as the trip begins.
+- The wrapper's shape, which is worked out in floating point. In those games it has to hold the house and nothing past a barrier, and never to grow, even while a barrier slides. On random houses, the whole grid points under it have to be just the possible pegs.
 - The string goes round all your pins, and each bearing gives a direction of its own, within half a degree of it.
 - A corner that the touches force does get its flag, and "That's the whole house" is said once every corner has one and no peg is left outside. (A corner that's forced just because the other possible pegs are all in one line gets no flag.)
-- Collisions, which are compared with a plain model on random loads. They're looked for at every fifth of a grid square along the route, so a very slight graze can pass. A house hits nothing that a drawing round it would miss.
+- Collisions, which are compared with a plain model on random loads. They're looked for at every fifth of a grid square along the route, so a graze of about a fiftieth of a square can pass. A house hits nothing that a drawing round it would miss.
 - The house can get down its street, which is tested for the first twelve jobs and for random later ones. Each street is built round a trip that works. On five jobs, a game at par is played through to three stars.
-- The white space on the trailer is a guide. On three streets, its edge is tested to be within 0.15 of a square of the truth. The sentence beside it comes from the same check as the trip.
+- The white space on the trailer is a guide. On three streets, its sides are tested to be within 0.15 of a square of the truth. Its tips can stop a square or so short. The sentence beside it comes from the same check as the trip.
+- A double click or tap spends no touch if it uncovers the yard, and pushes just once if it's on the yard.
 - What's saved, across a reload, between two tabs, and when it has been damaged or edited.
 
 ## Where the brief was silent
@@ -62,12 +73,14 @@ These two claims, in site/src/app.stet, cover every view and handler, including 
 - A touch gives the barrier's line, but not the point of contact.
 - "Any direction" is any whole degree. At 32 notches the barrier lies along a row of pegs, and a touch costs one. Between them its line passes through a single peg and gives a corner away, so that costs three.
 - Par is what a simple strategy needs to find the whole house without peeking. You may use four touches more than par.
+- A press on the yard is ignored if it comes within half a second and 24 pixels of the last one.
+- Only possible pegs can be pinned, and a barrier knocks out any pin that it sweeps over.
 - After a crash you can reload with the true footprint, for the delivery star alone.
 - The browser remembers your best stars and which job you're on. A reload starts that job again.
 - Saved progress that can't be read is set aside, and you start afresh. A stored delivery with no stars, or with more than three, is ignored. Job 9223372036854775807 is the last.
 
 ## The code
 
-In site/src/, rules/ has the exact rules, with the longer proofs in rules/proofs/. geometry/ and street/ have the floating-point shapes and the trip. None of those has any state. game.stet, barrier.stet and drive.stet hold the state, and views/ draws it.
+In site/src/, rules/ has the exact rules, with the longer proofs in rules/proofs/. geometry/ and street/ have the floating-point shapes and the trip. None of those has any state. game.stet, barrier.stet, drive.stet and double_press.stet hold the state, and views/ draws it.
 
 The page uses Stet's look, icons, tabs and dialogs. It leaves out extra/zoomable, since each picture fits whole and dragging is needed for play, and widgets/shortcuts, since its few keys belong to the control in focus. Advice stays beside the picture, and isn't in widgets/toasts, because it describes the present state.
