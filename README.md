@@ -7,7 +7,7 @@ A puzzle in a web page. A house is hidden in a huge soft wrapper, and you have t
 3. **Load.** Turn and shift your drawing on the trailer, until it fits the room that the street leaves.
 4. **Move.** The wrapper comes off, and the real house makes the trip.
 
-There's a star for delivering the house, one for proving and drawing every corner, and one for keeping within par. Six houses are drawn by hand, and more are invented after those. It works with a mouse, a finger or the keyboard.
+There's a star for delivering the house, one for proving and drawing every corner, and one for measuring within par. Six houses are drawn by hand, and more are invented after those. It works with a mouse, a finger or the keyboard.
 
 It's written in Stet, whose pages are experimental. This one has been tried only in Chromium.
 
@@ -15,16 +15,23 @@ It's written in Stet, whose pages are experimental. This one has been tried only
     stet test           # runs the tests, some of them in Chromium
     stet prove          # proves the claims
 
-## Open questions for the owner
-
-The brief doesn't settle these. Each says what the page does today.
-
-1. **Should a job in hand be kept?** A reload loses its touches, pins and placement, and lets the wrapper out again. So does choosing any job on the board, which doesn't ask first, and pressing Enter twice on "Jobs" chooses job 1. The page could save the job, and ask before dropping it.
-2. **Should a house that's been seen still earn three stars?** Starting its job again, by a reload or from the board, gives a full allowance and forgets a crash. A guess with no touches at all can also earn "Measured within par". The page could remember which houses have been shown, or give that star only for a complete survey.
-3. **Should stars be saved as the trip sets off?** They're saved when it arrives, and it pauses in a hidden tab. Someone who leaves before then loses them.
-4. **Should the player be told when a barrier knocks out a pin?** The string then shrinks, and one that was certain to hold the house may no longer. Draw warns of that, but going straight from Measure to Load doesn't. Load could repeat the warning.
-
 ## The rules
+
+### What the owner has settled
+
+- **The job in hand is kept.** Reopening the page brings back its touches in order and their cost, its pins, placement and stage, and whether a crash has shown the house. No other job is kept. With two tabs open, it's the whole job of the one that was last played in.
+- **A saved job that can't be read, or that no play could have produced, starts afresh** and costs no stars. Progress from before jobs were kept opens at the beginning of its job.
+- **The board asks before it drops a job** that has a touch or a pin and hasn't been delivered, whether for another job or for "Start this job again". A repeated Enter or a double click never accepts. Choosing the job in hand just closes the board, and the buttons after a delivery don't ask.
+- **A job that's deliberately started again is a fresh attempt,** with its full allowance and all three stars on offer. Reopening the page never is.
+- **"Measured within par" isn't for a lucky guess.** It needs a first-try delivery at par or better, and also either the star for every corner or a move that was certain: the string left out no possible peg, and the drawing, as loaded, cleared the whole street. A delivery that misses it just for that is told why.
+- **A trip counts from when it sets off.** Its stars are saved then, and reopening the page shows how it ended.
+- **Load warns whenever the string leaves out possible pegs,** unless a crash has shown the house. Driving off is still allowed.
+
+These must always hold:
+
+- Short of a damaged save or play in another tab, reopening the page never gives back a touch, grows the possible outline, or forgets that the house was shown.
+- Whatever is in the saved data, the possible outline contains the real house, a flag is only on a corner that the touches force, and no more than the allowance is spent.
+- Each star is earned exactly by its rule.
 
 ### Proved
 
@@ -76,7 +83,7 @@ These three claims, in site/src/app.stet, cover every view and handler, includin
 - A press on the yard is ignored if it comes within half a second and 24 pixels of the last one.
 - Only possible pegs can be pinned, and a barrier knocks out any pin that it sweeps over.
 - After a crash you can reload with the true footprint, for the delivery star alone.
-- The browser remembers your best stars and which job you're on. A reload starts that job again.
+- The browser remembers your best stars for each job.
 - Saved progress that can't be read is set aside, and you start afresh. A stored delivery with no stars, or with more than three, is ignored. Job 9223372036854775807 is the last.
 
 ## The code
