@@ -56,3 +56,12 @@ test "the keys move between pegs and pin them" {
   for key in ["enter", "right", "enter", "down", "space"] { tab.press(key) }
   expect tab.attribute(css(".string"), "points") == "-2,-6 -1,-6 -1,-5"
 }
+
+test "once the whole house is found, the pegs that are left out aren't called corners" {
+  tab = open_tab("/")
+  measure_shed(tab)
+  tab.click("Draw")
+  pin(tab, [(-2, -3), (2, -3), (2, 0)])
+  expect tab.count(css(".left-out")) == 19
+  expect advice(tab) == "Your string leaves out 19 circled pegs that the house could cover."
+}
