@@ -2,7 +2,7 @@
 import random
 import test_tabs { BrowserTab, css, open_blank_tab, wait }
 import ./geometry/outlines { holds }
-import ./geometry/point { Point, point_of }
+import ./geometry/point { Point, origin, point_of }
 import ./geometry/polygon { middle_of }
 import ./player { advice, figures, pin }
 import ./rules/compass { Bearing, direction_of, notches }
@@ -122,6 +122,22 @@ fn expect_draw_stage(tab: BrowserTab, model: Model) {
   left_out = model.outside(model.pins())
   expect_just(tab, ".spot:has(.left-out)", left_out.map(peg => "#peg_{peg.x}_{peg.y}"))
   expect advice(tab).starts_with("The whole house is certain") == left_out.is_empty()
+  if not left_out.is_empty() { expect_true_warning(advice(tab), model, left_out) }
+}
+
+// What a warning says of the pegs that it counts has to be true of every one of them.
+fn expect_true_warning(warning: Str, model: Model, pegs: [Peg]) {
+  expect warning.contains("leaves out {pegs.size} ")
+  flags = model.proved()
+  for peg in pegs {
+    // A house that reached out to this peg would have stopped each barrier in the same place.
+    larger = Model { ..model, corners: model.corners + [peg] }
+    expect model.pushes.all(from => larger.overshoot(from, origin) == model.overshoot(from, origin))
+
+    // A house has no dents, so there's no room for a corner among its flags.
+    is_among_flags = flags.size >= 3 and holds(flags.map(point_of), point_of(peg), 1e-9)
+    if is_among_flags and not flags.has(peg) { expect not warning.contains("corner") }
+  }
 }
 
 // Watches a barrier slide in, a frame at a time.
