@@ -36,7 +36,7 @@ test "one peg left out is enough to withhold the promise" {
   measure_shed(tab)
   tab.click("Draw")
   pin(tab, [(-2, -3), (2, -3), (2, 0), (-1, 3), (-2, 3)])
-  expect advice(tab) == "Your string leaves out 1 circled peg where the house could have a corner."
+  expect advice(tab) == "Your string leaves out 1 circled peg that the house could cover."
 }
 
 test "a later touch knocks out the pins that it rules out" {

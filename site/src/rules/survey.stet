@@ -95,7 +95,7 @@ pub fn Survey.proved(self) -> List<Peg> {
   proved_corners(@touches)
 }
 
-// The pegs outside a drawing where a corner could still be hiding.
+// The pegs outside a drawing that the house could still cover.
 pub fn Survey.pegs_outside(self, drawing: Footprint) -> List<Peg> {
   claim every peg: Peg {
     result.has(peg) == (@possible().has(peg) and not shelters(drawing, peg))

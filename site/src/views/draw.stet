@@ -101,5 +101,5 @@ fn advice() -> Text {
     return "The whole house is certain to be inside your string."
   }
 
-  "Your string leaves out {@left_out.size.with_noun("circled peg", "circled pegs")} where the house could have a corner."
+  "Your string leaves out {@left_out.size.with_noun("circled peg", "circled pegs")} that the house could cover."
 }
