@@ -33,6 +33,13 @@ pub live proved = @survey.proved()
 pub var pins: List<Peg> = []
 pub live drawing = Footprint.around(@pins)
 
+// Once a crash has shown the house, the drawing is its true footprint, and leaves none of it out.
+pub live left_out: List<Peg> = if not @has_seen_house and @drawing is some(drawing) {
+  @survey.pegs_outside(drawing)
+} else {
+  []
+}
+
 pub var placement = Placement {}
 pub live street = street_for(@job)
 

@@ -1,5 +1,5 @@
 import test_tabs { BrowserTab, css, open_tab }
-import ./player { advice, draw_and_load, shed }
+import ./player { advice, draw_and_load, load_the_box, measure_shed, push_from, shed }
 import ./rules/jobs { job_numbered }
 import ./street/gauge { clear_space }
 import ./street/planner { street_for }
@@ -36,6 +36,43 @@ test "the shed snags sideways, and clears lengthways" {
   expect advice(tab).starts_with("Your drawing would hit") and tab.count(css(".snag")) == 1
   tab.type("Turn", "-90")
   expect advice(tab).starts_with("Your drawing clears") and tab.count(css(".snag")) == 0
+}
+
+const all_clear = "Your drawing clears the whole street. If it’s right, so will the house."
+
+fn looks_all_clear(tab: BrowserTab) -> Bool { tab.count(css(".advice.good, .panel .primary")) > 0 }
+
+test "a pin that a barrier knocks out is warned of, without a visit to Draw" {
+  tab = open_tab("/")
+  load_the_box(tab)
+  expect advice(tab) == all_clear and looks_all_clear(tab)
+  tab.click("Measure")
+  push_from(tab, [(6, 6)])
+  tab.click("Load")
+  expect advice(tab)
+    == "Your drawing clears the whole street. Your string leaves out 9 pegs, so the house could stick out of the drawing."
+  expect not looks_all_clear(tab) and tab.is_enabled("Drive off")
+}
+
+test "a single peg is warned of, and so is a snag beside it" {
+  tab = open_tab("/")
+  measure_shed(tab)
+  draw_and_load(tab, [(-2, -3), (2, -3), (2, 0), (-1, 3), (-2, 3)])
+  expect advice(tab).starts_with("Your drawing would hit") and not looks_all_clear(tab)
+  expect advice(tab)
+    .ends_with("map. Your string leaves out 1 peg, so the house could stick out of the drawing.")
+}
+
+test "the true footprint gets no warning of pegs, though nothing was measured" {
+  tab = open_tab("/")
+  draw_and_load(tab, shed)
+  expect advice(tab).contains("leaves out")
+  tab.click("Drive off anyway")
+  tab.click("Skip to the end")
+  tab.click("Back up and reload")
+  expect advice(tab).ends_with("It’s ringed on the map.")
+  tab.type("Turn", "-90")
+  expect advice(tab) == all_clear and looks_all_clear(tab)
 }
 
 test "the white space and the map are those of the job's own street" {

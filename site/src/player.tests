@@ -35,6 +35,13 @@ pub fn draw_and_load(tab: BrowserTab, pegs: [(Int, Int)]) {
   tab.click("Load the trailer")
 }
 
+// Four touches, and a string round all that they leave, set lengthways on the trailer.
+pub fn load_the_box(tab: BrowserTab) {
+  push_from(tab, [(0, -8), (8, 0), (0, 8), (-8, 0)])
+  draw_and_load(tab, [(-2, -3), (2, -3), (2, 4), (-2, 4)])
+  tab.type("Turn", "-90")
+}
+
 pub fn drive_lengthways(tab: BrowserTab) {
   tab.type("Turn", "-90")
   tab.click("Drive off")

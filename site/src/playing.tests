@@ -125,6 +125,14 @@ fn expect_draw_stage(tab: BrowserTab, model: Model) {
   if not left_out.is_empty() { expect_true_warning(advice(tab), model, left_out) }
 }
 
+fn expect_load_stage(tab: BrowserTab, model: Model) {
+  left_out = model.outside(model.pins())
+  expect advice(tab).contains("could stick out") == not left_out.is_empty()
+  if left_out.is_empty() { return }
+  expect_true_warning(advice(tab), model, left_out)
+  expect tab.count(css(".advice.good")) == 0
+}
+
 // What a warning says of the pegs that it counts has to be true of every one of them.
 fn expect_true_warning(warning: Str, model: Model, pegs: [Peg]) {
   expect warning.contains("leaves out {pegs.size} ")
@@ -183,6 +191,7 @@ fn push_and_look(tab: BrowserTab, edit model: Model, notch: Bearing, is_odd: Boo
   if is_odd { tab.click("Aim between the notches") }
 
   tab.click("Load")
+  expect_load_stage(tab, model)
   tab.click("Draw")
   expect_draw_stage(tab, model)
   tab.click("Load")

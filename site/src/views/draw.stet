@@ -4,12 +4,6 @@ import ../rules/grid { Peg }
 import ./svg
 import ./yard { Flags, Yard }
 
-live left_out: List<Peg> = if game.drawing is some(drawing) {
-  game.survey.pegs_outside(drawing)
-} else {
-  []
-}
-
 pub view DrawScene() {
   // Tab stops at just this peg, and the arrow keys move on from it.
   var current = game.possible[0]
@@ -51,7 +45,7 @@ pub view DrawScene() {
         on.keydown.space.prevent={game.toggle_pin(peg)}
       >
         <circle class="target" r="0.5"/>
-        if @left_out.has(peg) { <circle class="left-out" r="0.32"/> }
+        if game.left_out.has(peg) { <circle class="left-out" r="0.32"/> }
         if game.pins.has(peg) { <circle class="pin" r="0.25"/> }
       </g>
     }
@@ -75,8 +69,8 @@ pub view DrawPanel() {
   </dl>
   <p
     class="advice"
-    class.good={game.drawing is not none and @left_out.is_empty()}
-    class.bad={not @left_out.is_empty()}
+    class.good={game.drawing is not none and game.left_out.is_empty()}
+    class.bad={not game.left_out.is_empty()}
     role="status"
   >
     {advice()}
@@ -97,9 +91,9 @@ pub view DrawPanel() {
 
 fn advice() -> Text {
   if game.drawing is none { return "Pin at least three pegs that aren’t in one line." }
-  if @left_out.is_empty() {
+  if game.left_out.is_empty() {
     return "The whole house is certain to be inside your string."
   }
 
-  "Your string leaves out {@left_out.size.with_noun("circled peg", "circled pegs")} that the house could cover."
+  "Your string leaves out {game.left_out.size.with_noun("circled peg", "circled pegs")} that the house could cover."
 }

@@ -5,6 +5,7 @@ import ../street/placement { Placement, max_shift }
 
 pub view LoadPanel() {
   live now = game.placement
+  live is_all_clear = game.expected_snag is none and game.left_out.is_empty()
 
   <h2>"Set it on the trailer"</h2>
   <p>
@@ -34,15 +35,10 @@ pub view LoadPanel() {
     reading={@now.right.to_fixed(1)}
     on.slide={game.set_placement(Placement { ..game.placement, right: value })}
   />
-  <p
-    class="advice"
-    class.good={game.expected_snag is none}
-    class.bad={game.expected_snag is not none}
-    role="status"
-  >
+  <p class="advice" class.good={@is_all_clear} class.bad={not @is_all_clear} role="status">
     {advice()}
   </p>
-  <button class.primary={game.expected_snag is none} on.click={drive.set_off()}>
+  <button class.primary={@is_all_clear} on.click={drive.set_off()}>
     if game.expected_snag is none { "Drive off" } else { "Drive off anyway" }
   </button>
 }
@@ -64,7 +60,16 @@ view Slider(name: Str, limit: F64, step: F64, amount: F64, reading: Str, on.slid
 }
 
 fn advice() -> Text {
-  first = game.expected_snag
-    else return "Your drawing clears the whole street. If it’s right, so will the house."
-  "Your drawing would hit {first.obstacle.kind.noun}. It’s ringed on the map."
+  fit = if game.expected_snag is some(first) {
+    "Your drawing would hit {first.obstacle.kind.noun}. It’s ringed on the map."
+  } else {
+    "Your drawing clears the whole street."
+  }
+
+  if not game.left_out.is_empty() {
+    pegs = game.left_out.size.with_noun("peg", "pegs")
+    return "{fit} Your string leaves out {pegs}, so the house could stick out of the drawing."
+  }
+
+  if game.expected_snag is none { "{fit} If it’s right, so will the house." } else { fit }
 }
