@@ -1,12 +1,11 @@
 import test_tabs { css, open_tab }
-import ./player { draw_and_load, drive_lengthways, figures, push_from, shed }
+import ./player { draw_and_load, drive_lengthways, figures, load_the_box, push_from, shed }
 
 with test_tabs
 
 test "the next job starts clean, and stars outlast a reload" {
   tab = open_tab("/")
-  tab.click("Push from 45°")
-  draw_and_load(tab, shed)
+  load_the_box(tab)
   drive_lengthways(tab)
   tab.click("Take the next job")
   expect figures(tab) == ["0 of 13", "9", "0"] and tab.count(css(".chalk")) == 0
@@ -52,7 +51,7 @@ test "however a job is started, its own house is measured and moved" {
   expect tab.attribute(css(".house"), "points") == "-4.48,-2.648 4.464,-2.716 2.716,2.664"
   expect tab.is_visible("The Flatiron Bakery has arrived. You used 3 touches, and par is 9.")
   tab.click("Jobs")
-  expect tab.count(css(".job:nth-child(2) .lit")) == 2
+  expect tab.count(css(".job:nth-child(2) .lit")) == 1
 }
 
 test "a trip that's abandoned earns nothing, and a crash isn't held against a fresh start" {
@@ -69,14 +68,14 @@ test "a trip that's abandoned earns nothing, and a crash isn't held against a fr
   expect tab.count(css(".lit")) == 0
   tab.click("Close")
 
-  draw_and_load(tab, shed)
+  load_the_box(tab)
   drive_lengthways(tab)
   expect tab.count(css(".earned")) == 2
 }
 
 test "two tabs share their stars, but each keeps to its own job" {
   (first, second) = (open_tab("/"), open_tab("/"))
-  draw_and_load(first, shed)
+  load_the_box(first)
   second.click("Jobs")
   second.click(css(".job:nth-child(3)"))
   drive_lengthways(first)
@@ -96,6 +95,7 @@ test "the help's pictures prove a corner at the third touch, and not before" {
   tab = open_tab("/")
   tab.click("Help")
   expect tab.count(css("figure .proved")) == 1 and tab.count(css("figure:last-child .proved")) == 1
+  expect tab.has_text(css("dialog"), "A lucky guess doesn’t earn the star for par.")
   tab.click("Got it")
   expect tab.count(css("figure")) == 0
 }

@@ -1,7 +1,11 @@
-import test_tabs { css, open_tab, wait }
-import ./player { advice, draw_and_load, drive_lengthways, figures, measure_shed, push_from, shed }
+import test_tabs { BrowserTab, css, open_tab, wait }
+import ./player {
+  advice, draw_and_load, drive_lengthways, figures, load_the_box, measure_shed, push_from, shed,
+}
 
 with test_tabs
+
+fn is_told_of_luck(tab: BrowserTab) -> Bool { tab.has_text(css(".panel"), "took some luck") }
 
 test "a house that's proved and drawn earns three stars at par, and two at one touch more" {
   set_time_limit(2m)
@@ -15,9 +19,37 @@ test "a house that's proved and drawn earns three stars at par, and two at one t
 
   var stars: List<Text> = ["Delivered in one piece", "Every corner proved and drawn"]
   if not is_over_par { stars.push("Measured within par") }
-  expect tab.texts(css(".earned")) == stars
+  expect tab.texts(css(".earned")) == stars and not is_told_of_luck(tab)
   used = if is_over_par { 10 } else { 9 }
   expect tab.is_visible("The Potting Shed has arrived. You used {used} touches, and par is 9.")
+}
+
+test "a move that's certain earns the star for par, without every corner" {
+  tab = open_tab("/")
+  load_the_box(tab)
+  tab.click("Drive off")
+  tab.click("Skip to the end")
+  expect tab.texts(css(".earned")) == ["Delivered in one piece", "Measured within par"]
+  expect not is_told_of_luck(tab)
+}
+
+test "a string that holds the house isn't enough for par, if it wouldn't have cleared the street" {
+  tab = open_tab("/")
+  load_the_box(tab)
+  tab.type("Turn", "-100")
+  expect advice(tab) == "Your drawing would hit a lamppost. It’s ringed on the map."
+  tab.click("Drive off anyway")
+  tab.click("Skip to the end")
+  expect tab.texts(css(".earned")) == ["Delivered in one piece"] and is_told_of_luck(tab)
+}
+
+test "every corner proved and drawn earns the star for par, even with pegs left out" {
+  tab = open_tab("/")
+  push_from(tab, [(4, -6), (6, -4), (6, 4), (-8, 0), (-6, -4), (4, 6)])
+  draw_and_load(tab, shed)
+  expect advice(tab).contains("leaves out")
+  drive_lengthways(tab)
+  expect tab.count(css(".earned")) == 3
 }
 
 test "a drawing that's a little wrong can get through, but isn't exact" {
@@ -25,7 +57,7 @@ test "a drawing that's a little wrong can get through, but isn't exact" {
   measure_shed(tab)
   draw_and_load(tab, [(-2, -3), (2, -3), (2, 0), (-2, 3)])
   drive_lengthways(tab)
-  expect tab.texts(css(".earned")) == ["Delivered in one piece", "Measured within par"]
+  expect tab.texts(css(".earned")) == ["Delivered in one piece"] and is_told_of_luck(tab)
 
   // Both are turned about the drawing's middle, which is (0, -0.75).
   expect tab.attribute(css(".drawn"), "points") == "-2.25,2 -2.25,-2 0.75,-2 3.75,2"
@@ -40,7 +72,7 @@ test "a right drawing isn't exact while one of its corners has no flag" {
   expect figures(tab) == ["7 of 13", "9", "3"]
   draw_and_load(tab, shed)
   drive_lengthways(tab)
-  expect tab.texts(css(".earned")) == ["Delivered in one piece", "Measured within par"]
+  expect tab.texts(css(".earned")) == ["Delivered in one piece"] and is_told_of_luck(tab)
 }
 
 test "the trailer and the map show the drawing, and no other outline" {
@@ -74,7 +106,7 @@ test "the house stays hidden until the trip, which plays out by itself" {
   wait(12s)
 
   // A lucky guess proves nothing.
-  expect tab.texts(css(".earned")) == ["Delivered in one piece", "Measured within par"]
+  expect tab.texts(css(".earned")) == ["Delivered in one piece"] and is_told_of_luck(tab)
 }
 
 test "a right drawing crashes just where the map said that it would" {
@@ -103,5 +135,5 @@ test "a drawing that's too small crashes the real house, and a second try earns 
 
   tab.click("Back up and reload")
   drive_lengthways(tab)
-  expect tab.texts(css(".earned")) == ["Delivered in one piece"]
+  expect tab.texts(css(".earned")) == ["Delivered in one piece"] and not is_told_of_luck(tab)
 }

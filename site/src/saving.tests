@@ -1,6 +1,6 @@
 // What the page makes of saved progress that it didn't write itself.
 import test_tabs { BrowserTab, css, open_blank_tab }
-import ./player { draw_and_load, drive_lengthways, shed }
+import ./player { draw_and_load, drive_lengthways, load_the_box }
 
 with test_tabs
 
@@ -34,7 +34,7 @@ test "stars that no trip could have earned are ignored, and real ones can still 
   expect tab.count(css(".job")) == 6 and tab.count(css(".lit")) == 0
   tab.click("Close")
 
-  draw_and_load(tab, shed)
+  load_the_box(tab)
   drive_lengthways(tab)
   tab.click("Jobs")
   expect tab.attribute(css(".job:first-child .stars"), "aria-label") == "2 stars"

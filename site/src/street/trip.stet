@@ -3,7 +3,8 @@
 import ../geometry/point { Point }
 import ../geometry/pose { Pose }
 import ../rules/assignment { Assignment }
-import ../rules/footprint { Footprint }
+import ../rules/evidence { explains }
+import ../rules/footprint { Footprint, shelters }
 import ../rules/grid { Peg }
 import ./placement { Placement, load_of }
 import ./street { Snag, Street }
@@ -38,12 +39,26 @@ pub fn make_trip(street: Street, attempt: Attempt) -> Trip {
   spec has_arrived = result.crash is none
   spec is_first_try = has_arrived and not attempt.has_seen_house
   claim result.stars.has(:delivered) == has_arrived
-  claim result.stars.has(:thrifty) == (is_first_try and survey.spent <= par)
   claim result.stars.has(:exact)
     == (is_first_try and every peg: Peg {
       spec is_corner = survey.measured_house().corners.has(peg)
       survey.proved().has(peg) == is_corner and attempt.drawing.corners.has(peg) == is_corner
     })
+
+  spec was_certain = (every peg in survey.possible() { shelters(attempt.drawing, peg) })
+    and street.snags(load_of(attempt.drawing, result.pose)).is_empty()
+
+  claim result.stars.has(:thrifty)
+    == (is_first_try and survey.spent <= par and (result.stars.has(:exact) or was_certain))
+
+  // A lucky guess never earns par: the string held every house that the touches allowed, or they
+  // had flagged all of this one.
+  claim every other: Footprint {
+    if result.stars.has(:thrifty) and explains(other, survey.touches) {
+      (every corner in other.corners { shelters(attempt.drawing, corner) })
+        or (every corner in survey.measured_house().corners { other.corners.has(corner) })
+    }
+  }
 
   // It's the number of stars that's saved, so none may be counted twice.
   claim result.stars.size <= if is_first_try { 3 } else if has_arrived { 1 } else { 0 }
@@ -51,17 +66,27 @@ pub fn make_trip(street: Street, attempt: Attempt) -> Trip {
   pose = attempt.placement.pose_for(attempt.drawing)
   house = load_of(attempt.assignment.job.hidden_house(), pose)
   crash = street.snags(house).first()
-  stars = Star.all.filter(star => crash is none and is_earned(star, attempt))
+  stars = Star.all.filter(star => crash is none and is_earned(star, street, attempt))
   Trip { pose, house, crash, stars }
 }
 
-fn is_earned(star: Star, attempt: Attempt) -> Bool {
+fn is_earned(star: Star, street: Street, attempt: Attempt) -> Bool {
   if attempt.has_seen_house { return star == :delivered }
-  (job, survey) = (attempt.assignment.job, attempt.assignment.survey)
   match star {
     :delivered => true
-    :exact => job.hidden_house().has_same_corners(attempt.drawing.corners)
-      and job.hidden_house().has_same_corners(survey.proved())
-    :thrifty => survey.spent <= job.par
+    :exact => attempt.is_exact()
+    :thrifty => attempt.assignment.survey.spent <= attempt.assignment.job.par
+      and (attempt.is_exact() or attempt.is_certain(street))
   }
+}
+
+fn Attempt.is_exact(self) -> Bool {
+  house = @assignment.job.hidden_house()
+  house.has_same_corners(@drawing.corners) and house.has_same_corners(@assignment.survey.proved())
+}
+
+// Whether the player could know, before setting off, that the house would get through.
+fn Attempt.is_certain(self, street: Street) -> Bool {
+  @assignment.survey.pegs_outside(@drawing).is_empty()
+    and street.snags(load_of(@drawing, @placement.pose_for(@drawing))).is_empty()
 }

@@ -29,6 +29,9 @@ pub view Help(on.close) {
     <p>
       "You earn a star for delivering the house, one for proving and drawing every corner, and one for using no more touches than par."
     </p>
+    <p>
+      "A lucky guess doesn’t earn the star for par. You also have to prove and draw every corner, or be certain before you set off: your string leaves out no possible peg, and your drawing, as it’s loaded, clears the whole street."
+    </p>
     <p class="muted">
       "With the yard in focus, the arrow keys aim or move between pegs, and Enter pushes or pins."
     </p>
