@@ -1,7 +1,7 @@
 import icons { Icon }
 import widgets/tabs
 import ./double_press
-import ./game { Stage }
+import ./game
 import ./rules/assignment { Assignment }
 import ./rules/foreman { par_for }
 import ./rules/jobs { Job }
@@ -16,13 +16,14 @@ import ./views/measure { MeasureScene }
 import ./views/measure_panel { MeasurePanel }
 import ./views/move { MoveScene }
 import ./views/move_panel { MovePanel }
+import ./work { Stage }
 
 // Only the start of a job makes a fresh survey, so nothing else can let the wrapper out again.
 claim never uses Assignment.new except [game.resume, game.start]
 
 // The house stays hidden until the trip. Before that, it's only read to start a survey of it and to
 // lay out its street.
-claim never uses Job.hidden_house except [Assignment.new, street_for, game.set_off, game.back_up]
+claim never uses Job.hidden_house except [Assignment.new, street_for, game.find_trip, game.back_up]
 
 // A survey can be copied, and a touch on the copy would feel the house for free. So apart from the
 // foreman's, every touch is made on the job's own survey.

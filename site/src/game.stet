@@ -1,7 +1,6 @@
 // The job in hand, and how far the player has got with it.
 import storage
 import ./geometry/point { Point }
-import ./rules/assignment { Assignment }
 import ./rules/compass { Bearing }
 import ./rules/footprint { Footprint }
 import ./rules/grid { Peg }
@@ -10,27 +9,22 @@ import ./rules/progress { Progress }
 import ./street/placement { Placement, load_of }
 import ./street/planner { street_for }
 import ./street/street { Snag }
-import ./street/trip { Attempt, Trip, make_trip }
-
-pub table Stage | label: Str {
-  measure       | "Measure"
-  draw          | "Draw"
-  load          | "Load"
-  move          | "Move"
-}
+import ./street/trip { Trip }
+import ./work { Stage, Work }
 
 live saved = storage.slot("progress", Progress {})
 pub live progress = @saved.value
 
-var assignment = resume(@progress)
-pub live job = @assignment.job
-pub var stage = Stage.measure
+var work = resume(@progress)
+pub live job = @work.assignment.job
+pub live stage = @work.stage
+pub live has_seen_house = @work.has_seen_house
 
-pub live survey = @assignment.survey
+pub live survey = @work.assignment.survey
 pub live possible = @survey.possible()
 pub live proved = @survey.proved()
 
-pub var pins: List<Peg> = []
+pub live pins = @work.pins
 pub live drawing = Footprint.around(@pins)
 
 // Once a crash has shown the house, the drawing is its true footprint, and leaves none of it out.
@@ -40,7 +34,7 @@ pub live left_out: List<Peg> = if not @has_seen_house and @drawing is some(drawi
   []
 }
 
-pub var placement = Placement {}
+pub live placement = @work.placement
 pub live street = street_for(@job)
 
 pub live drawn_load: List<Point> = if @drawing is some(drawing) {
@@ -55,65 +49,33 @@ pub live expected_snag: Snag? = if @drawing is none {
   @street.snags(@drawn_load).first()
 }
 
-pub var trip: Trip? = none
-pub var has_seen_house = false
+pub live trip = find_trip()
+
+// Laying out the street takes a moment, so it's left until it's needed.
+fn find_trip() -> Trip? {
+  if @stage == :move { @work.trip(@street) } else { none }
+}
 
 // The page opens at the beginning of the job that was last in hand.
-fn resume(progress: Progress) -> Assignment { Assignment(job_numbered(progress.current)) }
+fn resume(progress: Progress) -> Work { Work(job_numbered(progress.current)) }
 
-pub fn can_go_to(next: Stage) -> Bool {
-  match next {
-    :measure | :draw => @trip is none and not @has_seen_house
-    :load => @trip is none and @drawing is not none
-    :move => @trip is not none
-  }
-}
+pub fn can_go_to(next: Stage) -> Bool { @work.can_go_to(next) }
 
-pub fn go_to(next: Stage) {
-  if can_go_to(next) { @stage = next }
-}
+pub fn go_to(next: Stage) { @work.go_to(next) }
 
-pub fn touch_from(bearing: Bearing) -> Bool {
-  if not @assignment.touch_from(bearing) { return false }
+pub fn touch_from(bearing: Bearing) -> Bool { @work.touch_from(bearing) }
 
-  // The barrier knocks out any pin that it sweeps over.
-  @pins = @pins.filter(pin => @possible.has(pin))
-  true
-}
+pub fn toggle_pin(peg: Peg) { @work.toggle_pin(peg) }
 
-pub fn toggle_pin(peg: Peg) {
-  if @pins.has(peg) { @pins.retain(pin => pin != peg) } else { @pins.push(peg) }
-}
+pub fn pin_proved_corners() { @work.pin_proved_corners() }
 
-pub fn pin_proved_corners() {
-  @pins = @pins + @proved.filter(corner => not @pins.has(corner))
-}
+pub fn clear_pins() { @work.clear_pins() }
 
-pub fn clear_pins() { @pins.clear() }
+pub fn set_placement(wanted: Placement) { @work.set_placement(wanted) }
 
-pub fn set_placement(wanted: Placement) { @placement = wanted.settled() }
+pub fn set_off() { @work.set_off() }
 
-pub fn set_off() {
-  drawn = @drawing else return
-  attempt = Attempt {
-    assignment: @assignment,
-    drawing: drawn,
-    placement: @placement,
-    has_seen_house: @has_seen_house,
-  }
-
-  @trip = make_trip(@street, attempt)
-  @stage = :move
-}
-
-// Returns to the trailer after a crash, with the true footprint in place of the drawing.
-pub fn back_up() {
-  if @trip?.crash is none { return }
-  @has_seen_house = true
-  @pins = @job.hidden_house().corners
-  @trip = none
-  @stage = :load
-}
+pub fn back_up() { @work.back_up(@street) }
 
 pub fn keep_stars() {
   number = @job.number
@@ -122,11 +84,6 @@ pub fn keep_stars() {
 }
 
 pub fn start(number: JobNumber) {
-  @assignment = Assignment(job_numbered(number))
-  @stage = :measure
-  @pins = []
-  @placement = Placement {}
-  @trip = none
-  @has_seen_house = false
+  @work = Work(job_numbered(number))
   @saved.change(it => it.current = number)
 }
