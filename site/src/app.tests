@@ -54,7 +54,7 @@ test "however a job is started, its own house is measured and moved" {
   expect tab.count(css(".job:nth-child(2) .lit")) == 1
 }
 
-test "a trip that's abandoned earns nothing, and a crash isn't held against a fresh start" {
+test "a trip that's left early keeps its star, and a crash isn't held against a fresh start" {
   tab = open_tab("/")
   draw_and_load(tab, shed)
   tab.click("Drive off anyway")
@@ -65,12 +65,25 @@ test "a trip that's abandoned earns nothing, and a crash isn't held against a fr
   tab.click("Jobs")
   tab.click(css(".job:first-child"))
   tab.click("Jobs")
-  expect tab.count(css(".lit")) == 0
+  expect tab.count(css(".lit")) == 1
   tab.click("Close")
 
   load_the_box(tab)
   drive_lengthways(tab)
   expect tab.count(css(".earned")) == 2
+}
+
+test "stars are saved as the trip sets off, and a crash saves none" {
+  (turn, stars) = each(("-90", 2), ("0", 0))
+  tab = open_tab("/")
+  load_the_box(tab)
+  tab.type("Turn", turn)
+  tab.click(css(".panel > button"))
+  tab.close()
+
+  later = open_tab("/")
+  later.click("Jobs")
+  expect later.count(css(".lit")) == stars
 }
 
 test "two tabs share their stars, but each keeps to its own job" {

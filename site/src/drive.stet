@@ -29,12 +29,6 @@ task roll {
   }
 }
 
-task arrive {
-  run while game.trip is not none and @is_over
-
-  game.keep_stars()
-}
-
 // In steps a second. The driver eases off at both ends of the street, but never sees a crash
 // coming.
 fn speed() -> F64 {

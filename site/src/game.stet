@@ -73,15 +73,15 @@ pub fn clear_pins() { @work.clear_pins() }
 
 pub fn set_placement(wanted: Placement) { @work.set_placement(wanted) }
 
-pub fn set_off() { @work.set_off() }
-
-pub fn back_up() { @work.back_up(@street) }
-
-pub fn keep_stars() {
+// A trip counts from when it sets off, whether or not anyone watches it arrive.
+pub fn set_off() {
+  @work.set_off()
   number = @job.number
   stars = @trip?.stars.size else return
   @saved.change(it => it.record(number, stars))
 }
+
+pub fn back_up() { @work.back_up(@street) }
 
 pub fn start(number: JobNumber) {
   @work = Work(job_numbered(number))
