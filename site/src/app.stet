@@ -18,16 +18,22 @@ import ./views/move { MoveScene }
 import ./views/move_panel { MovePanel }
 import ./work { Stage }
 
-// Only the start of a job makes a fresh survey, so nothing else can let the wrapper out again.
+// Only opening the page or starting a job makes a survey, so nothing else can let the wrapper out.
 claim never uses Assignment.new except [game.resume, game.start]
 
-// The house stays hidden until the trip. Before that, it's only read to start a survey of it and to
-// lay out its street.
-claim never uses Job.hidden_house except [Assignment.new, street_for, game.find_trip, game.back_up]
+// The house stays hidden until the trip. Before that, it's only read to start a survey of it, to
+// lay out its street, and to check a saved job which says that a crash has shown it.
+claim never uses Job.hidden_house except [
+  Assignment.new,
+  street_for,
+  game.resume,
+  game.find_trip,
+  game.back_up,
+]
 
 // A survey can be copied, and a touch on the copy would feel the house for free. So apart from the
-// foreman's, every touch is made on the job's own survey.
-claim never uses Survey.touch_from except [game.touch_from, par_for]
+// foreman's, every touch is made on the job's own survey, or made again as the page opens.
+claim never uses Survey.touch_from except [game.touch_from, game.resume, par_for]
 
 // On a phone, the button for the next stage is well below the picture.
 task show_each_stage {

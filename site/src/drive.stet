@@ -5,10 +5,10 @@ import ./motion { seconds_to_next_frame }
 const unwrapping_time = 1.6s
 const top_speed = 52.0
 
-// How many steps of the route the trailer has come.
-pub var step = 0.0
-
 live last_step = F64(game.trip?.crash?.step else (game.street.route.size - 1))
+
+// How many steps of the route the trailer has come. A trip from an earlier visit is already over.
+pub var step = if game.trip is none { 0.0 } else { @last_step }
 pub live is_over = @step >= @last_step
 
 pub fn set_off() {

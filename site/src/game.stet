@@ -10,12 +10,16 @@ import ./street/placement { Placement, load_of }
 import ./street/planner { street_for }
 import ./street/street { Snag }
 import ./street/trip { Trip }
-import ./work { Stage, Work }
+import ./work { SavedWork, Stage, Work }
 
 live saved = storage.slot("progress", Progress {})
 pub live progress = @saved.value
 
-var work = resume(@progress)
+// This has a slot of its own, so that damage to it costs no stars. It's only read as the page
+// opens, so each tab keeps to its own job.
+live saved_work = storage.slot<SavedWork?>("job", none)
+
+var work = resume(@progress, @saved_work.value)
 pub live job = @work.assignment.job
 pub live stage = @work.stage
 pub live has_seen_house = @work.has_seen_house
@@ -56,34 +60,49 @@ fn find_trip() -> Trip? {
   if @stage == :move { @work.trip(@street) } else { none }
 }
 
-// The page opens at the beginning of the job that was last in hand.
-fn resume(progress: Progress) -> Work { Work(job_numbered(progress.current)) }
+fn resume(progress: Progress, kept: SavedWork?) -> Work {
+  current = job_numbered(progress.current)
+  if kept is some(found) and Work.restored(current, found) is some(restored) { return restored }
+  Work(current)
+}
+
+// Every change to the job in hand is made through this, which saves the whole of it at once.
+fn play(change: fn(edit Work)) {
+  change(edit @work)
+  number = @job.number
+  @saved.change(it => it.current = number)
+  @saved_work.set(@work.saved())
+}
 
 pub fn can_go_to(next: Stage) -> Bool { @work.can_go_to(next) }
 
-pub fn go_to(next: Stage) { @work.go_to(next) }
+pub fn go_to(next: Stage) { play(it => it.go_to(next)) }
 
-pub fn touch_from(bearing: Bearing) -> Bool { @work.touch_from(bearing) }
+pub fn touch_from(bearing: Bearing) -> Bool {
+  var is_made = false
+  play(it => is_made = it.touch_from(bearing))
+  is_made
+}
 
-pub fn toggle_pin(peg: Peg) { @work.toggle_pin(peg) }
+pub fn toggle_pin(peg: Peg) { play(it => it.toggle_pin(peg)) }
 
-pub fn pin_proved_corners() { @work.pin_proved_corners() }
+pub fn pin_proved_corners() { play(it => it.pin_proved_corners()) }
 
-pub fn clear_pins() { @work.clear_pins() }
+pub fn clear_pins() { play(it => it.clear_pins()) }
 
-pub fn set_placement(wanted: Placement) { @work.set_placement(wanted) }
+pub fn set_placement(wanted: Placement) { play(it => it.set_placement(wanted)) }
 
 // A trip counts from when it sets off, whether or not anyone watches it arrive.
 pub fn set_off() {
-  @work.set_off()
+  play(it => it.set_off())
   number = @job.number
   stars = @trip?.stars.size else return
   @saved.change(it => it.record(number, stars))
 }
 
-pub fn back_up() { @work.back_up(@street) }
-
-pub fn start(number: JobNumber) {
-  @work = Work(job_numbered(number))
-  @saved.change(it => it.current = number)
+pub fn back_up() {
+  driven = @street
+  play(it => it.back_up(driven))
 }
+
+pub fn start(number: JobNumber) { play(it => it = Work(job_numbered(number))) }

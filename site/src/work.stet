@@ -1,9 +1,10 @@
 // All that the player has done on one attempt at a job.
+import json { Json }
 import ./rules/assignment { Assignment }
 import ./rules/compass { Bearing }
 import ./rules/footprint { Footprint }
 import ./rules/grid { Peg }
-import ./rules/jobs { Job }
+import ./rules/jobs { Job, JobNumber }
 import ./street/placement { Placement }
 import ./street/street { Street }
 import ./street/trip { Attempt, Trip, make_trip }
@@ -88,4 +89,56 @@ pub fn Work.back_up(edit self, street: Street) {
   @has_seen_house = true
   @pins = @assignment.job.hidden_house().corners
   @stage = :load
+}
+
+// What's kept between visits. It has only the player's choices, so no edit to it can say where a
+// barrier stopped, what a touch cost or how a trip ended.
+pub data SavedWork {
+  job: JobNumber,
+  bearings: List<Bearing>,
+  pins: List<Peg>,
+  placement: Placement,
+  stage: Stage,
+  has_seen_house: Bool,
+}
+
+SavedWork is Json
+
+pub fn Work.saved(self) -> SavedWork {
+  SavedWork {
+    job: @assignment.job.number,
+    bearings: @assignment.survey.bearings,
+    pins: @pins,
+    placement: @placement,
+    stage: @stage,
+    has_seen_house: @has_seen_house,
+  }
+}
+
+// Makes each touch again. Returns none if no play of this job could have been saved like this.
+pub fn Work.restored(job: Job, saved: SavedWork) -> Work? {
+  if saved.job != job.number or not saved.placement.is_settled() { return none }
+  var assignment = Assignment(job)
+  for bearing in saved.bearings {
+    if not assignment.touch_from(bearing) { return none }
+  }
+
+  possible = assignment.survey.possible()
+  for i, pin in saved.pins {
+    if not possible.has(pin) or saved.pins[..i].has(pin) { return none }
+  }
+
+  is_loaded = saved.stage is :load | :move
+  if is_loaded and Footprint.around(saved.pins) is none { return none }
+  if saved.has_seen_house and not (is_loaded and saved.pins == job.hidden_house().corners) {
+    return none
+  }
+
+  Work {
+    assignment,
+    pins: saved.pins,
+    placement: saved.placement,
+    stage: saved.stage,
+    has_seen_house: saved.has_seen_house,
+  }
 }

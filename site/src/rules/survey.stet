@@ -10,6 +10,8 @@ pub type Survey {
   pub readonly allowance: Size,
   pub readonly spent: Int = 0,
   pub readonly touches: List<Touch> = [],
+  // Where each touch was pushed from, which is all that's needed to make it again.
+  pub readonly bearings: List<Bearing> = [],
 }
   claim explains(@house, @touches)
   claim 0 <= @spent <= @allowance
@@ -59,6 +61,7 @@ pub fn Survey.touch_from(edit self, bearing: Bearing) -> Bool {
 
   if @refusal(bearing) is not none { return false }
   @touches.push(slide_barrier(@house, direction_of(bearing)))
+  @bearings.push(bearing)
   @spent += cost_of(bearing)
   true
 }

@@ -4,6 +4,7 @@ import ../geometry/polygon
 import ../geometry/pose { Pose }
 import ../rules/footprint { Footprint }
 
+pub const max_turn = 180.0
 pub const max_shift = 2.0
 
 // The crane turns the house about the middle of the drawing, and sets that point down this far
@@ -22,6 +23,9 @@ pub fn Placement.settled(self) -> Placement {
     right: settled_shift(@right),
   }
 }
+
+// Whether the sliders or a drag could have left it like this.
+pub fn Placement.is_settled(self) -> Bool { self == @settled() and @degrees.abs() <= max_turn }
 
 fn settled_shift(shift: F64) -> F64 {
   tenths = (shift.clamp(-max_shift, max_shift) * 10.0).round().to_int_clamped()

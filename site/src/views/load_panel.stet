@@ -1,7 +1,7 @@
 // The third stage's words and sliders.
 import ../drive
 import ../game
-import ../street/placement { Placement, max_shift }
+import ../street/placement { Placement, max_shift, max_turn }
 
 pub view LoadPanel() {
   live now = game.placement
@@ -13,7 +13,7 @@ pub view LoadPanel() {
   </p>
   <Slider
     name="Turn"
-    limit={180.0}
+    limit={max_turn}
     step={1.0}
     amount={@now.degrees}
     reading="{@now.degrees.to_int_clamped()}°"
