@@ -63,7 +63,7 @@ test "a trip that's left early keeps its star, and a crash isn't held against a 
   tab.type("Turn", "-90")
   tab.click("Drive off")
   tab.click("Jobs")
-  tab.click(css(".job:first-child"))
+  tab.click("Start this job again")
   tab.click("Jobs")
   expect tab.count(css(".lit")) == 1
   tab.click("Close")

@@ -1,5 +1,6 @@
 // Tells the second half of a double click or tap from a fresh press. Stet does that for controls
-// that wait for a click, but not for those that follow the pointer.
+// that wait for a click, but not for those that follow the pointer, and only if the browser counts
+// the two clicks as a pair.
 import ./geometry/point { Point }
 
 const longest_gap_ms = 500.0

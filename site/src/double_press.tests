@@ -9,7 +9,8 @@ type Pointer = mouse | finger
 
 // The place is in pixels from the window's corner, whatever happens to be there.
 fn press_at(tab: BrowserTab, pointer: Pointer, place: Point) {
-  target = css(if tab.count(css("dialog")) > 0 { "dialog" } else { ".app" })
+  target =
+    css(["[role=alertdialog]", "dialog"].first_where(it => tab.count(css(it)) > 0) else ".app")
   box = tab.bounding_box(target)
   match pointer {
     :mouse => {
@@ -37,13 +38,23 @@ fn middle_of(tab: BrowserTab, target: Str) -> Point {
 }
 
 // What a press can land on, and then find the yard in its place.
-type Cover = a_job | the_help | a_backdrop | the_next_job
+type Cover = a_job | a_fresh_start | a_yes | the_help | a_backdrop | the_next_job
 
 fn bring_up(tab: BrowserTab, cover: Cover) -> Point {
   match cover {
     :a_job => {
       tab.click("Jobs")
       middle_of(tab, css(".job:nth-child(3)"))
+    }
+    :a_fresh_start => {
+      tab.click("Jobs")
+      middle_of(tab, "Start this job again")
+    }
+    :a_yes => {
+      tab.click("Push from 45°")
+      tab.click("Jobs")
+      tab.click(css(".job:nth-child(3)"))
+      middle_of(tab, "Start afresh")
     }
     :the_help => {
       tab.resize(800, 900)
@@ -97,4 +108,26 @@ test "a double press on the yard pushes once, and a quick press elsewhere pushes
   expect figures(tab)[0] == "3 of 13"
   press_at(tab, pointer, middle.plus(Point(100.0, -60.0)))
   expect figures(tab)[0] == "6 of 13"
+}
+
+test "a double press on the board never accepts the question that it brings up" {
+  set_time_limit(2m)
+  pointer = each(Pointer.all)
+  tab = open_tab("/")
+  tab.set_frame_rate(4)
+  tab.click("Push from 45°")
+  tab.click("Jobs")
+  tab.click(css(".job:nth-child(4)"))
+  wait(1s)
+  yes = middle_of(tab, "Start afresh")
+  tab.double_click("Keep my work")
+  expect not tab.is_visible("Start afresh")
+  wait(1s)
+
+  // There's a job on the board just where the answer will be.
+  press_twice_at(tab, pointer, yes)
+  expect tab.is_visible("Start afresh") and figures(tab)[0] == "1 of 13"
+  wait(1s)
+  press_at(tab, pointer, yes)
+  expect figures(tab)[0].starts_with("0 of ")
 }

@@ -1,31 +1,74 @@
 // The list of jobs, with the best that's been done on each.
 import icons { Icon }
 import widgets/dialog
+import ../double_press
 import ../game
-import ../rules/jobs { name_of }
+import ../rules/jobs { JobNumber, name_of }
 import ../street/trip { Star }
 
 pub view JobBoard(on.close) {
+  // The job that will start if the player agrees to drop the one in hand.
+  var proposed: JobNumber? = none
+
+  fn start(number: JobNumber) {
+    game.start(number)
+    on.close()
+  }
+
+  fn ask_to_start(number: JobNumber) {
+    if game.has_work_to_lose { @proposed = number } else { start(number) }
+  }
+
   <dialog.Dialog aria-label="Job board" on.close={on.close()}>
     <h2>"Houses to move"</h2>
-    <p class="muted">"Choosing a job starts it from the beginning. Your best stars are kept."</p>
+    <p class="muted">"Choosing another job starts it from the beginning. Your best stars are kept."</p>
     <div class="jobs">
       for number in game.progress.jobs_on_offer() {
         <button
           class="plain job"
           aria-current={number == game.job.number}
-          on.click={
-            game.start(number)
-            on.close()
-          }
+          on.click={if number == game.job.number { on.close() } else { ask_to_start(number) }}
         >
           <span>"{number}. {name_of(number)}"</span>
           <Stars count={game.progress.best(number)}/>
         </button>
       }
     </div>
-    <footer><button on.click={on.close()}>"Close"</button></footer>
+    <footer>
+      <button on.click={ask_to_start(game.job.number)}>"Start this job again"</button>
+      <button on.click={on.close()}>"Close"</button>
+    </footer>
   </dialog.Dialog>
+  if @proposed is some(number) {
+    <Question number={number} on.accept={start(number)} on.decline={@proposed = none}/>
+  }
+}
+
+// Whatever press brought this up mustn't accept it by being repeated. So the focus starts on
+// declining, and a click only accepts if it's a single one.
+view Question(number: JobNumber, on.accept, on.decline) {
+  var is_second_half = false
+  live title = if number == game.job.number { "Start this job again?" } else { "Start {name_of(number)}?" }
+
+  fn accept(event: PointerEvent) {
+    is_by_key = event.click_count == 0
+    if is_by_key or (event.click_count == 1 and not @is_second_half) { on.accept() }
+  }
+
+  <dialog.AlertDialog aria-label={@title} on.close={on.decline()}>
+    <h2>{@title}</h2>
+    <p>"You’ll lose your touches and pins on {game.job.name}."</p>
+    <footer>
+      <button autofocus on.click={on.decline()}>"Keep my work"</button>
+      <button
+        class="danger"
+        on.pointerdown={@is_second_half = double_press.is_second_half(event)}
+        on.click={accept(event)}
+      >
+        "Start afresh"
+      </button>
+    </footer>
+  </dialog.AlertDialog>
 }
 
 view Stars(count: Int) {
