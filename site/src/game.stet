@@ -55,7 +55,9 @@ pub live expected_snag: Snag? = if @drawing is none {
 
 pub live trip = find_trip()
 live is_delivered = @trip is some(trip) and trip.crash is none
-pub live has_work_to_lose = not @is_delivered and not (@survey.touches.is_empty() and @pins.is_empty())
+
+pub live has_work_to_lose =
+  not @is_delivered and not (@survey.touches.is_empty() and @pins.is_empty())
 
 // Laying out the street takes a moment, so it's left until it's needed.
 fn find_trip() -> Trip? {

@@ -9,20 +9,36 @@ import ./street/placement { Placement }
 import ./street/street { Street }
 import ./street/trip { Attempt, Trip, make_trip }
 
-pub table Stage | label: Str {
-  measure       | "Measure"
-  draw          | "Draw"
-  load          | "Load"
-  move          | "Move"
+pub table Stage | label: Str | is_loaded: Bool {
+  measure       | "Measure"  | false
+  draw          | "Draw"     | false
+  load          | "Load"     | true
+  move          | "Move"     | true
 }
+
+pub type Setting = Placement where it.is_settled()
 
 pub type Work {
   pub readonly assignment: Assignment,
   pub readonly pins: List<Peg> = [],
-  pub readonly placement: Placement = Placement {},
+  pub readonly placement: Setting = Placement {},
   pub readonly stage: Stage = :measure,
   pub readonly has_seen_house: Bool = false,
 }
+  claim every pin in @pins { @assignment.survey.possible().has(pin) }
+  claim every i in 0..@pins.size { not @pins[..i].has(@pins[i]) }
+  claim if @stage.is_loaded and not @has_seen_house { Footprint.around(@pins) is not none }
+  // Once a crash has shown the house, there's no more measuring or drawing.
+  claim if @has_seen_house {
+    @stage.is_loaded and @pins == @assignment.job.hidden_house().corners
+  }
+  // Nothing that's done in an attempt gives back a touch, or forgets that the house was shown.
+  claim every method {
+    @assignment.job == old @assignment.job
+      and @assignment.survey.spent >= old @assignment.survey.spent
+      and (every touch in old @assignment.survey.touches { @assignment.survey.touches.has(touch) })
+      and (@has_seen_house or not old @has_seen_house)
+  }
 
 pub fn Work.new(job: Job) -> Work { Work { assignment: Assignment(job) } }
 
@@ -117,20 +133,28 @@ pub fn Work.saved(self) -> SavedWork {
 
 // Makes each touch again. Returns none if no play of this job could have been saved like this.
 pub fn Work.restored(job: Job, saved: SavedWork) -> Work? {
-  if saved.job != job.number or not saved.placement.is_settled() { return none }
-  var assignment = Assignment(job)
-  for bearing in saved.bearings {
-    if not assignment.touch_from(bearing) { return none }
+  // Whatever was saved, it's either refused or taken whole, and it's of this job's own house.
+  claim if result is some(work) {
+    work.assignment.job == job and identical(work.saved(), saved)
   }
 
+  // Any work that's saved comes back just as it was.
+  claim every left: Work {
+    if left.assignment.job == job and identical(left.saved(), saved) {
+      result is some(work) and identical(work, left)
+    }
+  }
+
+  if saved.job != job.number or not saved.placement.is_settled() { return none }
+  assignment = try Assignment.replayed(job, saved.bearings)
   possible = assignment.survey.possible()
   for i, pin in saved.pins {
     if not possible.has(pin) or saved.pins[..i].has(pin) { return none }
   }
 
-  is_loaded = saved.stage is :load | :move
-  if is_loaded and Footprint.around(saved.pins) is none { return none }
-  if saved.has_seen_house and not (is_loaded and saved.pins == job.hidden_house().corners) {
+  if saved.has_seen_house {
+    if not saved.stage.is_loaded or saved.pins != job.hidden_house().corners { return none }
+  } else if saved.stage.is_loaded and Footprint.around(saved.pins) is none {
     return none
   }
 

@@ -1,7 +1,7 @@
 // A job and its survey. They're kept together so that they can't be about different houses.
-import ./compass { Bearing }
+import ./compass { Bearing, cost_of }
 import ./jobs { Job }
-import ./survey { Survey }
+import ./survey { Survey, has_no_repeats }
 
 pub type Assignment { pub readonly job: Job, pub readonly survey: Survey }
   claim @survey.measured_house() == @job.hidden_house()
@@ -25,4 +25,20 @@ pub fn Assignment.touch_from(edit self, bearing: Bearing) -> Bool {
   claim @survey.touches.size == old @survey.touches.size + if result { 1 } else { 0 }
 
   @survey.touch_from(bearing)
+}
+
+// Makes these touches again, in order. Returns none if any is refused.
+pub fn Assignment.replayed(job: Job, bearings: [Bearing]) -> Assignment? {
+  claim (result is not none)
+    == (has_no_repeats(bearings) and bearings.sum(cost_of) <= job.allowance())
+  claim if result is some(again) { again.job == job and again.survey.bearings == bearings }
+
+  var assignment = Assignment(job)
+  for i, bearing in bearings {
+    invariant assignment.job == job and assignment.survey.bearings == bearings[..i]
+
+    if not assignment.touch_from(bearing) { return none }
+  }
+
+  assignment
 }

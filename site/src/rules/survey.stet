@@ -17,6 +17,18 @@ pub type Survey {
   claim 0 <= @spent <= @allowance
   // No touch is free, and none costs more than three.
   claim @touches.size <= @spent <= 3 * @touches.size
+  // The bearings decide the touches and their cost.
+  claim @touches == @bearings.map(bearing => slide_barrier(@house, direction_of(bearing)))
+  claim @spent == @bearings.sum(cost_of)
+  claim has_no_repeats(@bearings)
+
+pub spec fn has_no_repeats(bearings: [Bearing]) -> Bool {
+  every later in 0..bearings.size {
+    every earlier in 0..later {
+      direction_of(bearings[earlier]) != direction_of(bearings[later])
+    }
+  }
+}
 
 pub type Refusal = already_made | too_few_left
 
@@ -54,6 +66,7 @@ pub fn Survey.touch_from(edit self, bearing: Bearing) -> Bool {
   claim if result {
     @touches == old @touches + [slide_barrier(@house, direction_of(bearing))]
       and @spent == old @spent + cost_of(bearing)
+      and @bearings == old @bearings + [bearing]
   }
 
   // The possible outline never grows.

@@ -66,27 +66,26 @@ pub fn make_trip(street: Street, attempt: Attempt) -> Trip {
   pose = attempt.placement.pose_for(attempt.drawing)
   house = load_of(attempt.assignment.job.hidden_house(), pose)
   crash = street.snags(house).first()
-  stars = Star.all.filter(star => crash is none and is_earned(star, street, attempt))
+
+  // Whether the player could know, before setting off, that the house would get through.
+  is_certain = attempt.assignment.survey.pegs_outside(attempt.drawing).is_empty()
+    and street.snags(load_of(attempt.drawing, pose)).is_empty()
+
+  stars = Star.all.filter(star => crash is none and is_earned(star, attempt, is_certain))
   Trip { pose, house, crash, stars }
 }
 
-fn is_earned(star: Star, street: Street, attempt: Attempt) -> Bool {
+fn is_earned(star: Star, attempt: Attempt, is_certain: Bool) -> Bool {
   if attempt.has_seen_house { return star == :delivered }
   match star {
     :delivered => true
     :exact => attempt.is_exact()
     :thrifty => attempt.assignment.survey.spent <= attempt.assignment.job.par
-      and (attempt.is_exact() or attempt.is_certain(street))
+      and (attempt.is_exact() or is_certain)
   }
 }
 
 fn Attempt.is_exact(self) -> Bool {
   house = @assignment.job.hidden_house()
   house.has_same_corners(@drawing.corners) and house.has_same_corners(@assignment.survey.proved())
-}
-
-// Whether the player could know, before setting off, that the house would get through.
-fn Attempt.is_certain(self, street: Street) -> Bool {
-  @assignment.survey.pegs_outside(@drawing).is_empty()
-    and street.snags(load_of(@drawing, @placement.pose_for(@drawing))).is_empty()
 }

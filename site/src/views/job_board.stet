@@ -21,7 +21,9 @@ pub view JobBoard(on.close) {
 
   <dialog.Dialog aria-label="Job board" on.close={on.close()}>
     <h2>"Houses to move"</h2>
-    <p class="muted">"Choosing another job starts it from the beginning. Your best stars are kept."</p>
+    <p class="muted">
+      "Choosing another job starts it from the beginning. Your best stars are kept."
+    </p>
     <div class="jobs">
       for number in game.progress.jobs_on_offer() {
         <button
@@ -48,7 +50,11 @@ pub view JobBoard(on.close) {
 // declining, and a click only accepts if it's a single one.
 view Question(number: JobNumber, on.accept, on.decline) {
   var is_second_half = false
-  live title = if number == game.job.number { "Start this job again?" } else { "Start {name_of(number)}?" }
+  live title = if number == game.job.number {
+    "Start this job again?"
+  } else {
+    "Start {name_of(number)}?"
+  }
 
   fn accept(event: PointerEvent) {
     is_by_key = event.click_count == 0
