@@ -121,3 +121,10 @@ test "on a small phone, each stage fits and starts with its picture in view" {
   draw_and_load(tab, shed)
   expect tab.bounding_box(css(".scene")).y > 0.0 and not tab.overflows_horizontally(css("html"))
 }
+
+test "on a small phone, the help opens at its beginning" {
+  tab = open_tab("/")
+  tab.resize(360, 600)
+  tab.click("Help")
+  expect tab.bounding_box(css("dialog h2")).y > 0.0 and tab.bounding_box("Got it").y < 600.0
+}
