@@ -35,7 +35,7 @@ These must always hold:
 
 ### Proved
 
-These hold for every house and any touches. The claims are in site/src/rules/, where all is worked out in whole numbers, and in site/src/street/trip.stet. No proof says what the page draws.
+These hold for every house and any touches. The claims are in site/src/rules/, where all is worked out in whole numbers, and in site/src/work.stet and site/src/street/trip.stet. No proof says what the page draws.
 
 - **A footprint has no dents, and its corners are on whole grid points.** That goes for the house and for your drawing, whose corners are all pins of yours.
 - **A touch is true.** The barrier's line meets a corner of the house, and has passed none. Turning a bearing into that line's direction is only tested.
@@ -47,7 +47,10 @@ These hold for every house and any touches. The claims are in site/src/rules/, w
 - **You're warned of just the possible pegs that are outside your drawing.** If there are none, the house reaches no farther than your drawing in any direction. That's what "The whole house is certain to be inside your string" goes by. A peg is outside if some barrier could pass it before meeting the drawing.
 - **You can't spend more than your job's allowance, and you can spend all of it.** A touch is accepted exactly when its direction is new and you can pay for it. It costs one at a notch and three elsewhere, and one that's refused costs nothing.
 - **The house that's measured is the job's house, and is the one that travels.** Turning it and setting it on the trailer is only tested.
-- **Each star is earned exactly by its rule.** All need a trip with no collision. The second also needs every corner proved and drawn, and no other drawn, and the third needs par or better. Those two are refused once a crash has shown the house, until the job is started again. Finding collisions, and noting that the house has been shown, are only tested.
+- **Each star is earned exactly by its rule.** All need a trip with no collision. The second also needs every corner proved and drawn, and no other drawn, and the third needs par or better, with either the second star or a move that was certain. Those two are refused once a crash has shown the house. Finding collisions, noting that the house has been shown, and handing the rule the job in hand are only tested.
+- **No move gives back a touch, or forgets that the house was shown.** Once it has been shown, the job stays on Load or Move, with the house's corners as its pins.
+- **A saved job is restored exactly as it was left,** with the same touches, cost, pins, placement and stage, and the same memory of a crash. Saving it after each move, and its trip through JSON and the browser's storage, are only tested.
+- **Whatever is in a saved job, it's refused or taken whole, and all these rules hold for it.** Its touches are made again on the job's own house. It's refused if one is repeated or can't be paid for, if a pin is repeated or isn't on a possible peg, if the crane couldn't have set its placement, or if its stage doesn't go with its pins or its crash.
 - **Recording a trip never lowers any job's best stars.** Whatever deliveries are stored, a job's best is from 0 to 3, the jobs on offer are the six landmarks and the one after each delivery, and working those out can't panic. Saving and loading are only tested.
 
 ### Checked by the compiler
@@ -55,17 +58,18 @@ These hold for every house and any touches. The claims are in site/src/rules/, w
 These three claims, in site/src/app.stet, cover every view and handler, including any that are added later.
 
 - **Only opening the page or starting a job gives it a fresh survey.** That nothing else starts a job, or puts back an older copy of its survey, is only tested.
-- **The house stays hidden until the trip.** It's read only to set its par, start its survey, lay out its street, set off, and back up after a crash. The street is built round the house and par comes from measuring it, so both hint at its shape, on purpose. That setting off takes a press of "Drive off" is only tested.
-- **The barrier is pushed only by `game.touch_from`, and in working out par.** So no view or other handler can feel the house for free on a copy of the survey. That `game.touch_from` charges the job's own survey is only tested.
+- **The house stays hidden until the trip.** It's read only to set its par, start its survey, lay out its street, restore a saved job, work out the trip, and back up after a crash. The street is built round the house and par comes from measuring it, so both hint at its shape, on purpose. That there's no trip without a press of "Drive off" is only tested.
+- **The barrier is pushed only by `game.touch_from`, in restoring a saved job, and in working out par.** So no view or other handler can feel the house for free on a copy of the survey. That `game.touch_from` charges the job's own survey is only tested.
 
 ### Checked on every call
 
 - The string round your pins is checked for dents before it becomes a drawing, and so is each house. That's how the first rule above is kept.
 - No more than three stars are recorded for a trip.
+- A placement is in whole degrees and tenths of a square, and within the sliders' limits, so any that's saved can be restored.
 
 ### Only tested
 
-- What the page draws and says. Nine jobs are played against a plain model, which checks the pegs, flags, chalk lines, warnings and both promises after every push, and the house and wrapper as the trip begins.
+- What the page draws and says. Nine jobs are played against a plain model, which checks the pegs, flags, chalk lines, the warnings on Draw and Load, and both promises after every push, and the house and wrapper as the trip begins.
 - The wrapper's shape, which is worked out in floating point. In those games it has to hold the house and nothing past a barrier, and never to grow, even while a barrier slides. On random houses, the whole grid points under it have to be just the possible pegs.
 - The string goes round all your pins, and each bearing gives a direction of its own, within half a degree of it.
 - A corner that the touches force does get its flag, and "That's the whole house" is said once every corner has one and no peg is left outside. (A corner that's forced just because the other possible pegs are all in one line gets no flag.)
@@ -73,7 +77,8 @@ These three claims, in site/src/app.stet, cover every view and handler, includin
 - The house can get down its street, which is tested for the first twelve jobs and for random later ones. Each street is built round a trip that works. On five jobs, a game at par is played through to three stars.
 - The white space on the trailer is a guide. On three streets, its sides are tested to be within 0.15 of a square of the truth. Its tips can stop a square or so short. The sentence beside it comes from the same check as the trip.
 - A double click or tap spends no touch if it uncovers the yard, and pushes just once if it's on the yard.
-- What's saved, across a reload, between two tabs, and when it has been damaged or edited.
+- When the board asks, and that a repeated Enter or a double click or tap doesn't accept.
+- What's saved, across a reload at each stage, between two tabs, and when it has been damaged or edited.
 
 ## Where the brief was silent
 
@@ -83,11 +88,14 @@ These three claims, in site/src/app.stet, cover every view and handler, includin
 - A press on the yard is ignored if it comes within half a second and 24 pixels of the last one.
 - Only possible pegs can be pinned, and a barrier knocks out any pin that it sweeps over.
 - After a crash you can reload with the true footprint, for the delivery star alone.
-- The browser remembers your best stars for each job.
-- Saved progress that can't be read is set aside, and you start afresh. A stored delivery with no stars, or with more than three, is ignored. Job 9223372036854775807 is the last.
+- The browser remembers your best stars for each job. The barrier's aim isn't kept.
+- A tab is played in by a push, a pin, a placement, a change of stage or the start of a job. Opening it, aiming, and watching or skipping a trip don't count.
+- A trip that's going to arrive counts as delivered from when it sets off, so the board doesn't ask during it. Declining the board's question leaves the board open.
+- Saving is at the browser's mercy. If it refuses, the page says so and play goes on, and a browser that's killed outright can lose its last minute of saves. The page then reopens on the last job that was saved.
+- Your stars and which job you're on are saved apart from your work on it. If they can't be read they're set aside, and you're back on job 1. Work that was saved for any other job than the one you're on is ignored. A stored delivery with no stars, or with more than three, is ignored. Job 9223372036854775807 is the last.
 
 ## The code
 
-In site/src/, rules/ has the exact rules, with the longer proofs in rules/proofs/. geometry/ and street/ have the floating-point shapes and the trip. None of those has any state. game.stet, barrier.stet, drive.stet and double_press.stet hold the state, and views/ draws it.
+In site/src/, rules/ has the exact rules, with the longer proofs in rules/proofs/. geometry/ and street/ have the floating-point shapes and the trip. work.stet has the moves of one attempt at a job, and its saved form. None of those has any state. game.stet, barrier.stet, drive.stet and double_press.stet hold the state, and views/ draws it.
 
-The page uses Stet's look, icons, tabs and dialogs. It leaves out extra/zoomable, since each picture fits whole and dragging is needed for play, and widgets/shortcuts, since its few keys belong to the control in focus. Advice stays beside the picture, and isn't in widgets/toasts, because it describes the present state.
+The page uses Stet's look, icons, tabs and dialogs. It leaves out extra/zoomable, since each picture fits whole and dragging is needed for play, and widgets/shortcuts, since its few keys belong to the control in focus. The board's question is an AlertDialog, and not `dialog.confirm`, which two quick clicks can accept if the browser doesn't count them as a pair. Advice stays beside the picture, and isn't in widgets/toasts, because it describes the present state.
