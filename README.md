@@ -19,19 +19,28 @@ It's written in Stet, whose pages are experimental. This one has been tried only
 
 ### What the owner has settled
 
-- **The job in hand is kept.** Reopening the page brings back its touches in order and their cost, its pins, placement and stage, and whether a crash has shown the house. No other job is kept. With two tabs open, it's the whole job of the one that was last played in.
-- **A saved job that can't be read, or that no play could have produced, starts afresh** and costs no stars. Progress from before jobs were kept opens at the beginning of its job.
+- **The job in hand is kept.** Reopening the page brings back its touches in order and their cost, its pins, grip, placement and stage, and whether a crash has shown the house. No other job is kept. With two tabs open, it's the whole job of the one that was last played in.
+- **A saved job that can't be read, or that no play could have produced, starts afresh** and costs no stars. That includes a grip outside the yard. Progress from before jobs were kept opens at the beginning of its job. A job from before grips were kept opens with its load exactly where it was if it was on Load or Move, and otherwise has no grip yet.
 - **The board asks before it drops a job** that has a touch or a pin and hasn't been delivered, whether for another job or for "Start this job again". A repeated Enter or a double click never accepts. Choosing the job in hand just closes the board, and the buttons after a delivery don't ask.
 - **A job that's deliberately started again is a fresh attempt,** with its full allowance and all three stars on offer. Reopening the page never is.
-- **"Measured within par" isn't for a lucky guess.** It needs a first-try delivery at par or better, and also either the star for every corner or a move that was certain: the string left out no possible peg, and the drawing, as loaded, cleared the whole street. A delivery that misses it just for that is told why.
+- **"Measured within par" isn't for a lucky guess.** It needs a first-try delivery at par or better, and also either the star for every corner or a forecast of Certain on setting off, whatever the drawing. A delivery that misses it just for that is told why.
 - **A trip counts from when it sets off.** Its stars are saved then, and reopening the page shows how it ended.
-- **Load warns whenever the string leaves out possible pegs,** unless a crash has shown the house. Driving off is still allowed.
+- **The worst case is a string drawn tight round all the possible pegs,** or the true footprint once a crash has shown the house. The trailer shows it, with the flags and any drawing. "Pin round the wrapper" replaces the pins with its corners.
+- **Load opens with no drawing,** even before the first touch. Driving off needs one.
+- **The crane keeps its grip.** When Load first opens in an attempt, it grips the middle of the drawing, or of the worst case if there's no drawing. After that, pushing and pinning never move the load. "Center the load" takes a new grip in the same way, and sets Forward and Sideways to 0. Backing up after a crash grips the true footprint.
+- **The forecast is free, and goes by the same collisions as the trip.** It's "Certain" if the worst case, as loaded, clears the whole street. It's "Sure to crash" if the string round the flags would hit something, even if that's one flag or the line between two, and after a crash the true footprint stands for the flags. Otherwise it's "Risky". Only Certain looks like an all-clear, and driving off is allowed under all three.
+- **Each side of the worst case that would itself hit something is marked,** and not by color alone. The forecast says how many there are, and what to try next.
+- **Once the crane has a grip, Measure shows the forecast, the marks and the trailer's white space.** Until then, it invites you to try the wrapper on the trailer.
+- **Load says whether the drawing clears.** It also warns of possible pegs that the string leaves out, unless the forecast is Certain or a crash has shown the house.
 
 These must always hold:
 
 - Short of a damaged save or play in another tab, reopening the page never gives back a touch, grows the possible outline, or forgets that the house was shown.
 - Whatever is in the saved data, the possible outline contains the real house, a flag is only on a corner that the touches force, and no more than the allowance is spent.
 - Each star is earned exactly by its rule.
+- After "Certain" the house always arrives, and after "Sure to crash" it never does.
+- Until a crash has shown the house, the forecast and the marks go only by the touches, the street and the load's position.
+- While the load is left alone, no push, pin or reopening undoes a "Certain".
 
 ### Proved
 
