@@ -29,6 +29,15 @@ test "the dashed line is at the proved corner that the barrier would meet first"
   expect figures(tab)[2] == "2" and tab.attribute(css(".backstop"), "d") == "M2 -6.5v13"
 }
 
+test "the advice speaks of two flags only once there are two" {
+  tab = open_tab("/")
+  push_from(tab, [(8, 0), (0, -8), (6, -6)])
+  expect figures(tab)[2] == "1"
+  expect advice(tab) == "The flag is a proved corner. Push from another side to find the next."
+  push_from(tab, [(-8, 0), (-6, -6)])
+  expect figures(tab)[2] == "2" and advice(tab).contains("between two flags")
+}
+
 test "pushing twice from one side costs one touch" {
   tab = open_tab("/")
   push_from(tab, [(8, 0)])

@@ -76,5 +76,9 @@ fn advice() -> Text {
     return "Every line has a corner on one of its ringed pegs. Trim a line down to one peg to prove it."
   }
 
+  if game.proved.size == 1 {
+    return "The flag is a proved corner. Push from another side to find the next."
+  }
+
   "Each flag is a proved corner. To check for another between two flags, push square to the gap."
 }
