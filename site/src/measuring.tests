@@ -1,5 +1,8 @@
 // The first house has corners at (-2, -3), (2, -3), (2, 0) and (-2, 4).
-import test_tabs { css, open_tab, wait }
+import test_tabs { BrowserTab, css, open_tab, wait }
+import ./geometry/point { Point }
+import ./geometry/polygon { distance_outside }
+import ./rules/compass { notches }
 import ./player { advice, figures, push_from }
 
 with test_tabs
@@ -89,4 +92,30 @@ test "an odd angle proves a corner for three touches, while they last" {
   push_from(tab, [(8, 0)])
   expect figures(tab)[0] == "13 of 13"
   expect advice(tab) == "You’re out of touches. Draw your best guess."
+}
+
+// The box round an element, in pixels from the middle of the yard.
+fn box_round(tab: BrowserTab, target: Str) -> List<Point> {
+  (yard, box) = (tab.bounding_box(css(".yard")), tab.bounding_box(target))
+  corner = Point(box.x - yard.x - yard.width / 2.0, box.y - yard.y - yard.height / 2.0)
+  [
+    Point(0.0, 0.0),
+    Point(box.width, 0.0),
+    Point(box.width, box.height),
+    Point(0.0, box.height),
+  ].map(offset => corner.plus(offset))
+}
+
+test "the waiting barrier stays inside the ring of numbers, on a phone too" {
+  tab = open_tab("/")
+  tab.resize(each(1280, 360), 800)
+
+  // At 90° it's upright, so its box is its own shape. It's as far from the middle at any aim.
+  tab.point_at(css(".yard"), 8.0, 0.0)
+  expect tab.is_visible("Push from 90°")
+  beam = box_round(tab, css(".waiting .beam"))
+  for notch in notches {
+    number = box_round(tab, css(".degrees", text: "{notch.bearing}"))
+    expect beam.all(corner => corner.length() < distance_outside(number, Point(0.0, 0.0)))
+  }
 }

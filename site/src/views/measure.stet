@@ -9,6 +9,10 @@ import ../rules/touch { Touch }
 import ./svg
 import ./yard { Flags, Yard, yard_width }
 
+// The barrier is straight and the numbers stand in a ring, so a longer one would reach over them.
+const waiting_radius = 7.4
+const waiting_length = 4.4
+
 pub view MeasureScene() {
   // The pointer that's holding the barrier.
   var holder: Int? = none
@@ -74,7 +78,7 @@ view Notches() {
         class.used={game.survey.refusal(notch.bearing) == :already_made}
         d="M0 -7.7v-0.4"
       />
-      <text class="degrees" transform="translate(0 -8.7) rotate({-notch.bearing})">
+      <text class="degrees" transform="translate(0 -8.75) rotate({-notch.bearing})">
         "{notch.bearing}"
       </text>
     </g>
@@ -92,9 +96,9 @@ view WaitingBarrier() {
   >
     // The barrier can't get past a proved corner, and this line helps to match it to a wall.
     if @backstop is some(distance) { <path class="backstop" d="M{distance} -6.5v13"/> }
-    <g transform="translate({track_radius} 0)">
-      <Beam length={8.0}/>
-      <path class="arrow" d="M-0.25 -0.45L-0.85 0L-0.25 0.45Z"/>
+    <g transform="translate({waiting_radius} 0)">
+      <Beam length={waiting_length}/>
+      <path class="arrow" d="M-0.15 -0.4L-0.65 0L-0.15 0.4Z"/>
     </g>
   </g>
 }
