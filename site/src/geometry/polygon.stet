@@ -28,9 +28,10 @@ pub fn clip(polygon: [Point], outward: Point, limit: F64) -> List<Point> {
   kept
 }
 
-// How far a point is from a polygon that has no dents. It's zero for a point inside.
+// How far a point is from a polygon that has no dents. It's zero for a point inside. One corner
+// makes a dot and two make a line, and neither has an inside.
 pub fn distance_outside(polygon: [Point], place: Point) -> F64 {
-  var nearest = F64.infinity(), is_inside = true
+  var nearest = F64.infinity(), is_inside = polygon.size >= 3
   for i, from in polygon {
     to = polygon[(i + 1) % polygon.size]
     if to.minus(from).cross(place.minus(from)) < -1e-9 { is_inside = false }

@@ -7,7 +7,7 @@ import ../rules/grid { Peg, all_pegs }
 // along the load's walls is inside it. The obstacle is first grown by `growth` on every side.
 fn is_hit(obstacle: Obstacle, load: [Point], growth: F64) -> Bool {
   walls = edges(load.map(corner => corner.minus(obstacle.pose.at).turned(-obstacle.pose.degrees)))
-  if walls.all(((from, to)) => from.cross(to) >= 0.0) { return true }
+  if load.size >= 3 and walls.all(((from, to)) => from.cross(to) >= 0.0) { return true }
   for (from, to) in walls {
     for step in 0..400 {
       place = from.toward(to, F64(step) / 400.0)
@@ -19,8 +19,7 @@ fn is_hit(obstacle: Obstacle, load: [Point], growth: F64) -> Bool {
   false
 }
 
-test "a load hits an obstacle just when they overlap" (pegs: List<Peg>, kind: Kind, degrees: u8) {
-  load = (Footprint.around(pegs) else return).corners.map(point_of)
+fn expect_hits_as_modeled(load: [Point], kind: Kind, degrees: u8) {
   for peg in all_pegs() {
     obstacle = Obstacle { kind, pose: Pose { at: point_of(peg).times(1.3), degrees: F64(degrees) } }
     if obstacle.is_near(load, 0.0) {
@@ -29,6 +28,15 @@ test "a load hits an obstacle just when they overlap" (pegs: List<Peg>, kind: Ki
       expect not is_hit(obstacle, load, -0.001)
     }
   }
+}
+
+test "a load hits an obstacle just when they overlap" (pegs: List<Peg>, kind: Kind, degrees: u8) {
+  expect_hits_as_modeled((Footprint.around(pegs) else return).corners.map(point_of), kind, degrees)
+}
+
+test "so does a dot, or a line" (from: Peg, to: Peg, kind: Kind, degrees: u8) {
+  expect_hits_as_modeled([point_of(from)], kind, degrees)
+  expect_hits_as_modeled([point_of(from), point_of(to)], kind, degrees)
 }
 
 test "a sliver that lies across a cottage's corner hits it" {
