@@ -55,7 +55,7 @@ h2 { font-size: 1.5rem }
 
 .panel > * { margin-block: 0 }
 .panel .primary { min-height: 2.75rem }
-.controls { display: flex; gap: 0.5rem }
+.controls { display: flex; flex-wrap: wrap; gap: 0.5rem }
 .controls > :not(.icon) { flex: 1 1 auto }
 
 .figures { display: flex; justify-content: space-between; gap: 1rem }

@@ -1,5 +1,5 @@
 import test_tabs { css, open_tab }
-import ./player { advice, figures, measure_shed, pin, push_from }
+import ./player { advice, choose_job, figures, measure_shed, pin, push_at, push_from }
 
 with test_tabs
 
@@ -64,4 +64,22 @@ test "once the whole house is found, the pegs that are left out aren't called co
   pin(tab, [(-2, -3), (2, -3), (2, 0)])
   expect tab.count(css(".left-out")) == 19
   expect advice(tab) == "Your string leaves out 19 circled pegs that the house could cover."
+}
+
+test "pinning round the wrapper puts the worst case's corners in place of all the pins" {
+  tab = open_tab("/")
+  choose_job(tab, 4)
+  push_at(tab, [0, 90, 180, 270, 18, 198])
+  tab.click("Draw")
+  pin(tab, [(0, 0), (5, 3)])
+  tab.click("Pin round the wrapper")
+  expect tab.attribute(css(".string"), "points") == "-5,-4 -3,-4 3,-2 5,-1 5,3 2,3 -4,1 -5,0"
+  expect tab.count(css(".pin")) == 8 and tab.is_disabled("Pin round the wrapper")
+  expect advice(tab) == "The whole house is certain to be inside your string."
+
+  // A pin inside the string doesn't change it, but is still to be pulled.
+  pin(tab, [(0, 0)])
+  tab.click("Pin round the wrapper")
+  tab.reload()
+  expect tab.count(css(".pin")) == 8
 }

@@ -27,6 +27,7 @@ pub live has_seen_house = @work.has_seen_house
 pub live survey = @work.assignment.survey
 pub live possible = @survey.possible()
 pub live proved = @survey.proved()
+pub live worst_case = @survey.worst_case()
 
 pub live pins = @work.pins
 pub live drawing = Footprint.around(@pins)
@@ -91,6 +92,8 @@ pub fn touch_from(bearing: Bearing) -> Bool {
 pub fn toggle_pin(peg: Peg) { play(it => it.toggle_pin(peg)) }
 
 pub fn pin_proved_corners() { play(it => it.pin_proved_corners()) }
+
+pub fn pin_worst_case() { play(it => it.pin_worst_case()) }
 
 pub fn clear_pins() { play(it => it.clear_pins()) }
 

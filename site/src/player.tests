@@ -1,5 +1,6 @@
 // What the page tests do and read.
 import test_tabs { BrowserTab, css, wait }
+import ./rules/compass { notches }
 
 pub fn click_yard(tab: BrowserTab, x: Int, y: Int) {
   tab.point_at(css(".yard"), F64(x), F64(y))
@@ -12,6 +13,26 @@ pub fn push_from(tab: BrowserTab, sides: [(Int, Int)]) {
   tab.set_frame_rate(4)
   for (x, y) in sides { click_yard(tab, x, y) }
   wait(1s)
+}
+
+// Aims with the keys, and pushes from each of these notches.
+pub fn push_at(tab: BrowserTab, bearings: [Int]) {
+  tab.set_frame_rate(4)
+  for bearing in bearings {
+    for _ in notches {
+      if tab.attribute(css(".yard"), "aria-valuenow") == "{bearing}" { break }
+      tab.press_in(css(".yard"), "right")
+    }
+
+    tab.click("Push from {bearing}°")
+  }
+
+  wait(1s)
+}
+
+pub fn choose_job(tab: BrowserTab, number: Int) {
+  tab.click("Jobs")
+  tab.click(css(".job:nth-child({number})"))
 }
 
 pub fn figures(tab: BrowserTab) -> List<Text> { tab.texts(css(".figures dd")) }

@@ -74,6 +74,12 @@ pub fn Work.pin_proved_corners(edit self) {
   }
 }
 
+pub fn Work.pin_worst_case(edit self) {
+  claim if @stage == :draw { @pins == @assignment.survey.worst_case().corners }
+
+  if @stage == :draw { @pins = @assignment.survey.worst_case().corners }
+}
+
 pub fn Work.clear_pins(edit self) {
   if @stage == :draw { @pins.clear() }
 }

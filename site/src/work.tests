@@ -18,6 +18,7 @@ type Move =
   | push_at_notch(u8)
   | pin(Peg)
   | pin_flags
+  | pin_worst_case
   | pull_pins
   | place(Turn, i8, i8)
   | drive
@@ -27,7 +28,7 @@ type Move =
 fn make(edit work: Work, move: Move) {
   work.go_to(match move {
     :push(_) | :push_at_notch(_) => :measure
-    :pin(_) | :pin_flags | :pull_pins => :draw
+    :pin(_) | :pin_flags | :pin_worst_case | :pull_pins => :draw
     else => :load
   })
 
@@ -36,6 +37,7 @@ fn make(edit work: Work, move: Move) {
     :push_at_notch(notch) => _ = work.touch_from(notches[notch % 32].bearing)
     :pin(peg) => work.toggle_pin(peg)
     :pin_flags => work.pin_proved_corners()
+    :pin_worst_case => work.pin_worst_case()
     :pull_pins => work.clear_pins()
     :place(turn, forward, right) => work.set_placement(Placement {
       degrees: F64(turn),

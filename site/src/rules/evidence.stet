@@ -1,6 +1,6 @@
 // What follows from the recorded touches. Nothing here is told the real house, so nothing here can
 // give it away.
-import ./footprint { Footprint }
+import ./footprint { Footprint, shelters }
 import ./grid { Peg, all_pegs }
 import ./touch { Touch, is_true_of }
 
@@ -16,6 +16,18 @@ pub fn possible_pegs(touches: [Touch]) -> List<Peg> {
   }
 
   all_pegs().filter(peg => touches.all(touch => touch.spares(peg)))
+}
+
+// The worst case is a string drawn tight round all the possible pegs. The touches have to be those
+// of some house, which leaves pegs that aren't all in one line.
+pub fn worst_case_of(touches: [Touch]) -> Footprint {
+  claim every peg in possible_pegs(touches) { shelters(result, peg) }
+  claim every corner in result.corners { possible_pegs(touches).has(corner) }
+
+  possible = possible_pegs(touches)
+  string = Footprint.around(possible) else panic("no house could have given these touches")
+  if not possible.all(peg => string.covers(peg)) { panic("the string misses a possible peg") }
+  string
 }
 
 // A barrier always stops at a corner, and a corner always stands on a peg. So if just one possible

@@ -1,6 +1,6 @@
 // The measuring of one hidden house, with a limited number of touches.
 import ./compass { Bearing, cost_of, direction_of }
-import ./evidence { explains, possible_pegs, proved_corners }
+import ./evidence { explains, possible_pegs, proved_corners, worst_case_of }
 import ./footprint { Footprint, every_corner_is_needed, shelters }
 import ./grid { Peg }
 import ./touch { Direction, Touch, slide_barrier }
@@ -109,6 +109,20 @@ pub fn Survey.proved(self) -> List<Peg> {
   claim result == proved_corners(@touches)
 
   proved_corners(@touches)
+}
+
+pub fn Survey.worst_case(self) -> Footprint {
+  claim result == worst_case_of(@touches)
+
+  // It holds the real house, and any other that would have given the same touches.
+  claim every corner in @house.corners { shelters(result, corner) }
+  claim every other: Footprint {
+    if explains(other, @touches) {
+      every corner in other.corners { shelters(result, corner) }
+    }
+  }
+
+  worst_case_of(@touches)
 }
 
 // The pegs outside a drawing that the house could still cover.

@@ -82,6 +82,9 @@ pub view DrawPanel() {
     >
       "Pin the flags"
     </button>
+    <button disabled={game.worst_case.has_same_corners(game.pins)} on.click={game.pin_worst_case()}>
+      "Pin round the wrapper"
+    </button>
     <button disabled={game.pins.is_empty()} on.click={game.clear_pins()}>"Pull all pins"</button>
   </div>
   <button class="primary" disabled={not game.can_go_to(:load)} on.click={game.go_to(:load)}>
