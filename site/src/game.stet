@@ -40,15 +40,16 @@ pub live left_out: List<Peg> = if not @has_seen_house and @drawing is some(drawi
 }
 
 pub live placement = @work.placement
+pub live pose = @work.pose()
 pub live street = street_for(@job)
 
-pub live drawn_load: List<Point> = if @drawing is some(drawing) {
-  load_of(drawing, @placement.pose_for(drawing))
+pub live drawn_load: List<Point> = if @drawing is some(drawing) and @pose is some(pose) {
+  load_of(drawing, pose)
 } else {
   []
 }
 
-pub live expected_snag: Snag? = if @drawing is none {
+pub live expected_snag: Snag? = if @drawn_load.is_empty() {
   none
 } else {
   @street.snags(@drawn_load).first()
@@ -98,6 +99,8 @@ pub fn pin_worst_case() { play(it => it.pin_worst_case()) }
 pub fn clear_pins() { play(it => it.clear_pins()) }
 
 pub fn set_placement(wanted: Placement) { play(it => it.set_placement(wanted)) }
+
+pub fn center_load() { play(it => it.center_load()) }
 
 // A trip counts from when it sets off, whether or not anyone watches it arrive.
 pub fn set_off() {

@@ -102,3 +102,24 @@ test "dragging shifts the drawing as far as it may go, and the knob turns it" {
   drag(tab, (-3.0, 0.0), (-3.0, 1.0))
   expect tab.texts(css(".reading")) == ["90°", "1.0", "-1.0"]
 }
+
+test "pushing and pinning leave the load where it is, until it's centered" {
+  tab = open_tab("/")
+  load_the_box(tab)
+  tab.type("Forward", "0.5")
+  tab.type("Sideways", "-1")
+  expect tab.attribute(css(".load"), "points") == "-3,1 -3,-3 4,-3 4,1"
+  tab.click("Measure")
+  push_from(tab, [(6, 6)])
+  tab.click("Load")
+  expect tab.attribute(css(".load"), "points") == "-3,1 -3,-3 4,1"
+  draw_and_load(tab, [(2, 0)])
+  tab.reload()
+  expect tab.attribute(css(".load"), "points") == "-3,1 -3,-3 0,-3 4,1"
+
+  // The drawing's middle is now (0, -0.5).
+  tab.click("Center the load")
+  tab.reload()
+  expect tab.attribute(css(".load"), "points") == "-2.5,2 -2.5,-2 0.5,-2 4.5,2"
+  expect tab.texts(css(".reading")) == ["-90°", "0.0", "0.0"]
+}

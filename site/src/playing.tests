@@ -235,6 +235,7 @@ test "a player who pushes as the foreman does finds the whole house, and can ear
   if tab.is_enabled("Pin the flags") { tab.click("Pin the flags") }
   expect advice(tab) == "The whole house is certain to be inside your string."
   tab.click("Load")
+  tab.click("Center the load")
   best = narrowest_placement(job.hidden_house())
   for (slider, amount) in [
     ("Turn", best.degrees),

@@ -152,7 +152,7 @@ test "progress from before jobs were kept opens with its stars, at the beginning
   expect tab.count(css(".job:nth-child(2) .lit")) == 2
 }
 
-const saved_box = `{"job":1,"bearings":[0,90,180,270],"pins":[{"x":-2,"y":-3},{"x":2,"y":-3},{"x":2,"y":4},{"x":-2,"y":4}],"placement":{"degrees":-90,"forward":0,"right":0},"stage":"load","has_seen_house":false}`
+const saved_box = `{"job":1,"bearings":[0,90,180,270],"pins":[{"x":-2,"y":-3},{"x":2,"y":-3},{"x":2,"y":4},{"x":-2,"y":4}],"grip":{"x":0,"y":0.5},"placement":{"degrees":-90,"forward":0,"right":0},"stage":"load","has_seen_house":false}`
 
 test "the box is saved like this" {
   tab = open_tab("/")
@@ -174,6 +174,10 @@ test "a saved job that can't be read, or couldn't have been played, starts afres
     (`"x":2,"y":4`, `"x":6,"y":6`),
     (`"x":2,"y":4`, `"x":2,"y":-3`),
     (`{"x":2,"y":-3},{"x":2,"y":4},`, ""),
+    (`"x":0,"y":0.5`, `"x":50,"y":0`),
+    (`"x":0,"y":0.5`, `"x":-5,"y":-5`),
+    (`"x":0,"y":0.5`, `"x":0,"y":1e999`),
+    (`"x":0,"y":0.5`, `"x":0`),
     (":-90", ":-90.5"),
     (":-90", ":270"),
     (`"right":0`, `"right":2.1`),

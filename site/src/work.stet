@@ -1,11 +1,13 @@
 // All that the player has done on one attempt at a job.
 import json { Json }
+import ./geometry/point { Point }
+import ./geometry/pose { Pose }
 import ./rules/assignment { Assignment }
 import ./rules/compass { Bearing }
 import ./rules/footprint { Footprint }
 import ./rules/grid { Peg }
 import ./rules/jobs { Job, JobNumber }
-import ./street/placement { Placement }
+import ./street/placement { Grip, Placement, grip_on, is_among_pegs }
 import ./street/street { Street }
 import ./street/trip { Attempt, Trip, make_trip }
 
@@ -21,6 +23,7 @@ pub type Setting = Placement where it.is_settled()
 pub type Work {
   pub readonly assignment: Assignment,
   pub readonly pins: List<Peg> = [],
+  pub readonly grip: Grip? = none,
   pub readonly placement: Setting = Placement {},
   pub readonly stage: Stage = :measure,
   pub readonly has_seen_house: Bool = false,
@@ -28,9 +31,12 @@ pub type Work {
   claim every pin in @pins { @assignment.survey.possible().has(pin) }
   claim every i in 0..@pins.size { not @pins[..i].has(@pins[i]) }
   claim if @stage.is_loaded and not @has_seen_house { Footprint.around(@pins) is not none }
+  claim if @stage.is_loaded { @grip is not none }
   // Once a crash has shown the house, there's no more measuring or drawing.
   claim if @has_seen_house {
-    @stage.is_loaded and @pins == @assignment.job.hidden_house().corners
+    @stage.is_loaded
+      and @pins == @assignment.job.hidden_house().corners
+      and @grip == grip_on(@assignment.job.hidden_house())
   }
   // Nothing that's done in an attempt gives back a touch, or forgets that the house was shown.
   claim every method {
@@ -38,6 +44,12 @@ pub type Work {
       and @assignment.survey.spent >= old @assignment.survey.spent
       and (every touch in old @assignment.survey.touches { @assignment.survey.touches.has(touch) })
       and (@has_seen_house or not old @has_seen_house)
+  }
+  // Once the crane has a grip, the load can only be moved on Load, or by backing up after a crash.
+  claim every method {
+    if old @grip is not none and not (old @stage).is_loaded {
+      identical(@grip, old @grip) and identical(@placement, old @placement)
+    }
   }
 
 pub fn Work.new(job: Job) -> Work { Work { assignment: Assignment(job) } }
@@ -51,8 +63,19 @@ pub fn Work.can_go_to(self, next: Stage) -> Bool {
 }
 
 pub fn Work.go_to(edit self, next: Stage) {
-  if @can_go_to(next) { @stage = next }
+  claim if old @grip is not none { identical(@pose(), old @pose()) }
+
+  if not @can_go_to(next) { return }
+  if next == :load and @grip is none { @grip = @fresh_grip() }
+  @stage = next
 }
+
+fn Work.fresh_grip(self) -> Grip {
+  grip_on(Footprint.around(@pins) else @assignment.survey.worst_case())
+}
+
+// Where the load is on the trailer, once the crane has a grip.
+pub fn Work.pose(self) -> Pose? { @placement.pose_about(try @grip) }
 
 pub fn Work.touch_from(edit self, bearing: Bearing) -> Bool {
   if @stage != :measure or not @assignment.touch_from(bearing) { return false }
@@ -88,6 +111,14 @@ pub fn Work.set_placement(edit self, wanted: Placement) {
   if @stage == :load { @placement = wanted.settled() }
 }
 
+pub fn Work.center_load(edit self) {
+  if @stage != :load { return }
+
+  // After a crash, the crane already has the true footprint by its middle.
+  if not @has_seen_house { @grip = @fresh_grip() }
+  @set_placement(Placement { degrees: @placement.degrees })
+}
+
 pub fn Work.set_off(edit self) {
   if @stage == :load { @stage = :move }
 }
@@ -98,7 +129,7 @@ pub fn Work.trip(self, street: Street) -> Trip? {
   attempt = Attempt {
     assignment: @assignment,
     drawing: try Footprint.around(@pins),
-    placement: @placement,
+    pose: try @pose(),
     has_seen_house: @has_seen_house,
   }
 
@@ -110,6 +141,7 @@ pub fn Work.back_up(edit self, street: Street) {
   if @trip(street)?.crash is none { return }
   @has_seen_house = true
   @pins = @assignment.job.hidden_house().corners
+  @grip = grip_on(@assignment.job.hidden_house())
   @stage = :load
 }
 
@@ -119,6 +151,7 @@ pub data SavedWork {
   job: JobNumber,
   bearings: List<Bearing>,
   pins: List<Peg>,
+  grip: Point? = none,
   placement: Placement,
   stage: Stage,
   has_seen_house: Bool,
@@ -131,17 +164,24 @@ pub fn Work.saved(self) -> SavedWork {
     job: @assignment.job.number,
     bearings: @assignment.survey.bearings,
     pins: @pins,
+    grip: @grip,
     placement: @placement,
     stage: @stage,
     has_seen_house: @has_seen_house,
   }
 }
 
+// Before grips were saved, a load on the trailer was always held by the middle of its drawing.
+fn SavedWork.held_grip(self) -> Point? {
+  if @grip is none and @stage.is_loaded { grip_on(try Footprint.around(@pins)) } else { @grip }
+}
+
 // Makes each touch again. Returns none if no play of this job could have been saved like this.
 pub fn Work.restored(job: Job, saved: SavedWork) -> Work? {
   // Whatever was saved, it's either refused or taken whole, and it's of this job's own house.
   claim if result is some(work) {
-    work.assignment.job == job and identical(work.saved(), saved)
+    work.assignment.job == job
+      and identical(work.saved(), SavedWork { ..saved, grip: saved.held_grip() })
   }
 
   // Any work that's saved comes back just as it was.
@@ -158,8 +198,14 @@ pub fn Work.restored(job: Job, saved: SavedWork) -> Work? {
     if not possible.has(pin) or saved.pins[..i].has(pin) { return none }
   }
 
+  grip = saved.held_grip()
+  if grip is some(place) and not is_among_pegs(place) { return none }
+  if saved.stage.is_loaded and grip is none { return none }
   if saved.has_seen_house {
-    if not saved.stage.is_loaded or saved.pins != job.hidden_house().corners { return none }
+    house = job.hidden_house()
+    if not saved.stage.is_loaded or saved.pins != house.corners or grip != grip_on(house) {
+      return none
+    }
   } else if saved.stage.is_loaded and Footprint.around(saved.pins) is none {
     return none
   }
@@ -167,6 +213,7 @@ pub fn Work.restored(job: Job, saved: SavedWork) -> Work? {
   Work {
     assignment,
     pins: saved.pins,
+    grip,
     placement: saved.placement,
     stage: saved.stage,
     has_seen_house: saved.has_seen_house,

@@ -21,6 +21,7 @@ type Move =
   | pin_worst_case
   | pull_pins
   | place(Turn, i8, i8)
+  | center
   | drive
   | back_up
 
@@ -44,6 +45,7 @@ fn make(edit work: Work, move: Move) {
       forward: F64(forward) / 37.0,
       right: F64(right) / 37.0,
     })
+    :center => work.center_load()
     :drive => work.set_off()
     :back_up => work.back_up(lane)
   }
@@ -81,6 +83,24 @@ test "the most that can be saved comes back: the whole allowance spent, or every
 test "a house that's been shown is only ever on the trailer, with its true footprint" {
   (stage, corners) = (each(Stage.all), each(3, 4))
   pins = shed_job.hidden_house().corners[..corners]
-  saved = SavedWork { ..Work(shed_job).saved(), stage, pins, has_seen_house: true }
-  expect (Work.restored(shed_job, saved) is not none) == (stage is :load | :move and corners == 4)
+  grip: Point? = each(none, some(Point(0.0, -0.5)), some(Point(0.0, 0.5)))
+  saved = SavedWork { ..Work(shed_job).saved(), stage, pins, grip, has_seen_house: true }
+  expect (Work.restored(shed_job, saved) is not none)
+    == (stage is :load | :move and corners == 4 and grip != Point(0.0, 0.5))
+}
+
+test "the grip on any drawing comes back" (pegs: List<Peg>) {
+  var work = Work(shed_job)
+  for peg in pegs { make(edit work, :pin(peg)) }
+  work.go_to(:load)
+  expect reopened(work) == work
+}
+
+test "a job from before grips were saved is held by its drawing's middle, if it was loaded" {
+  stage = each(Stage.all)
+  pins = shed_job.hidden_house().corners
+  saved = SavedWork { ..Work(shed_job).saved(), stage, pins, placement: Placement { right: 0.3 } }
+  work = Work.restored(shed_job, saved) else panic("it's refused")
+  expect work.grip == if stage is :load | :move { some(Point(0.0, -0.5)) } else { none }
+  expect work.placement == saved.placement
 }

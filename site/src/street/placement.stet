@@ -7,8 +7,16 @@ import ../rules/footprint { Footprint }
 pub const max_turn = 180.0
 pub const max_shift = 2.0
 
-// The crane turns the house about the middle of the drawing, and sets that point down this far
-// forward and to the right of the middle of the trailer.
+// The point in the yard that the crane holds the load by.
+pub type Grip = Point where is_among_pegs(it)
+
+// A grip is the middle of some pegs, so it's never farther out than they go.
+pub fn is_among_pegs(place: Point) -> Bool { place.dot(place) <= 41.0 }
+
+pub fn grip_on(footprint: Footprint) -> Grip { polygon.middle_of(footprint.corners.map(point_of)) }
+
+// The crane turns the load about its grip, and sets that point down this far forward and to the
+// right of the middle of the trailer.
 pub data Placement { degrees: F64 = 0.0, forward: F64 = 0.0, right: F64 = 0.0 }
 
 pub fn Placement.shifted(self, shift: Point) -> Placement {
@@ -32,11 +40,12 @@ fn settled_shift(shift: F64) -> F64 {
   F64(tenths) / 10.0
 }
 
-// The crane goes by the drawing, and the real house comes along in the same pose.
-pub fn Placement.pose_for(self, drawing: Footprint) -> Pose {
-  middle = polygon.middle_of(drawing.corners.map(point_of))
-  Pose { at: Point(@forward, @right).minus(middle.turned(@degrees)), degrees: @degrees }
+// Takes all that's in the yard onto the trailer, the real house included.
+pub fn Placement.pose_about(self, grip: Point) -> Pose {
+  Pose { at: Point(@forward, @right).minus(grip.turned(@degrees)), degrees: @degrees }
 }
+
+pub fn Placement.pose_for(self, gripped: Footprint) -> Pose { @pose_about(grip_on(gripped)) }
 
 pub fn load_of(footprint: Footprint, pose: Pose) -> List<Point> {
   pose.carry_all(footprint.corners.map(point_of))

@@ -1,12 +1,11 @@
-// How a trip turns out. The drawing decides how the house is loaded, but the real house is what
-// travels.
+// How a trip turns out. The player loads a drawing, but the real house is what travels.
 import ../geometry/point { Point }
 import ../geometry/pose { Pose }
 import ../rules/assignment { Assignment }
 import ../rules/evidence { explains }
 import ../rules/footprint { Footprint, shelters }
 import ../rules/grid { Peg }
-import ./placement { Placement, load_of }
+import ./placement { load_of }
 import ./street { Snag, Street }
 
 pub table Star | goal: Str {
@@ -16,12 +15,7 @@ pub table Star | goal: Str {
 }
 
 // Once a crash has shown the house, the measuring can earn nothing more.
-pub data Attempt {
-  assignment: Assignment,
-  drawing: Footprint,
-  placement: Placement,
-  has_seen_house: Bool,
-}
+pub data Attempt { assignment: Assignment, drawing: Footprint, pose: Pose, has_seen_house: Bool }
 
 pub data Trip { pose: Pose, house: List<Point>, crash: Snag?, stars: List<Star> }
 
@@ -30,6 +24,7 @@ pub fn make_trip(street: Street, attempt: Attempt) -> Trip {
   spec par = attempt.assignment.job.par
 
   // The house that was measured is the one that travels, and that's tried against the street.
+  claim identical(result.pose, attempt.pose)
   claim identical(result.house, load_of(survey.measured_house(), result.pose))
   claim (result.crash is none) == street.snags(result.house).is_empty()
   claim if result.crash is some(crash) {
@@ -63,7 +58,7 @@ pub fn make_trip(street: Street, attempt: Attempt) -> Trip {
   // It's the number of stars that's saved, so none may be counted twice.
   claim result.stars.size <= if is_first_try { 3 } else if has_arrived { 1 } else { 0 }
 
-  pose = attempt.placement.pose_for(attempt.drawing)
+  pose = attempt.pose
   house = load_of(attempt.assignment.job.hidden_house(), pose)
   crash = street.snags(house).first()
 

@@ -13,7 +13,7 @@ const knob_distance = 3.6
 live clear_outline = clear_space(game.street)
 
 // A drag, and how things stood when it began.
-data Grip { pointer: Int, is_on_knob: Bool, from: Point, placement: Placement }
+data Hold { pointer: Int, is_on_knob: Bool, from: Point, placement: Placement }
 
 pub view LoadScene() {
   <div class="loading" class.snagged={game.expected_snag is not none}>
@@ -23,14 +23,14 @@ pub view LoadScene() {
 }
 
 view Deck() {
-  var grip: Grip? = none
+  var hold: Hold? = none
   live pivot = Point(game.placement.forward, game.placement.right)
   live knob = @pivot.plus(Point(knob_distance, 0.0).turned(game.placement.degrees))
 
   fn take_hold(event: PointerEvent) {
-    if event.button != 0 or @grip is not none { return }
+    if event.button != 0 or @hold is not none { return }
     from = svg.pointer_place(event, deck_width)
-    @grip = Grip {
+    @hold = Hold {
       pointer: event.id,
       is_on_knob: from.distance_to(@knob) < 1.2,
       from,
@@ -39,7 +39,7 @@ view Deck() {
   }
 
   fn drag(event: PointerEvent) {
-    held = @grip else return
+    held = @hold else return
     if held.pointer != event.id { return }
     place = svg.pointer_place(event, deck_width)
     if held.is_on_knob {
@@ -50,7 +50,7 @@ view Deck() {
   }
 
   fn let_go(event: PointerEvent) {
-    if @grip?.pointer == event.id { @grip = none }
+    if @hold?.pointer == event.id { @hold = none }
   }
 
   <svg

@@ -35,6 +35,7 @@ pub view LoadPanel() {
     reading={@now.right.to_fixed(1)}
     on.slide={game.set_placement(Placement { ..game.placement, right: value })}
   />
+  <div class="controls"><button on.click={game.center_load()}>"Center the load"</button></div>
   <p class="advice" class.good={@is_all_clear} class.bad={not @is_all_clear} role="status">
     {advice()}
   </p>
