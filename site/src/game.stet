@@ -27,7 +27,7 @@ pub live has_seen_house = @work.has_seen_house
 pub live survey = @work.assignment.survey
 pub live possible = @survey.possible()
 pub live proved = @survey.proved()
-pub live worst_case = @survey.worst_case()
+pub live worst_case = @work.worst_case()
 
 pub live pins = @work.pins
 pub live drawing = Footprint.around(@pins)

@@ -1,5 +1,5 @@
 import test_tabs { BrowserTab, css, open_tab }
-import ./player { advice, draw_and_load, load_the_box, measure_shed, push_from, shed }
+import ./player { advice, draw_and_load, load_the_box, measure_shed, pin, push_from, shed }
 import ./rules/jobs { job_numbered }
 import ./street/gauge { clear_space }
 import ./street/planner { street_for }
@@ -14,10 +14,31 @@ fn drag(tab: BrowserTab, from: (F64, F64), to: (F64, F64)) {
   tab.pointer_up()
 }
 
-test "there's nothing to load without a drawing" {
+test "the wrapper can be loaded before the first touch, but can't be driven without a drawing" {
   tab = open_tab("/")
   tab.click("Draw")
-  expect tab.is_disabled("Load") and tab.is_disabled("Load the trailer")
+  pin(tab, [(0, 0), (1, 0)])
+  tab.click("Load the trailer")
+  tab.reload()
+  expect tab.attribute(css(".worst"), "points")
+    == "-6,-2 -5,-4 -4,-5 -2,-6 2,-6 4,-5 5,-4 6,-2 6,2 5,4 4,5 2,6 -2,6 -4,5 -5,4 -6,2"
+  expect tab.count(css(".load")) == 0 and tab.is_disabled("Drive off")
+  expect advice(tab) == "You can’t drive off without a drawing. Pin one out on Draw."
+  draw_and_load(tab, [(0, 1)])
+  expect tab.attribute(css(".load"), "points") == "0,0 1,0 0,1" and tab.is_enabled("Drive off")
+}
+
+test "the worst case, the flags and the drawing move together" {
+  tab = open_tab("/")
+  push_from(tab, [(0, -8), (8, 0), (0, 8), (-8, 0), (6, -6)])
+  draw_and_load(tab, [(-1, 0), (2, 0), (-1, 3)])
+  tab.type("Turn", "90")
+  drag(tab, (0.0, 0.0), (1.0, -2.0))
+
+  // The grip, (0, 1), is set down at (1, -2). The flag is at (2, -3).
+  expect tab.attribute(css(".load"), "points") == "2,-3 2,0 -1,-3"
+  expect tab.attribute(css(".worst"), "points") == "5,-4 5,0 -2,0 -2,-4"
+  expect tab.attribute(css(".deck .proved"), "transform") == "translate(5 0)"
 }
 
 test "the sliders turn the drawing about its middle, and then shift it" {
@@ -70,6 +91,7 @@ test "the true footprint gets no warning of pegs, though nothing was measured" {
   tab.click("Drive off anyway")
   tab.click("Skip to the end")
   tab.click("Back up and reload")
+  expect tab.attribute(css(".worst"), "points") == "-2,-2.5 2,-2.5 2,0.5 -2,4.5"
   expect advice(tab).ends_with("It’s ringed on the map.")
   tab.type("Turn", "-90")
   expect advice(tab) == all_clear and looks_all_clear(tab)

@@ -75,14 +75,15 @@ test "a right drawing isn't exact while one of its corners has no flag" {
   expect tab.texts(css(".earned")) == ["Delivered in one piece"] and is_told_of_luck(tab)
 }
 
-test "the trailer and the map show the drawing, and no other outline" {
+test "the trailer and the map show the drawing and the worst case, and no other outline" {
   tab = open_tab("/")
   draw_and_load(tab, [(0, 0), (6, 0), (0, 3)])
   drawn = "[points='-2,-1 4,-1 -2,2']"
   expect tab.count(css(".map polygon")) == 1 and tab.count(css(".map .fitting{drawn}")) == 1
 
-  // Its other two polygons are the white space, and a mask of that.
-  expect tab.count(css(".deck polygon")) == 4 and tab.count(css(".deck polygon{drawn}")) == 2
+  // Its other three polygons are the worst case, the white space, and a mask of that.
+  expect tab.count(css(".deck polygon")) == 5 and tab.count(css(".deck polygon{drawn}")) == 2
+  expect (tab.attribute(css(".deck .worst"), "points") else "").starts_with("-8,-3 -7,-5 -6,-6 ")
   clear = tab.attribute(css(".clear"), "points") else ""
   expect tab.count(css(".deck polygon[points='{clear}']")) == 2
 

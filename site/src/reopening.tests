@@ -154,6 +154,10 @@ test "progress from before jobs were kept opens with its stars, at the beginning
 
 const saved_box = `{"job":1,"bearings":[0,90,180,270],"pins":[{"x":-2,"y":-3},{"x":2,"y":-3},{"x":2,"y":4},{"x":-2,"y":4}],"grip":{"x":0,"y":0.5},"placement":{"degrees":-90,"forward":0,"right":0},"stage":"load","has_seen_house":false}`
 
+// Two pins make no drawing, so this can't have set off, or have been loaded before grips were
+// saved.
+const saved_flat = saved_box.replace(`{"x":2,"y":-3},{"x":2,"y":4},`, "")
+
 test "the box is saved like this" {
   tab = open_tab("/")
   load_the_box(tab)
@@ -173,7 +177,8 @@ test "a saved job that can't be read, or couldn't have been played, starts afres
     (`"x":2,"y":4`, `"x":3,"y":4`),
     (`"x":2,"y":4`, `"x":6,"y":6`),
     (`"x":2,"y":4`, `"x":2,"y":-3`),
-    (`{"x":2,"y":-3},{"x":2,"y":4},`, ""),
+    (saved_box, saved_flat.replace(`"load"`, `"move"`)),
+    (saved_box, saved_flat.replace(`"grip":{"x":0,"y":0.5},`, "")),
     (`"x":0,"y":0.5`, `"x":50,"y":0`),
     (`"x":0,"y":0.5`, `"x":-5,"y":-5`),
     (`"x":0,"y":0.5`, `"x":0,"y":1e999`),

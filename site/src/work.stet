@@ -30,7 +30,7 @@ pub type Work {
 }
   claim every pin in @pins { @assignment.survey.possible().has(pin) }
   claim every i in 0..@pins.size { not @pins[..i].has(@pins[i]) }
-  claim if @stage.is_loaded and not @has_seen_house { Footprint.around(@pins) is not none }
+  claim if @stage == :move { Footprint.around(@pins) is not none }
   claim if @stage.is_loaded { @grip is not none }
   // Once a crash has shown the house, there's no more measuring or drawing.
   claim if @has_seen_house {
@@ -57,7 +57,7 @@ pub fn Work.new(job: Job) -> Work { Work { assignment: Assignment(job) } }
 pub fn Work.can_go_to(self, next: Stage) -> Bool {
   match next {
     :measure | :draw => @stage != :move and not @has_seen_house
-    :load => @stage != :move and Footprint.around(@pins) is not none
+    :load => @stage != :move
     :move => @stage == :move
   }
 }
@@ -70,9 +70,19 @@ pub fn Work.go_to(edit self, next: Stage) {
   @stage = next
 }
 
-fn Work.fresh_grip(self) -> Grip {
-  grip_on(Footprint.around(@pins) else @assignment.survey.worst_case())
+// Once a crash has shown the house, the pins are its corners.
+pub fn Work.worst_case(self) -> Footprint {
+  claim if @has_seen_house {
+    result == @assignment.job.hidden_house()
+  } else {
+    result == @assignment.survey.worst_case()
+  }
+
+  if not @has_seen_house { return @assignment.survey.worst_case() }
+  Footprint.from_corners(@pins) else panic("the house has no dents")
 }
+
+fn Work.fresh_grip(self) -> Grip { grip_on(Footprint.around(@pins) else @worst_case()) }
 
 // Where the load is on the trailer, once the crane has a grip.
 pub fn Work.pose(self) -> Pose? { @placement.pose_about(try @grip) }
@@ -120,7 +130,7 @@ pub fn Work.center_load(edit self) {
 }
 
 pub fn Work.set_off(edit self) {
-  if @stage == :load { @stage = :move }
+  if @stage == :load and Footprint.around(@pins) is not none { @stage = :move }
 }
 
 // Nothing that decides a trip can change once it has set off, so its end is known from the start.
@@ -206,9 +216,9 @@ pub fn Work.restored(job: Job, saved: SavedWork) -> Work? {
     if not saved.stage.is_loaded or saved.pins != house.corners or grip != grip_on(house) {
       return none
     }
-  } else if saved.stage.is_loaded and Footprint.around(saved.pins) is none {
-    return none
   }
+
+  if saved.stage == :move and Footprint.around(saved.pins) is none { return none }
 
   Work {
     assignment,

@@ -1,11 +1,13 @@
-// The third stage's pictures. They show the drawing, and never the real house.
+// The third stage's pictures. They show what the player knows, and never the hidden house.
 import ../game
-import ../geometry/point { Point }
+import ../geometry/point { Point, point_of }
 import ../geometry/polygon { extent }
+import ../geometry/pose { Pose }
 import ../street/gauge { clear_space }
-import ../street/placement { Placement }
+import ../street/placement { Placement, load_of }
 import ./scenery { Rig, Road, Roadside }
 import ./svg
+import ./yard { Flag }
 
 const deck_width = 22.0
 const knob_distance = 3.6
@@ -55,9 +57,9 @@ view Deck() {
 
   <svg
     class="deck"
-    viewBox="-11 -6 22 12"
+    viewBox="-11 -7 22 14"
     role="img"
-    aria-label="Your drawing on the trailer"
+    aria-label="The load on the trailer"
     on.pointerdown={take_hold(event)}
     on.pointermove={drag(event)}
     on.pointerup={let_go(event)}
@@ -65,15 +67,23 @@ view Deck() {
   >
     <polygon class="clear" points={svg.points(@clear_outline)}/>
     <Rig/>
-    <polygon class="load" points={svg.points(game.drawn_load)}/>
     <clipPath id="clear"><polygon points={svg.points(@clear_outline)}/></clipPath>
-    <polygon class="fitting" points={svg.points(game.drawn_load)} clip-path="url(#clear)"/>
+    if game.pose is some(pose) { <Load pose={pose}/> }
     <polyline class="lever" points={svg.points([@pivot, @knob])}/>
     <g class="knob" transform="translate({@knob.x} {@knob.y})">
       <circle r="0.5"/>
       <path d="M0.24 0.08A0.25 0.25 0 1 1 0.2 -0.14M0.24 -0.3V-0.1H0.04"/>
     </g>
   </svg>
+}
+
+view Load(pose: Pose) {
+  <polygon class="worst" points={svg.points(load_of(game.worst_case, pose))}/>
+  if game.drawing is not none {
+    <polygon class="load" points={svg.points(game.drawn_load)}/>
+    <polygon class="fitting" points={svg.points(game.drawn_load)} clip-path="url(#clear)"/>
+  }
+  for corner in game.proved key (corner.x, corner.y) { <Flag at={pose.carry(point_of(corner))}/> }
 }
 
 view StreetMap() {

@@ -1,16 +1,19 @@
 // The third stage's words and sliders.
 import ../drive
 import ../game
+import ../geometry/point { origin }
 import ../street/placement { Placement, max_shift, max_turn }
+import ./yard { Flag }
 
 pub view LoadPanel() {
   live now = game.placement
-  live is_all_clear = game.expected_snag is none and game.left_out.is_empty()
+  live is_all_clear = game.drawing is not none and game.expected_snag is none and game.left_out.is_empty()
 
   <h2>"Set it on the trailer"</h2>
   <p>
-    "Drag your drawing, and turn it by the yellow knob. The white space is all the room that {game.job.street} leaves, bends included."
+    "Drag the load, and turn it by the yellow knob. The white space is all the room that {game.job.street} leaves, bends included."
   </p>
+  <Key/>
   <Slider
     name="Turn"
     limit={max_turn}
@@ -39,9 +42,17 @@ pub view LoadPanel() {
   <p class="advice" class.good={@is_all_clear} class.bad={not @is_all_clear} role="status">
     {advice()}
   </p>
-  <button class.primary={@is_all_clear} on.click={drive.set_off()}>
+  <button class.primary={@is_all_clear} disabled={game.drawing is none} on.click={drive.set_off()}>
     if game.expected_snag is none { "Drive off" } else { "Drive off anyway" }
   </button>
+}
+
+view Key() {
+  <ul class="key" aria-label="On the trailer">
+    <li><span class="swatch dashed"></span>"Worst case"</li>
+    <li><span class="swatch solid"></span>"Drawing"</li>
+    <li><svg viewBox="-0.3 -1.15 1.1 1.45" aria-hidden="true"><Flag at={origin}/></svg>"Flag"</li>
+  </ul>
 }
 
 view Slider(name: Str, limit: F64, step: F64, amount: F64, reading: Str, on.slide: F64) {
@@ -61,6 +72,7 @@ view Slider(name: Str, limit: F64, step: F64, amount: F64, reading: Str, on.slid
 }
 
 fn advice() -> Text {
+  if game.drawing is none { return "You can’t drive off without a drawing. Pin one out on Draw." }
   fit = if game.expected_snag is some(first) {
     "Your drawing would hit {first.obstacle.kind.noun}. It’s ringed on the map."
   } else {

@@ -1,6 +1,7 @@
 // The yard from above: the lawn, the wrapper, its pegs and the proved corners.
 import ../barrier
 import ../game
+import ../geometry/point { Point, point_of }
 import ../geometry/wrapper { Cut, loose_wrapper, pressed_wrapper }
 import ../rules/footprint { Footprint }
 import ../rules/grid { Peg }
@@ -52,14 +53,16 @@ pub view Pegs(pegs: List<Peg>, touches: [Touch]) {
 }
 
 pub view Flags(corners: List<Peg>) {
-  for corner in corners key (corner.x, corner.y) {
-    <g class="proved" transform="translate({corner.x} {corner.y})">
-      <g class="flag">
-        <path d="M0 0V-1.05L0.68 -0.8L0 -0.52"/>
-        <circle r="0.2"/>
-      </g>
+  for corner in corners key (corner.x, corner.y) { <Flag at={point_of(corner)}/> }
+}
+
+pub view Flag(at: Point) {
+  <g class="proved" transform="translate({at.x.round_to(3)} {at.y.round_to(3)})">
+    <g class="flag">
+      <path d="M0 0V-1.05L0.68 -0.8L0 -0.52"/>
+      <circle r="0.2"/>
     </g>
-  }
+  </g>
 }
 
 view Wrapper() {
