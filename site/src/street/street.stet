@@ -7,6 +7,10 @@ import ./obstacle { Obstacle }
 // The route has the trailer's pose at every step of this length.
 pub const step_length = 0.2
 
+// A load that's square to the road can graze an obstacle exactly. This makes that a hit, where
+// rounding could otherwise let an outline through and stop the house inside it.
+const hair = 1e-7
+
 pub data Street { route: List<Pose>, obstacles: List<Obstacle> }
 
 pub data Snag { step: Int, obstacle: Obstacle }
@@ -14,7 +18,7 @@ pub data Snag { step: Int, obstacle: Obstacle }
 // All that a load would hit, in the order that it would get there.
 pub fn Street.snags(self, load: [Point]) -> List<Snag> {
   found = @obstacles.filter_map(obstacle => {
-    first_step_near(@route, load, obstacle, 0.0).map(step => Snag { step, obstacle })
+    first_step_near(@route, load, obstacle, hair).map(step => Snag { step, obstacle })
   })
 
   found.sorted_by(snag => snag.step)
