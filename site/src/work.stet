@@ -4,9 +4,11 @@ import ./geometry/point { Point }
 import ./geometry/pose { Pose }
 import ./rules/assignment { Assignment }
 import ./rules/compass { Bearing }
+import ./rules/evidence { flag_string_of, worst_case_of }
 import ./rules/footprint { Footprint }
 import ./rules/grid { Peg }
 import ./rules/jobs { Job, JobNumber }
+import ./street/forecast { Forecast, forecast_of }
 import ./street/placement { Grip, Placement, grip_on, is_among_pegs }
 import ./street/street { Street }
 import ./street/trip { Attempt, Trip, make_trip }
@@ -127,6 +129,20 @@ pub fn Work.center_load(edit self) {
   // After a crash, the crane already has the true footprint by its middle.
   if not @has_seen_house { @grip = @fresh_grip() }
   @set_placement(Placement { degrees: @placement.degrees })
+}
+
+// There's none until the crane has a grip.
+pub fn Work.forecast(self, street: Street) -> Forecast? {
+  claim (result is none) == (@grip is none)
+
+  // While the house is hidden, it goes only by the touches, the street and the load's position.
+  spec touches = @assignment.survey.touches
+  claim if not @has_seen_house and @pose() is some(pose) {
+    result == forecast_of(street, pose, worst_case_of(touches), flag_string_of(touches))
+  }
+
+  flag_string = if @has_seen_house { @pins } else { flag_string_of(@assignment.survey.touches) }
+  forecast_of(street, try @pose(), @worst_case(), flag_string)
 }
 
 pub fn Work.set_off(edit self) {

@@ -49,6 +49,15 @@ pub fn proved_corners(touches: [Touch]) -> List<Peg> {
   possible.filter(peg => touches.any(touch => meets_only(touch, peg, possible)))
 }
 
+// The corners of a string drawn tight round the flags. With fewer than three, it's a line, a dot or
+// nothing.
+pub fn flag_string_of(touches: [Touch]) -> List<Peg> {
+  claim every peg in result { proved_corners(touches).has(peg) }
+
+  flags = proved_corners(touches)
+  Footprint.around(flags)?.corners else flags
+}
+
 fn meets_only(touch: Touch, peg: Peg, possible: [Peg]) -> Bool {
   claim every other: Peg {
     if result and possible.has(other) and touch.meets(other) { other == peg }

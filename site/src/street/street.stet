@@ -24,6 +24,13 @@ pub fn Street.snags(self, load: [Point]) -> List<Snag> {
   found.sorted_by(snag => snag.step)
 }
 
+// This stops at the first thing that it finds in the way.
+pub fn Street.clears(self, load: [Point]) -> Bool {
+  claim result == @snags(load).is_empty()
+
+  @obstacles.all(obstacle => first_step_near(@route, load, obstacle, hair) is none)
+}
+
 pub fn first_step_near(route: [Pose], load: [Point], obstacle: Obstacle, margin: F64) -> Int? {
   reach = (load.map(corner => corner.length()).max() else 0.0) + obstacle.farthest() + margin
   route.find_where(trailer => {
