@@ -55,6 +55,9 @@ pub live expected_snag: Snag? = if @drawn_load.is_empty() {
   @street.snags(@drawn_load).first()
 }
 
+pub live forecast = @work.forecast(@street)
+pub live is_certain = @forecast?.outlook == :certain
+
 pub live trip = find_trip()
 live is_delivered = @trip is some(trip) and trip.crash is none
 

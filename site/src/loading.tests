@@ -59,17 +59,22 @@ test "the shed snags sideways, and clears lengthways" {
   expect advice(tab).starts_with("Your drawing clears") and tab.count(css(".snag")) == 0
 }
 
-const all_clear = "Your drawing clears the whole street. If it’s right, so will the house."
+const all_clear = "Your drawing clears the whole street."
 
-fn looks_all_clear(tab: BrowserTab) -> Bool { tab.count(css(".advice.good, .panel .primary")) > 0 }
+fn looks_all_clear(tab: BrowserTab) -> Bool {
+  tab.count(css(".advice.good, .certain-outlook, .panel .primary, .loading:not(.in-doubt)")) > 0
+}
 
-test "a pin that a barrier knocks out is warned of, without a visit to Draw" {
+test "a pin that a barrier knocks out is warned of, unless the forecast is Certain" {
   tab = open_tab("/")
   load_the_box(tab)
   expect advice(tab) == all_clear and looks_all_clear(tab)
   tab.click("Measure")
   push_from(tab, [(6, 6)])
   tab.click("Load")
+  expect advice(tab) == all_clear and looks_all_clear(tab)
+  tab.type("Turn", "-100")
+  tab.click("Center the load")
   expect advice(tab)
     == "Your drawing clears the whole street. Your string leaves out 9 pegs, so the house could stick out of the drawing."
   expect not looks_all_clear(tab) and tab.is_enabled("Drive off")

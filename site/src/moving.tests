@@ -81,8 +81,9 @@ test "the trailer and the map show the drawing and the worst case, and no other 
   drawn = "[points='-2,-1 4,-1 -2,2']"
   expect tab.count(css(".map polygon")) == 1 and tab.count(css(".map .fitting{drawn}")) == 1
 
-  // Its other three polygons are the worst case, the white space, and a mask of that.
-  expect tab.count(css(".deck polygon")) == 5 and tab.count(css(".deck polygon{drawn}")) == 2
+  // Its other polygons are the worst case, its 16 marks, the white space and a mask of that.
+  expect tab.count(css(".deck polygon")) == 21 and tab.count(css(".deck .teeth")) == 16
+  expect tab.count(css(".deck polygon{drawn}")) == 2
   expect (tab.attribute(css(".deck .worst"), "points") else "").starts_with("-8,-3 -7,-5 -6,-6 ")
   clear = tab.attribute(css(".clear"), "points") else ""
   expect tab.count(css(".deck polygon[points='{clear}']")) == 2

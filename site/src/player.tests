@@ -1,5 +1,6 @@
 // What the page tests do and read.
 import test_tabs { BrowserTab, css, wait }
+import ./geometry/point { Point }
 import ./rules/compass { notches }
 
 pub fn click_yard(tab: BrowserTab, x: Int, y: Int) {
@@ -38,6 +39,28 @@ pub fn choose_job(tab: BrowserTab, number: Int) {
 pub fn figures(tab: BrowserTab) -> List<Text> { tab.texts(css(".figures dd")) }
 
 pub fn advice(tab: BrowserTab) -> Text { tab.texts(css(".advice")).join("") }
+
+pub fn outline(tab: BrowserTab, selector: Str) -> List<Point> {
+  points = tab.attribute(css(selector), "points") else panic("it has no points")
+  points.split(' ').list().map(pair => {
+    (x, some(y)) = pair.cut(',') else panic("it isn't a point")
+    Point(x.to_float() else panic("x isn't a number"), y.to_float() else panic("y isn't a number"))
+  })
+}
+
+pub fn outlook(tab: BrowserTab) -> Text {
+  tab.texts(css(".forecast strong")).join("").replace("Forecast: ", "")
+}
+
+// The sides that have teeth, as in "2,-3 2,0". A row of teeth starts and ends beside a peg.
+pub fn marked(tab: BrowserTab) -> List<Text> {
+  List.filled_by(tab.count(css(".teeth")), i => {
+    teeth = outline(tab, ".teeth:nth-child({i + 1})")
+    [teeth[0], teeth[teeth.size - 1]]
+      .map(end => "{end.x.round().to_int_clamped()},{end.y.round().to_int_clamped()}")
+      .join(" ")
+  })
+}
 
 // These eight touches find the whole of the first house.
 pub fn measure_shed(tab: BrowserTab) {

@@ -4,7 +4,7 @@ import test_tabs { BrowserTab, css, open_blank_tab, wait }
 import ./geometry/outlines { holds }
 import ./geometry/point { Point, origin, point_of }
 import ./geometry/polygon { middle_of }
-import ./player { advice, figures, pin }
+import ./player { advice, figures, outline, outlook, pin }
 import ./rules/compass { Bearing, direction_of, notches }
 import ./rules/foreman { foremans_survey }
 import ./rules/grid { Peg, all_pegs }
@@ -59,14 +59,6 @@ fn number_in(attribute: Text?, opening: u8, closing: u8) -> F64 {
   text = attribute else panic("it has no such attribute")
   (_, some(rest)) = text.bytes.cut(opening) else panic("it has no number")
   rest.cut(closing).0.utf8_lossy().to_float() else panic("it isn't a number")
-}
-
-fn outline(tab: BrowserTab, selector: Str) -> List<Point> {
-  points = tab.attribute(css(selector), "points") else panic("it has no points")
-  points.split(' ').list().map(pair => {
-    (x, some(y)) = pair.cut(',') else panic("it isn't a point")
-    Point(x.to_float() else panic("x isn't a number"), y.to_float() else panic("y isn't a number"))
-  })
 }
 
 // Expects one element of this kind for each selector, and no others.
@@ -127,10 +119,12 @@ fn expect_draw_stage(tab: BrowserTab, model: Model) {
 
 fn expect_load_stage(tab: BrowserTab, model: Model) {
   left_out = model.outside(model.pins())
-  expect advice(tab).contains("could stick out") == not left_out.is_empty()
-  if left_out.is_empty() { return }
-  expect_true_warning(advice(tab), model, left_out)
-  expect tab.count(css(".advice.good")) == 0
+  is_certain = outlook(tab) == "Certain"
+  expect advice(tab).contains("could stick out") == not (is_certain or left_out.is_empty())
+  expect tab.count(css(".advice.good")) == if is_certain { 1 } else { 0 }
+  if not is_certain and not left_out.is_empty() {
+    expect_true_warning(advice(tab), model, left_out)
+  }
 }
 
 // What a warning says of the pegs that it counts has to be true of every one of them.

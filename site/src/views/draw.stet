@@ -87,9 +87,7 @@ pub view DrawPanel() {
     </button>
     <button disabled={game.pins.is_empty()} on.click={game.clear_pins()}>"Pull all pins"</button>
   </div>
-  <button class="primary" on.click={game.go_to(:load)}>
-    "Load the trailer"
-  </button>
+  <button class="primary" on.click={game.go_to(:load)}>"Load the trailer"</button>
 }
 
 fn advice() -> Text {

@@ -5,6 +5,7 @@ import ../geometry/polygon { extent }
 import ../geometry/pose { Pose }
 import ../street/gauge { clear_space }
 import ../street/placement { Placement, load_of }
+import ./forecast { Marks }
 import ./scenery { Rig, Road, Roadside }
 import ./svg
 import ./yard { Flag }
@@ -18,7 +19,7 @@ live clear_outline = clear_space(game.street)
 data Hold { pointer: Int, is_on_knob: Bool, from: Point, placement: Placement }
 
 pub view LoadScene() {
-  <div class="loading" class.snagged={game.expected_snag is not none}>
+  <div class="loading" class.in-doubt={not game.is_certain}>
     <Deck/>
     <StreetMap/>
   </div>
@@ -82,6 +83,9 @@ view Load(pose: Pose) {
   if game.drawing is not none {
     <polygon class="load" points={svg.points(game.drawn_load)}/>
     <polygon class="fitting" points={svg.points(game.drawn_load)} clip-path="url(#clear)"/>
+  }
+  if game.forecast is some(now) {
+    <g transform={svg.transform(pose)}><Marks now={now}/></g>
   }
   for corner in game.proved key (corner.x, corner.y) { <Flag at={pose.carry(point_of(corner))}/> }
 }

@@ -3,11 +3,13 @@ import ../drive
 import ../game
 import ../geometry/point { origin }
 import ../street/placement { Placement, max_shift, max_turn }
+import ./forecast { ForecastNote }
 import ./yard { Flag }
 
 pub view LoadPanel() {
   live now = game.placement
-  live is_all_clear = game.drawing is not none and game.expected_snag is none and game.left_out.is_empty()
+  live is_all_clear = game.is_certain and game.drawing is not none
+  live is_warned_off = game.expected_snag is not none or game.forecast?.outlook == :doomed
 
   <h2>"Set it on the trailer"</h2>
   <p>
@@ -39,11 +41,17 @@ pub view LoadPanel() {
     on.slide={game.set_placement(Placement { ..game.placement, right: value })}
   />
   <div class="controls"><button on.click={game.center_load()}>"Center the load"</button></div>
-  <p class="advice" class.good={@is_all_clear} class.bad={not @is_all_clear} role="status">
+  if game.forecast is some(told) { <ForecastNote now={told}/> }
+  <p
+    class="advice"
+    class.good={@is_all_clear}
+    class.bad={not game.is_certain and game.drawing is not none}
+    role="status"
+  >
     {advice()}
   </p>
   <button class.primary={@is_all_clear} disabled={game.drawing is none} on.click={drive.set_off()}>
-    if game.expected_snag is none { "Drive off" } else { "Drive off anyway" }
+    if @is_warned_off { "Drive off anyway" } else { "Drive off" }
   </button>
 }
 
@@ -72,17 +80,17 @@ view Slider(name: Str, limit: F64, step: F64, amount: F64, reading: Str, on.slid
 }
 
 fn advice() -> Text {
-  if game.drawing is none { return "You can’t drive off without a drawing. Pin one out on Draw." }
+  if game.drawing is none {
+    return "You can’t drive off without a drawing. Pin one out on Draw."
+  }
+
   fit = if game.expected_snag is some(first) {
     "Your drawing would hit {first.obstacle.kind.noun}. It’s ringed on the map."
   } else {
     "Your drawing clears the whole street."
   }
 
-  if not game.left_out.is_empty() {
-    pegs = game.left_out.size.with_noun("peg", "pegs")
-    return "{fit} Your string leaves out {pegs}, so the house could stick out of the drawing."
-  }
-
-  if game.expected_snag is none { "{fit} If it’s right, so will the house." } else { fit }
+  if game.is_certain or game.left_out.is_empty() { return fit }
+  pegs = game.left_out.size.with_noun("peg", "pegs")
+  "{fit} Your string leaves out {pegs}, so the house could stick out of the drawing."
 }

@@ -1,0 +1,112 @@
+// What the page forecasts. Job 1's house has corners at (-2, -3), (2, -3), (2, 0) and (-2, 4).
+import test_tabs { BrowserTab, css, open_blank_tab, open_tab }
+import ./player { advice, draw_and_load, figures, load_the_box, marked, outlook, push_at }
+
+with test_tabs
+
+fn is_gripped_at(tab: BrowserTab, x: F64, y: F64) -> Bool {
+  (tab.stored(:local, "job") else "").contains("\"grip\":\{\"x\":{x},\"y\":{y}}")
+}
+
+fn hint(tab: BrowserTab) -> Text { tab.texts(css(".forecast p")).join("") }
+
+test "the forecast is free, and one flag can make it sure of a crash" {
+  tab = open_tab("/")
+  tab.click("Load")
+  expect is_gripped_at(tab, 0.0, 0.0) and outlook(tab) == "Risky" and marked(tab).size == 16
+  expect hint(tab)
+    == "16 marked sides would hit something. Push where the wrapper sticks out, or turn, shift or center the load."
+  expect tab.is_disabled("Drive off")
+  tab.click("Measure")
+  expect figures(tab)[0] == "0 of 13"
+  push_at(tab, [0, 270])
+  tab.click("Load")
+  expect outlook(tab) == "Risky"
+  tab.click("Measure")
+  push_at(tab, [315])
+  expect tab.attribute(css(".proved"), "transform") == "translate(-2 -3)"
+  tab.click("Load")
+  expect outlook(tab) == "Sure to crash"
+  expect hint(tab).ends_with("and so would what you’ve flagged. Turn, shift or center the load.")
+  tab.type("Turn", "-90")
+  expect outlook(tab) == "Risky"
+}
+
+test "a drawing that clears can be driven into a sure crash, with no look of an all-clear" {
+  tab = open_tab("/")
+  tab.click("Load")
+  tab.click("Measure")
+  push_at(tab, [0, 270, 315])
+  draw_and_load(tab, [(0, 0), (1, 0), (0, 1)])
+  expect outlook(tab) == "Sure to crash" and advice(tab).starts_with("Your drawing clears")
+  expect tab.count(css(".good, .certain-outlook, .panel .primary")) == 0
+  tab.click("Drive off anyway")
+  tab.click("Skip to the end")
+  expect tab.is_visible("Crunch!")
+}
+
+test "with no touches left, the forecast doesn't advise another" {
+  tab = open_tab("/")
+  tab.click("Load")
+  tab.click("Measure")
+  push_at(tab, [56, 63, 72, 90, 108, 117, 124, 135, 146, 153, 162, 180, 198])
+  tab.click("Load")
+  tab.type("Turn", "-90")
+  expect outlook(tab) == "Risky"
+  expect hint(tab).ends_with("something. Turn, shift or center the load, or take the chance.")
+}
+
+test "centering the load takes a new grip, and keeps its turn" {
+  tab = open_tab("/")
+  tab.click("Load")
+  tab.type("Turn", "-90")
+  tab.type("Sideways", "2")
+  tab.click("Measure")
+  push_at(tab, [0, 90, 180, 270])
+  tab.click("Load")
+  expect outlook(tab) == "Risky" and is_gripped_at(tab, 0.0, 0.0)
+  expect marked(tab) == ["-2,-3 2,-3", "2,4 -2,4", "-2,4 -2,-3"]
+  tab.click("Center the load")
+  expect is_gripped_at(tab, 0.0, 0.5) and tab.texts(css(".reading")) == ["-90°", "0.0", "0.0"]
+  expect outlook(tab) == "Certain" and marked(tab).is_empty() and tab.is_disabled("Drive off")
+}
+
+test "after a crash, the forecast goes by the true footprint" {
+  tab = open_tab("/")
+  load_the_box(tab)
+  tab.type("Turn", "0")
+  expect outlook(tab) == "Risky"
+  tab.click("Drive off anyway")
+  tab.click("Skip to the end")
+  expect tab.is_visible("Crunch!")
+  tab.click("Back up and reload")
+  expect outlook(tab) == "Sure to crash" and is_gripped_at(tab, 0.0, -0.5)
+  expect marked(tab) == ["2,0 -2,4", "-2,4 -2,-3"]
+  expect hint(tab) == "2 marked sides would hit something. Turn, shift or center the load."
+  tab.type("Turn", "-90")
+  expect outlook(tab) == "Certain"
+  tab.click("Drive off")
+  tab.click("Skip to the end")
+  expect tab.texts(css(".earned")) == ["Delivered in one piece"]
+}
+
+// The box with a pin knocked out, as the page saved it before it had a grip to keep.
+const gripless = `{"job":1,"bearings":[0,90,180,270,135],"pins":[{"x":-2,"y":-3},{"x":2,"y":-3},{"x":-2,"y":4}],"placement":{"degrees":-100,"forward":0,"right":0},"stage":"load","has_seen_house":false}`
+
+fn open_with(job: Str) -> BrowserTab {
+  tab = open_blank_tab()
+  tab.store(:local, "job", job)
+  tab.visit("/")
+  tab
+}
+
+test "a job that was saved on Load without a grip has its load just where it was" {
+  tab = open_with(gripless)
+  expect tab.attribute(css(".load"), "points") == "-2.066,1.718 -2.761,-2.221 4.827,0.503"
+  expect outlook(tab) == "Risky" and marked(tab) == ["2,-3 2,0", "2,0 -2,4"]
+  expect advice(tab).contains("leaves out 9 pegs")
+  tab.click("Drive off")
+  expect is_gripped_at(tab, -2.0 / 3.0, -2.0 / 3.0)
+  tab.click("Skip to the end")
+  expect advice(tab).starts_with("The house hit a shop.")
+}

@@ -1,0 +1,56 @@
+// The forecast and its marks, which are the same on Measure and on Load.
+import icons { Icon }
+import ../game
+import ../geometry/point { Point, point_of }
+import ../street/forecast { Forecast }
+import ./svg
+
+// The teeth stand off their side, clear of its pegs and of any chalk line along it.
+const tooth_gap = 0.2
+const tooth_size = 0.45
+
+pub view ForecastNote(now: Forecast) {
+  <div class="forecast {now.outlook.name}-outlook" role="status">
+    <strong>
+      match now.outlook {
+        :certain => <Icon name={icons.circle_check}/>
+        :risky => <Icon name={icons.triangle_alert}/>
+        :doomed => <Icon name={icons.octagon_x}/>
+      }
+      "Forecast: {now.outlook.label}"
+    </strong>
+    <p>{advice(now)}</p>
+  </div>
+}
+
+fn advice(now: Forecast) -> Text {
+  hits = "{now.marked.size.with_noun("marked side", "marked sides")} would hit something"
+  match now.outlook {
+    :certain =>
+      "No side would hit anything. Leave the load as it is, and drive off with any drawing."
+    :risky if game.survey.touches_left() == 0 =>
+      "{hits}. Turn, shift or center the load, or take the chance."
+    :risky => "{hits}. Push where the wrapper sticks out, or turn, shift or center the load."
+    :doomed if game.has_seen_house => "{hits}. Turn, shift or center the load."
+    :doomed => "{hits}, and so would what you’ve flagged. Turn, shift or center the load."
+  }
+}
+
+// A row of teeth along each marked side, in the yard's own units.
+pub view Marks(now: Forecast) {
+  <g class="marks">
+    for (from, to) in now.marked key (from.x, from.y, to.x, to.y) {
+      <polygon class="teeth" points={svg.points(teeth_along(point_of(from), point_of(to)))}/>
+    }
+  </g>
+}
+
+fn teeth_along(from: Point, to: Point) -> List<Point> {
+  length = from.distance_to(to)
+  outward = to.minus(from).times(1.0 / length).turned(-90.0)
+  halves = 2 * (length / tooth_size).round().to_int_clamped()
+  List.filled_by(halves + 1, i => {
+    height = if i % 2 == 0 { tooth_gap } else { tooth_gap + tooth_size }
+    from.toward(to, F64(i) / F64(halves)).plus(outward.times(height))
+  })
+}
