@@ -1,6 +1,10 @@
 // What the page forecasts. Job 1's house has corners at (-2, -3), (2, -3), (2, 0) and (-2, 4).
 import test_tabs { BrowserTab, css, open_blank_tab, open_tab }
-import ./player { advice, draw_and_load, figures, load_the_box, marked, outlook, push_at }
+import ./geometry/point { Point }
+import ./player {
+  advice, choose_job, draw_and_load, figures, load_the_box, marked, measure_shed, outline, outlook,
+  push_at,
+}
 
 with test_tabs
 
@@ -10,26 +14,85 @@ fn is_gripped_at(tab: BrowserTab, x: F64, y: F64) -> Bool {
 
 fn hint(tab: BrowserTab) -> Text { tab.texts(css(".forecast p")).join("") }
 
+fn expect_no_street(tab: BrowserTab) {
+  expect tab.count(css(".forecast, .teeth, .white-space")) == 0
+  expect tab.is_visible("Try the wrapper on the trailer")
+}
+
 test "the forecast is free, and one flag can make it sure of a crash" {
   tab = open_tab("/")
-  tab.click("Load")
+  tab.click("Try the wrapper on the trailer")
   expect is_gripped_at(tab, 0.0, 0.0) and outlook(tab) == "Risky" and marked(tab).size == 16
   expect hint(tab)
     == "16 marked sides would hit something. Push where the wrapper sticks out, or turn, shift or center the load."
   expect tab.is_disabled("Drive off")
   tab.click("Measure")
   expect figures(tab)[0] == "0 of 13"
+  expect marked(tab).size == 16 and not tab.is_visible("Try the wrapper on the trailer")
   push_at(tab, [0, 270])
-  tab.click("Load")
   expect outlook(tab) == "Risky"
-  tab.click("Measure")
   push_at(tab, [315])
   expect tab.attribute(css(".proved"), "transform") == "translate(-2 -3)"
-  tab.click("Load")
   expect outlook(tab) == "Sure to crash"
+  tab.click("Load")
   expect hint(tab).ends_with("and so would what you’ve flagged. Turn, shift or center the load.")
   tab.type("Turn", "-90")
   expect outlook(tab) == "Risky"
+}
+
+test "each push on Measure updates the forecast and its marks" {
+  tab = open_tab("/")
+  choose_job(tab, 4)
+  push_at(tab, [0, 90, 180, 270])
+  expect_no_street(tab)
+  tab.click("Load")
+  tab.type("Turn", "-18")
+  expect outlook(tab) == "Risky" and marked(tab).size == 4
+  tab.click("Measure")
+  push_at(tab, [18])
+  expect outlook(tab) == "Risky" and marked(tab) == ["5,3 -5,3", "-5,3 -5,-4"]
+  expect hint(tab).starts_with("2 marked sides would hit something.")
+  push_at(tab, [198])
+  expect outlook(tab) == "Certain" and marked(tab).is_empty()
+  tab.click("Draw")
+  tab.click("Pin round the wrapper")
+  tab.click("Load")
+  tab.click("Drive off")
+  tab.click("Skip to the end")
+  expect tab.texts(css(".earned")) == ["Delivered in one piece", "Measured within par"]
+}
+
+test "the white space lies on the yard as the load lies in it on the trailer" {
+  tab = open_tab("/")
+  load_the_box(tab)
+  tab.type("Forward", "0.3")
+  tab.type("Sideways", "-1")
+  on_trailer = outline(tab, ".clear")
+  tab.click("Measure")
+  on_yard = outline(tab, ".white-space")
+
+  // The truck is to the south of the grip, (0, 0.5), and the trailer's right is to the west.
+  expect on_yard.size == on_trailer.size
+  for i, place in on_trailer {
+    expect on_yard[i].distance_to(Point(-1.0 - place.y, place.x + 0.2)) < 0.002
+  }
+
+  // Nothing of the street is drawn over a chalk line, a peg or a flag.
+  expect tab.count(css(".marks ~ g .chalk")) == 4 and tab.count(css(".marks ~ .peg")) == 40
+  expect tab.count(css("g:has(> .white-space) + .marks")) == 1
+}
+
+test "finding the whole house looks like an all-clear only if the forecast allows" {
+  tab = open_tab("/")
+  measure_shed(tab)
+  expect tab.count(css(".advice.good")) == 1
+  for (turn, count) in [("0", 0), ("-90", 1)] {
+    tab.click("Load")
+    tab.type("Turn", turn)
+    tab.click("Measure")
+    expect advice(tab).starts_with("That’s the whole house")
+    expect tab.count(css(".advice.good")) == count and tab.count(css(".certain-outlook")) == count
+  }
 }
 
 test "a drawing that clears can be driven into a sure crash, with no look of an all-clear" {
@@ -88,6 +151,8 @@ test "after a crash, the forecast goes by the true footprint" {
   tab.click("Drive off")
   tab.click("Skip to the end")
   expect tab.texts(css(".earned")) == ["Delivered in one piece"]
+  tab.click("Do this one again")
+  expect_no_street(tab)
 }
 
 // The box with a pin knocked out, as the page saved it before it had a grip to keep.
@@ -109,4 +174,12 @@ test "a job that was saved on Load without a grip has its load just where it was
   expect is_gripped_at(tab, -2.0 / 3.0, -2.0 / 3.0)
   tab.click("Skip to the end")
   expect advice(tab).starts_with("The house hit a shop.")
+}
+
+test "one that was saved on Measure or Draw has no grip until Load opens" {
+  tab = open_with(gripless.replace(`"load"`, each(`"measure"`, `"draw"`)))
+  tab.click("Measure")
+  expect_no_street(tab)
+  draw_and_load(tab, [(2, 0)])
+  expect is_gripped_at(tab, 0.0, -0.5) and tab.texts(css(".reading")) == ["-100°", "0.0", "0.0"]
 }

@@ -6,6 +6,8 @@ import ./rules/footprint { Footprint }
 import ./rules/grid { Peg }
 import ./rules/jobs { JobNumber, job_numbered }
 import ./rules/progress { Progress }
+import ./street/forecast { Forecast }
+import ./street/gauge { clear_space }
 import ./street/placement { Placement, load_of }
 import ./street/planner { street_for }
 import ./street/street { Snag }
@@ -42,6 +44,7 @@ pub live left_out: List<Peg> = if not @has_seen_house and @drawing is some(drawi
 pub live placement = @work.placement
 pub live pose = @work.pose()
 pub live street = street_for(@job)
+pub live clear_outline = clear_space(@street)
 
 pub live drawn_load: List<Point> = if @drawing is some(drawing) and @pose is some(pose) {
   load_of(drawing, pose)
@@ -55,7 +58,7 @@ pub live expected_snag: Snag? = if @drawn_load.is_empty() {
   @street.snags(@drawn_load).first()
 }
 
-pub live forecast = @work.forecast(@street)
+pub live forecast = find_forecast()
 pub live is_certain = @forecast?.outlook == :certain
 
 pub live trip = find_trip()
@@ -65,6 +68,10 @@ pub live has_work_to_lose =
   not @is_delivered and not (@survey.touches.is_empty() and @pins.is_empty())
 
 // Laying out the street takes a moment, so it's left until it's needed.
+fn find_forecast() -> Forecast? {
+  if @pose is none { none } else { @work.forecast(@street) }
+}
+
 fn find_trip() -> Trip? {
   if @stage == :move { @work.trip(@street) } else { none }
 }

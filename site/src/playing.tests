@@ -4,7 +4,7 @@ import test_tabs { BrowserTab, css, open_blank_tab, wait }
 import ./geometry/outlines { holds }
 import ./geometry/point { Point, origin, point_of }
 import ./geometry/polygon { middle_of }
-import ./player { advice, figures, outline, outlook, pin }
+import ./player { advice, figures, marked, outline, outlook, pin }
 import ./rules/compass { Bearing, direction_of, notches }
 import ./rules/foreman { foremans_survey }
 import ./rules/grid { Peg, all_pegs }
@@ -189,8 +189,10 @@ fn push_and_look(tab: BrowserTab, edit model: Model, notch: Bearing, is_odd: Boo
   tab.click("Draw")
   expect_draw_stage(tab, model)
   tab.click("Load")
+  forecast = (tab.texts(css(".forecast")), marked(tab))
   tab.click("Measure")
   expect_measure_stage(tab, model)
+  expect (tab.texts(css(".forecast")), marked(tab)) == forecast
 }
 
 // A game takes seconds, so there's one for each landmark and for three invented houses. Job 60 is

@@ -199,7 +199,7 @@ test "a saved job that can't be read, or couldn't have been played, starts afres
   tab.store(:local, "job", saved_box.replace(part, damage))
   tab.reload()
   expect tab.is_visible("Job 1: The Potting Shed, down Dogleg Lane")
-  expect figures(tab)[0] == "0 of 13"
+  expect figures(tab)[0] == "0 of 13" and tab.is_visible("Try the wrapper on the trailer")
   tab.click("Draw")
   expect tab.count(css(".pin")) == 0
   tab.click("Jobs")

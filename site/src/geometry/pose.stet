@@ -7,3 +7,6 @@ pub data Pose { at: Point, degrees: F64 }
 pub fn Pose.carry(self, place: Point) -> Point { place.turned(@degrees).plus(@at) }
 
 pub fn Pose.carry_all(self, polygon: [Point]) -> List<Point> { polygon.map(place => @carry(place)) }
+
+// Takes a point in the world to where it is on the thing.
+pub fn Pose.carry_back(self, place: Point) -> Point { place.minus(@at).turned(-@degrees) }

@@ -16,9 +16,7 @@ pub fn clear_space(street: Street) -> List<Point> {
     rim = obstacle.rim()
     for trailer in street.route {
       if trailer.at.distance_to(obstacle.pose.at) > half_length + obstacle.farthest() { continue }
-      for place in rim {
-        narrow(edit gaps, place.minus(trailer.at).turned(-trailer.degrees))
-      }
+      for place in rim { narrow(edit gaps, trailer.carry_back(place)) }
     }
   }
 

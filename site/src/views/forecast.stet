@@ -6,8 +6,8 @@ import ../street/forecast { Forecast }
 import ./svg
 
 // The teeth stand off their side, clear of its pegs and of any chalk line along it.
-const tooth_gap = 0.2
-const tooth_size = 0.45
+const tooth_gap = 0.32
+const tooth_size = 0.42
 
 pub view ForecastNote(now: Forecast) {
   <div class="forecast {now.outlook.name}-outlook" role="status">

@@ -3,7 +3,6 @@ import ../game
 import ../geometry/point { Point, point_of }
 import ../geometry/polygon { extent }
 import ../geometry/pose { Pose }
-import ../street/gauge { clear_space }
 import ../street/placement { Placement, load_of }
 import ./forecast { Marks }
 import ./scenery { Rig, Road, Roadside }
@@ -12,8 +11,6 @@ import ./yard { Flag }
 
 const deck_width = 22.0
 const knob_distance = 3.6
-
-live clear_outline = clear_space(game.street)
 
 // A drag, and how things stood when it began.
 data Hold { pointer: Int, is_on_knob: Bool, from: Point, placement: Placement }
@@ -66,9 +63,9 @@ view Deck() {
     on.pointerup={let_go(event)}
     on.pointercancel={let_go(event)}
   >
-    <polygon class="clear" points={svg.points(@clear_outline)}/>
+    <polygon class="clear" points={svg.points(game.clear_outline)}/>
     <Rig/>
-    <clipPath id="clear"><polygon points={svg.points(@clear_outline)}/></clipPath>
+    <clipPath id="clear"><polygon points={svg.points(game.clear_outline)}/></clipPath>
     if game.pose is some(pose) { <Load pose={pose}/> }
     <polyline class="lever" points={svg.points([@pivot, @knob])}/>
     <g class="knob" transform="translate({@knob.x} {@knob.y})">

@@ -3,9 +3,11 @@ import ../barrier { track_radius }
 import ../double_press
 import ../game
 import ../geometry/point { point_of }
+import ../geometry/pose { Pose }
 import ../geometry/wrapper { cut_of }
 import ../rules/compass { degrees_toward, direction_of, notches }
 import ../rules/touch { Touch }
+import ./forecast { Marks }
 import ./svg
 import ./yard { Flags, Yard, yard_width }
 
@@ -58,7 +60,12 @@ pub view MeasureScene() {
     on.keydown.enter={barrier.push()}
     on.keydown.space.prevent={barrier.push()}
   >
-    <Yard/>
+    <Yard>
+      if game.pose is some(pose) and game.forecast is some(now) {
+        <WhiteSpace pose={pose}/>
+        <Marks now={now}/>
+      }
+    </Yard>
     <Notches/>
     <Flags corners={game.proved}/>
     if barrier.slide.running and barrier.cuts.last() is some(cut) {
@@ -68,6 +75,16 @@ pub view MeasureScene() {
     }
     if game.survey.touches_left() > 0 { <WaitingBarrier/> }
   </svg>
+}
+
+// The room round the trailer, turned and shifted to lie under the load as it stands in the yard.
+view WhiteSpace(pose: Pose) {
+  live outline = svg.points(game.clear_outline.map(place => pose.carry_back(place)))
+
+  <g clip-path="url(#lawn)">
+    <polygon class="casing" points={@outline}/>
+    <polygon class="white-space" points={@outline}/>
+  </g>
 }
 
 view Notches() {

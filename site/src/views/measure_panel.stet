@@ -3,13 +3,25 @@ import icons { Icon }
 import ../barrier
 import ../game
 import ../rules/compass { odd_angle_cost }
+import ./forecast { ForecastNote }
 
 pub view MeasurePanel() {
+  // Finding the whole house is no all-clear while the load wouldn't get through.
+  live is_good_news = game.survey.is_complete() and (game.forecast is none or game.is_certain)
+
   <h2>"Feel for the house"</h2>
-  <p>"There’s a house under that wrapper, and a narrow street ahead. You need its shape."</p>
+  if game.forecast is some(now) {
+    <ForecastNote now={now}/>
+    <small class="muted">
+      "The white outline is the room that the street leaves for your load."
+    </small>
+  } else {
+    <p>"There’s a house under that wrapper, and a narrow street ahead. You need its shape."</p>
+    <button on.click={game.go_to(:load)}>"Try the wrapper on the trailer"</button>
+  }
   <p>"Click or tap on any side, and the barrier slides in until it meets something solid."</p>
   <Tally/>
-  <p class="advice" class.good={game.survey.is_complete()} role="status">{advice()}</p>
+  <p class="advice" class.good={@is_good_news} role="status">{advice()}</p>
   <div class="controls">
     <button
       class="icon"

@@ -10,7 +10,8 @@ import ./svg
 
 pub const yard_width = 19.0
 
-pub view Yard() {
+// Any children lie on the wrapper, beneath the chalk lines and the pegs.
+pub view Yard(children: view()) {
   live certain = Footprint.around(game.proved)
 
   <circle class="track" r="9.3"/>
@@ -18,6 +19,7 @@ pub view Yard() {
   <polygon class="flattened" points={svg.points(loose_wrapper)}/>
   <Wrapper/>
   <clipPath id="lawn"><circle r="7.4"/></clipPath>
+  children()
   <g clip-path="url(#lawn)">
     for line in -7..=7 { <path class="grid" d="M{line} -8V8M-8 {line}H8"/> }
     <ChalkLines cuts={barrier.cuts}/>
