@@ -81,10 +81,11 @@ test "the trailer and the map show the drawing and the worst case, and no other 
   drawn = "[points='-2,-1 4,-1 -2,2']"
   expect tab.count(css(".map polygon")) == 1 and tab.count(css(".map .fitting{drawn}")) == 1
 
-  // Its other polygons are the worst case, its 16 marks, the white space and a mask of that.
-  expect tab.count(css(".deck polygon")) == 21 and tab.count(css(".deck .teeth")) == 16
+  // Its other polygons are the worst case twice, its 16 marks, the white space and its mask.
+  expect tab.count(css(".deck polygon")) == 22 and tab.count(css(".deck .teeth")) == 16
   expect tab.count(css(".deck polygon{drawn}")) == 2
-  expect (tab.attribute(css(".deck .worst"), "points") else "").starts_with("-8,-3 -7,-5 -6,-6 ")
+  worst = tab.attribute(css(".worst"), "points") else ""
+  expect worst.starts_with("-8,-3 -7,-5 -6,-6 ") and tab.count(css("[points='{worst}']")) == 2
   clear = tab.attribute(css(".clear"), "points") else ""
   expect tab.count(css(".deck polygon[points='{clear}']")) == 2
 

@@ -76,11 +76,15 @@ view Deck() {
 }
 
 view Load(pose: Pose) {
-  <polygon class="worst" points={svg.points(load_of(game.worst_case, pose))}/>
+  live worst_outline = svg.points(load_of(game.worst_case, pose))
+
+  <polygon class="worst" points={@worst_outline}/>
   if game.drawing is not none {
     <polygon class="load" points={svg.points(game.drawn_load)}/>
     <polygon class="fitting" points={svg.points(game.drawn_load)} clip-path="url(#clear)"/>
   }
+  // This keeps the worst case in sight where a drawing runs along it.
+  <polygon class="stitches" points={@worst_outline}/>
   if game.forecast is some(now) {
     <g transform={svg.transform(pose)}><Marks now={now}/></g>
   }
