@@ -109,6 +109,8 @@ test "the help's pictures prove a corner at the third touch, and not before" {
   tab.click("Help")
   expect tab.count(css("figure .proved")) == 1 and tab.count(css("figure:last-child .proved")) == 1
   expect tab.has_text(css("dialog"), "A lucky guess doesn’t earn the star for par.")
+  expect tab.has_text(css("dialog"), "or set off with a forecast of Certain")
+  expect tab.texts(css("dialog strong")) == ["Certain:", "Sure to crash:", "Risky:"]
   tab.click("Got it")
   expect tab.count(css("figure")) == 0
 }

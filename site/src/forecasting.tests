@@ -62,6 +62,29 @@ test "each push on Measure updates the forecast and its marks" {
   expect tab.texts(css(".earned")) == ["Delivered in one piece", "Measured within par"]
 }
 
+test "a push that knocks out a pin can make the move certain, and earn the star for par" {
+  tab = open_tab("/")
+  load_the_box(tab)
+  tab.type("Turn", "-100")
+  expect outlook(tab) == "Risky" and marked(tab) == ["2,-3 2,4", "2,4 -2,4"]
+  box = outline(tab, ".load")
+  tab.click("Measure")
+  push_at(tab, [135])
+  expect outlook(tab) == "Certain"
+  tab.click("Draw")
+  expect advice(tab).contains("leaves out 9 circled pegs")
+  tab.click("Load")
+  for _ in 0..2 {
+    expect outline(tab, ".load") == [box[0], box[1], box[3]] and outlook(tab) == "Certain"
+    expect advice(tab) == "Your drawing clears the whole street." and marked(tab).is_empty()
+    tab.reload()
+  }
+
+  tab.click("Drive off")
+  tab.click("Skip to the end")
+  expect tab.texts(css(".earned")) == ["Delivered in one piece", "Measured within par"]
+}
+
 test "the white space lies on the yard as the load lies in it on the trailer" {
   tab = open_tab("/")
   load_the_box(tab)

@@ -1,6 +1,7 @@
 import test_tabs { BrowserTab, css, open_tab, wait }
 import ./player {
-  advice, draw_and_load, drive_lengthways, figures, load_the_box, measure_shed, push_from, shed,
+  advice, draw_and_load, drive_lengthways, figures, load_the_box, measure_shed, outlook, push_from,
+  shed,
 }
 
 with test_tabs
@@ -38,17 +39,22 @@ test "a string that holds the house isn't enough for par, if it wouldn't have cl
   load_the_box(tab)
   tab.type("Turn", "-100")
   expect advice(tab) == "Your drawing would hit a lamppost. It’s ringed on the map."
+  expect outlook(tab) == "Risky"
   tab.click("Drive off anyway")
   tab.click("Skip to the end")
   expect tab.texts(css(".earned")) == ["Delivered in one piece"] and is_told_of_luck(tab)
+  expect tab.has_text(css(".panel"), "or a forecast of Certain as you set off.")
 }
 
-test "every corner proved and drawn earns the star for par, even with pegs left out" {
+test "every corner proved and drawn earns the star for par, even when it's Risky" {
   tab = open_tab("/")
   push_from(tab, [(4, -6), (6, -4), (6, 4), (-8, 0), (-6, -4), (4, 6)])
   draw_and_load(tab, shed)
-  expect advice(tab).contains("leaves out")
-  drive_lengthways(tab)
+  tab.type("Turn", "46")
+  tab.type("Sideways", "0.5")
+  expect advice(tab).contains("leaves out") and outlook(tab) == "Risky"
+  tab.click("Drive off")
+  tab.click("Skip to the end")
   expect tab.count(css(".earned")) == 3
 }
 
@@ -57,7 +63,7 @@ test "a drawing that's a little wrong can get through, but isn't exact" {
   measure_shed(tab)
   draw_and_load(tab, [(-2, -3), (2, -3), (2, 0), (-2, 3)])
   drive_lengthways(tab)
-  expect tab.texts(css(".earned")) == ["Delivered in one piece"] and is_told_of_luck(tab)
+  expect tab.texts(css(".earned")) == ["Delivered in one piece", "Measured within par"]
 
   // Both are turned about the drawing's middle, which is (0, -0.75).
   expect tab.attribute(css(".drawn"), "points") == "-2.25,2 -2.25,-2 0.75,-2 3.75,2"

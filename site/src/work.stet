@@ -151,6 +151,21 @@ pub fn Work.set_off(edit self) {
 
 // Nothing that decides a trip can change once it has set off, so its end is known from the start.
 pub fn Work.trip(self, street: Street) -> Trip? {
+  claim (result is not none) == (@stage == :move)
+
+  // The star for par goes by the forecast that the player was given.
+  claim if result is some(trip) and @forecast(street) is some(told) {
+    trip.stars.has(:thrifty)
+      == (trip.crash is none and not @has_seen_house
+        and @assignment.survey.spent <= @assignment.job.par
+        and (trip.stars.has(:exact) or told.outlook == :certain))
+  }
+
+  // Once the house has been shown, the forecast is just how the trip ends.
+  claim if @has_seen_house and result is some(trip) and @forecast(street) is some(told) {
+    told.outlook == if trip.crash is none { :certain } else { :doomed }
+  }
+
   if @stage != :move { return none }
   attempt = Attempt {
     assignment: @assignment,

@@ -40,17 +40,15 @@ pub fn make_trip(street: Street, attempt: Attempt) -> Trip {
       survey.proved().has(peg) == is_corner and attempt.drawing.corners.has(peg) == is_corner
     })
 
-  spec was_certain = (every peg in survey.possible() { shelters(attempt.drawing, peg) })
-    and street.snags(load_of(attempt.drawing, result.pose)).is_empty()
-
+  spec was_certain = street.snags(load_of(survey.worst_case(), result.pose)).is_empty()
   claim result.stars.has(:thrifty)
     == (is_first_try and survey.spent <= par and (result.stars.has(:exact) or was_certain))
 
-  // A lucky guess never earns par: the string held every house that the touches allowed, or they
-  // had flagged all of this one.
+  // A lucky guess never earns par: an outline that cleared the street held every house that the
+  // touches allowed, or they had flagged all of this one.
   claim every other: Footprint {
     if result.stars.has(:thrifty) and explains(other, survey.touches) {
-      (every corner in other.corners { shelters(attempt.drawing, corner) })
+      (was_certain and every corner in other.corners { shelters(survey.worst_case(), corner) })
         or (every corner in survey.measured_house().corners { other.corners.has(corner) })
     }
   }
@@ -63,9 +61,7 @@ pub fn make_trip(street: Street, attempt: Attempt) -> Trip {
   crash = street.snags(house).first()
 
   // Whether the player could know, before setting off, that the house would get through.
-  is_certain = attempt.assignment.survey.pegs_outside(attempt.drawing).is_empty()
-    and street.snags(load_of(attempt.drawing, pose)).is_empty()
-
+  is_certain = street.clears(load_of(attempt.assignment.survey.worst_case(), pose))
   stars = Star.all.filter(star => crash is none and is_earned(star, attempt, is_certain))
   Trip { pose, house, crash, stars }
 }

@@ -1,4 +1,6 @@
 p { margin-block: 0.6rem }
+h3 { margin-top: 1rem }
+ul { padding-inline-start: 1.2rem; list-style: disc }
 .lesson { display: grid; grid-template-columns: repeat(3, 1fr); gap: 0.6rem }
 figure { margin: 0 }
 figcaption { font-size: 0.85rem; line-height: 1.3 }

@@ -26,11 +26,21 @@ pub view Help(on.close) {
     <p>
       "Slanting lines pass through fewer pegs, so they often need less trimming. The dashed line shows the farthest that the barrier could get before it meets a flag."
     </p>
+    <h3>"The forecast"</h3>
+    <p>
+      "Open Load at any time to try the wrapper on the trailer. The worst case is a string round every peg that’s left, and red teeth mark each side of it that would hit something. The crane keeps its grip while you push and pin, and the forecast is free."
+    </p>
+    <ul>
+      <li><strong>"Certain:"</strong>" the worst case clears the whole street, so the house will."</li>
+      <li><strong>"Sure to crash:"</strong>" even a string round your flags would hit something."</li>
+      <li><strong>"Risky:"</strong>" it could go either way, until you push again or move the load."</li>
+    </ul>
+    <h3>"Stars"</h3>
     <p>
       "You earn a star for delivering the house, one for proving and drawing every corner, and one for using no more touches than par."
     </p>
     <p>
-      "A lucky guess doesn’t earn the star for par. You also have to prove and draw every corner, or be certain before you set off: your string leaves out no possible peg, and your drawing, as it’s loaded, clears the whole street."
+      "A lucky guess doesn’t earn the star for par. You also have to prove and draw every corner, or set off with a forecast of Certain, whatever you’ve drawn."
     </p>
     <p class="muted">
       "With the yard in focus, the arrow keys aim or move between pegs, and Enter pushes or pins."

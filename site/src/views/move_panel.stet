@@ -52,7 +52,7 @@ view Delivery(stars: List<Star>) {
     <p class="muted">"After a crash, only the delivery counts."</p>
   } else if game.survey.spent <= game.job.par and not stars.has(:thrifty) {
     <p class="muted">
-      "You kept within par, but the move took some luck: that star also needs every corner proved and drawn, or a string that leaves out no peg and clears the whole street."
+      "You kept within par, but the move took some luck: that star also needs every corner proved and drawn, or a forecast of Certain as you set off."
     </p>
   }
   if job_after(game.job.number) is some(next) {
