@@ -206,3 +206,18 @@ test "one that was saved on Measure or Draw has no grip until Load opens" {
   draw_and_load(tab, [(2, 0)])
   expect is_gripped_at(tab, 0.0, -0.5) and tab.texts(css(".reading")) == ["-100°", "0.0", "0.0"]
 }
+
+test "one that was saved on Move ends as it did, and the board agrees with its stars" {
+  (right, ending, stars) = each(("0", "Crunch!", 0), ("0.6", "Home and dry", 2))
+  tab = open_blank_tab()
+  if stars > 0 {
+    tab.store(:local, "progress", `{"deliveries":[{"job":1,"stars":1}]}`)
+  }
+
+  placed = gripless.replace(`"right":0`, "\"right\":{right}")
+  tab.store(:local, "job", placed.replace(`"load"`, `"move"`))
+  tab.visit("/")
+  expect tab.is_visible(ending) and tab.count(css(".earned")) == stars
+  tab.click("Jobs")
+  expect tab.count(css(".lit")) == stars
+}

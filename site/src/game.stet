@@ -115,10 +115,17 @@ pub fn center_load() { play(it => it.center_load()) }
 // A trip counts from when it sets off, whether or not anyone watches it arrive.
 pub fn set_off() {
   play(it => it.set_off())
+  record_trip()
+}
+
+fn record_trip() {
   number = @job.number
   stars = @trip?.stars.size else return
-  @saved.change(it => it.record(number, stars))
+  if stars > @progress.best(number) { @saved.change(it => it.record(number, stars)) }
 }
+
+// A trip that set off before there were forecasts may now show a star that wasn't saved.
+task record_reopened_trip { record_trip() }
 
 pub fn back_up() {
   driven = @street
