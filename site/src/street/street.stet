@@ -1,6 +1,7 @@
 // A street, and what happens to a load that's driven down it. A load is an outline that's measured
 // from the middle of the trailer, with x toward the truck.
 import ../geometry/point { Point }
+import ../geometry/polygon { extent }
 import ../geometry/pose { Pose }
 import ./obstacle { Obstacle }
 
@@ -31,12 +32,28 @@ pub fn Street.clears(self, load: [Point]) -> Bool {
   @obstacles.all(obstacle => first_step_near(@route, load, obstacle, hair) is none)
 }
 
+// This runs for every side of a load as it's dragged. So it skips the steps that can't bring the
+// obstacle within reach, and only looks closely when it's near the box round the load.
 pub fn first_step_near(route: [Pose], load: [Point], obstacle: Obstacle, margin: F64) -> Int? {
-  reach = (load.map(corner => corner.length()).max() else 0.0) + obstacle.farthest() + margin
-  route.find_where(trailer => {
-    trailer.at.distance_to(obstacle.pose.at) <= reach
-      and obstacle.is_near(trailer.carry_all(load), margin)
-  })
+  near = obstacle.farthest() + margin + hair
+  reach = (try load.map(corner => corner.length()).max()) + near
+  (least, most) = extent(load)
+  var step = 0
+  while route.get(step) is some(trailer) {
+    gap = trailer.at.distance_to(obstacle.pose.at) - reach
+    if gap > 0.0 {
+      step += (gap / step_length).floor().to_int_clamped(1, route.size)
+      continue
+    }
+
+    seen = trailer.carry_back(obstacle.pose.at)
+    is_near_box =
+      least.x - near <= seen.x <= most.x + near and least.y - near <= seen.y <= most.y + near
+    if is_near_box and obstacle.is_near(trailer.carry_all(load), margin) { return step }
+    step += 1
+  }
+
+  none
 }
 
 // The step may be a fraction. Past the end of the route, the road goes straight on.
