@@ -156,7 +156,8 @@ pub fn Work.trip(self, street: Street) -> Trip? {
   // The star for par goes by the forecast that the player was given.
   claim if result is some(trip) and @forecast(street) is some(told) {
     trip.stars.has(:thrifty)
-      == (trip.crash is none and not @has_seen_house
+      == (trip.crash is none
+        and not @has_seen_house
         and @assignment.survey.spent <= @assignment.job.par
         and (trip.stars.has(:exact) or told.outlook == :certain))
   }

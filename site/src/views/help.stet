@@ -31,9 +31,15 @@ pub view Help(on.close) {
       "Open Load at any time to try the wrapper on the trailer. The worst case is a string round every peg that’s left, and red teeth mark each side of it that would hit something. The crane keeps its grip while you push and pin, and the forecast is free."
     </p>
     <ul>
-      <li><strong>"Certain:"</strong>" the worst case clears the whole street, so the house will."</li>
-      <li><strong>"Sure to crash:"</strong>" even a string round your flags would hit something."</li>
-      <li><strong>"Risky:"</strong>" it could go either way, until you push again or move the load."</li>
+      <li>
+        <strong>"Certain:"</strong>" the worst case clears the whole street, so the house will."
+      </li>
+      <li>
+        <strong>"Sure to crash:"</strong>" even a string round your flags would hit something."
+      </li>
+      <li>
+        <strong>"Risky:"</strong>" it could go either way, until you push again or move the load."
+      </li>
     </ul>
     <h3>"Stars"</h3>
     <p>

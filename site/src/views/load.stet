@@ -83,6 +83,7 @@ view Load(pose: Pose) {
     <polygon class="load" points={svg.points(game.drawn_load)}/>
     <polygon class="fitting" points={svg.points(game.drawn_load)} clip-path="url(#clear)"/>
   }
+
   // This keeps the worst case in sight where a drawing runs along it.
   <polygon class="stitches" points={@worst_outline}/>
   if game.forecast is some(now) {
