@@ -11,7 +11,9 @@ pub const max_shift = 2.0
 pub type Grip = Point where is_among_pegs(it)
 
 // A grip is the middle of some pegs, so it's never farther out than they go.
-pub fn is_among_pegs(place: Point) -> Bool { place.dot(place) <= 41.0 }
+pub fn is_among_pegs(place: Point) -> Bool {
+  -6.0 <= place.x <= 6.0 and -6.0 <= place.y <= 6.0 and place.dot(place) <= 41.0
+}
 
 pub fn grip_on(footprint: Footprint) -> Grip { polygon.middle_of(footprint.corners.map(point_of)) }
 
