@@ -3,20 +3,28 @@ import random
 import test_tabs { BrowserTab, css, open_blank_tab, wait }
 import ./geometry/outlines { holds }
 import ./geometry/point { Point, origin, point_of }
-import ./geometry/polygon { middle_of }
+import ./geometry/polygon { edges, middle_of }
 import ./player { advice, figures, marked, outline, outlook, pin }
 import ./rules/compass { Bearing, direction_of, notches }
 import ./rules/foreman { foremans_survey }
 import ./rules/grid { Peg, all_pegs }
 import ./rules/jobs { Job, job_numbered }
 import ./street/placement { narrowest_placement }
+import ./street/planner { street_for }
+import ./street/street { Street }
 
 with test_tabs
 
 // The page rounds to a thousandth of a square.
 const slack = 0.002
 
-data Model { corners: List<Peg>, par: Int, spent: Int = 0, pushes: List<Bearing> = [] }
+data Model {
+  corners: List<Peg>,
+  street: Street,
+  par: Int,
+  spent: Int = 0,
+  pushes: List<Bearing> = [],
+}
 
 fn Model.push(edit self, bearing: Bearing, cost: Int) {
   if @pushes.has(bearing) or @spent + cost > @par + 4 { return }
@@ -54,6 +62,13 @@ fn Model.outside(self, string: [Peg]) -> List<Peg> {
 
 // The player pins three real corners, since no barrier can knock those out.
 fn Model.pins(self) -> List<Peg> { @corners[..3] }
+
+// The load isn't turned or shifted, so the middle of the pins is on the middle of the trailer.
+fn Model.grip(self) -> Point { middle_of(@pins().map(point_of)) }
+
+fn Model.would_hit(self, string: [Point]) -> Bool {
+  not @street.snags(string.map(place => place.minus(@grip()))).is_empty()
+}
 
 fn number_in(attribute: Text?, opening: u8, closing: u8) -> F64 {
   text = attribute else panic("it has no such attribute")
@@ -117,7 +132,30 @@ fn expect_draw_stage(tab: BrowserTab, model: Model) {
   if not left_out.is_empty() { expect_true_warning(advice(tab), model, left_out) }
 }
 
+fn expect_forecast(tab: BrowserTab, model: Model) {
+  // The worst case has its corners on possible pegs, and holds all the others.
+  possible = model.possible().map(point_of)
+  worst = outline(tab, ".worst").map(place => {
+    corner = possible.first_where(peg => peg.distance_to(place.plus(model.grip())) <= slack)
+    corner else panic("it isn't on a possible peg")
+  })
+
+  expect possible.all(peg => holds(worst, peg, 1e-9))
+  expect tab.count(css(".deck .proved")) == model.proved().size
+  hitting = edges(worst).filter(((from, to)) => model.would_hit([from, to]))
+  expect marked(tab) == hitting.map(((from, to)) => "{from.x},{from.y} {to.x},{to.y}")
+  expect outlook(tab)
+    == if not model.would_hit(worst) {
+      "Certain"
+    } else if model.would_hit(model.proved().map(point_of)) {
+      "Sure to crash"
+    } else {
+      "Risky"
+    }
+}
+
 fn expect_load_stage(tab: BrowserTab, model: Model) {
+  expect_forecast(tab, model)
   left_out = model.outside(model.pins())
   is_certain = outlook(tab) == "Certain"
   expect advice(tab).contains("could stick out") == not (is_certain or left_out.is_empty())
@@ -157,7 +195,7 @@ fn start_job(tab: BrowserTab, job: Job) -> Model {
   tab.store(:local, "progress", "\{\"current\":{job.number}}")
   tab.visit("/")
   tab.set_frame_rate(4)
-  model = Model { corners: job.hidden_house().corners, par: job.par }
+  model = Model { corners: job.hidden_house().corners, street: street_for(job), par: job.par }
   tab.click("Draw")
   pin(tab, model.pins().map(corner => (Int(corner.x), Int(corner.y))))
   tab.click("Measure")
@@ -209,7 +247,7 @@ test "the yard shows what the touches have found, at every stage of a job" {
   // The crane puts the middle of the drawing on the middle of the trailer.
   tab.click("Load")
   tab.click(css(".panel > button"))
-  middle = middle_of(model.pins().map(point_of))
+  middle = model.grip()
   expect_wrapper(outline(tab, ".unwrapping").map(place => place.plus(middle)), model)
   house = outline(tab, ".house").map(place => place.plus(middle))
   expect house.size == model.corners.size
