@@ -35,7 +35,7 @@ test "the forecast is free, and one flag can make it sure of a crash" {
   expect tab.attribute(css(".proved"), "transform") == "translate(-2 -3)"
   expect outlook(tab) == "Sure to crash"
   tab.click("Load")
-  expect hint(tab).ends_with("and so would what you’ve flagged. Turn, shift or center the load.")
+  expect hint(tab).ends_with("and no push can help. Turn, shift or center the load.")
   tab.type("Turn", "-90")
   expect outlook(tab) == "Risky"
 }

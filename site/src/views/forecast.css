@@ -1,4 +1,4 @@
-/* It keeps its height as its words change, so that the controls below it stay put. */
+/* It has room for three lines, so that the controls below it seldom move as its words change. */
 .forecast { min-height: 7.5rem; padding: 0.6rem 0.9rem; border-radius: 8px; align-content: center }
 .forecast strong { display: flex; align-items: center; gap: 0.4rem }
 .forecast p { margin: 0 }

@@ -32,7 +32,7 @@ fn advice(now: Forecast) -> Text {
       "{hits}. Turn, shift or center the load, or take the chance."
     :risky => "{hits}. Push where the wrapper sticks out, or turn, shift or center the load."
     :doomed if game.has_seen_house => "{hits}. Turn, shift or center the load."
-    :doomed => "{hits}, and so would what you’ve flagged. Turn, shift or center the load."
+    :doomed => "{hits}, and no push can help. Turn, shift or center the load."
   }
 }
 
