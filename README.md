@@ -4,7 +4,7 @@ A puzzle in a web page. A house is hidden in a huge soft wrapper, and you have t
 
 1. **Measure.** Click on any side of the yard, and a barrier slides in until it meets the house. Each touch presses the wrapper flat, and a flag springs up at each corner that your touches prove.
 2. **Draw.** Pin out the footprint on the grid's pegs.
-3. **Load.** Turn and shift your drawing on the trailer, until it fits the room that the street leaves.
+3. **Load.** Turn and shift the load on the trailer, until it fits the room that the street leaves. You can come here at any time. A forecast says whether the house will get through and marks the sides that need another touch, here and back on Measure.
 4. **Move.** The wrapper comes off, and the real house makes the trip.
 
 There's a star for delivering the house, one for proving and drawing every corner, and one for measuring within par. Six houses are drawn by hand, and more are invented after those. It works with a mouse, a finger or the keyboard.
@@ -44,7 +44,7 @@ These must always hold:
 
 ### Proved
 
-These hold for every house and any touches. The claims are in site/src/rules/, where all is worked out in whole numbers, and in site/src/work.stet and site/src/street/trip.stet. No proof says what the page draws.
+These hold for every house and any touches. The claims are in site/src/rules/, where all is worked out in whole numbers, and in site/src/work.stet and site/src/street/. No proof says what the page draws.
 
 - **A footprint has no dents, and its corners are on whole grid points.** That goes for the house and for your drawing, whose corners are all pins of yours.
 - **A touch is true.** The barrier's line meets a corner of the house, and has passed none. Turning a bearing into that line's direction is only tested.
@@ -53,13 +53,17 @@ These hold for every house and any touches. The claims are in site/src/rules/, w
 - **A corner is proved only when the touches force it.** It's a corner of every footprint on the pegs that would have given the same touches. That the wrapper covers no other grid point is only tested.
 - **Three well-chosen touches prove a corner.** They always do if they cross at a possible peg, and come from three directions within less than half a turn.
 - **A survey is complete only when its proved corners are exactly the house's,** and no other footprint would have given the same touches. That's what "That's the whole house" goes by.
-- **You're warned of just the possible pegs that are outside your drawing.** If there are none, the house reaches no farther than your drawing in any direction. That's what "The whole house is certain to be inside your string" goes by. A peg is outside if some barrier could pass it before meeting the drawing.
+- **The pegs that a warning counts are just the possible ones outside your drawing.** If there are none, the house reaches no farther than your drawing in any direction. That's what "The whole house is certain to be inside your string" goes by. A peg is outside if some barrier could pass it before meeting the drawing.
 - **You can't spend more than your job's allowance, and you can spend all of it.** A touch is accepted exactly when its direction is new and you can pay for it. It costs one at a notch and three elsewhere, and one that's refused costs nothing.
 - **The house that's measured is the job's house, and is the one that travels.** Turning it and setting it on the trailer is only tested.
-- **Each star is earned exactly by its rule.** All need a trip with no collision. The second also needs every corner proved and drawn, and no other drawn, and the third needs par or better, with either the second star or a move that was certain. Those two are refused once a crash has shown the house. Finding collisions, noting that the house has been shown, and handing the rule the job in hand are only tested.
+- **The worst case has its corners on possible pegs, and holds every house that would have given the same touches.** That rests on a check below. After a crash it's the house itself.
+- **The forecast is Certain exactly when the worst case hits nothing,** and is otherwise Sure to crash exactly when the flags' string hits something. A side is marked exactly when it hits something. All go by the trip's own collisions. The string's corners are all flags, but that it goes round every flag is only tested.
+- **Until a crash, the forecast and its marks depend only on the touches, the street and the load's position.** After one, it's Certain if the house will arrive, and Sure to crash if it won't. That it keeps those two promises before a crash, and that no push undoes a Certain, are only tested.
+- **Once the crane has a grip, no push, pin or choice of stage moves the load.** After a crash, the grip is the middle of the house. Where it first grips, and "Center the load", are only tested.
+- **Each star is earned exactly by its rule.** All need a trip with no collision. The second also needs every corner proved and drawn, and no other drawn, and the third needs par or better, with either the second star or a forecast of Certain. Those two are refused once a crash has shown the house. Finding collisions, noting that the house has been shown, and handing the rule the job in hand are only tested.
 - **No move gives back a touch, or forgets that the house was shown.** Once it has been shown, the job stays on Load or Move, with the house's corners as its pins.
-- **A saved job is restored exactly as it was left,** with the same touches, cost, pins, placement and stage, and the same memory of a crash. Saving it after each move, and its trip through JSON and the browser's storage, are only tested.
-- **Whatever is in a saved job, it's refused or taken whole, and all these rules hold for it.** Its touches are made again on the job's own house. It's refused if one is repeated or can't be paid for, if a pin is repeated or isn't on a possible peg, if the crane couldn't have set its placement, or if its stage doesn't go with its pins or its crash.
+- **A saved job is restored exactly as it was left,** with the same touches, cost, pins, grip, placement and stage, and the same memory of a crash. Saving it after each move, and its trip through JSON and the browser's storage, are only tested.
+- **Whatever is in a saved job, it's refused or taken whole, and all these rules hold for it.** Its touches are made again on the job's own house. It's refused if one is repeated or can't be paid for, if a pin is repeated or isn't on a possible peg, if its grip is beyond the pegs, if the crane couldn't have set its placement, or if its stage or its grip doesn't go with its pins or its crash. All that's ever added is a grip, for a job that was saved on Load or Move without one.
 - **Recording a trip never lowers any job's best stars.** Whatever deliveries are stored, a job's best is from 0 to 3, the jobs on offer are the six landmarks and the one after each delivery, and working those out can't panic. Saving and loading are only tested.
 
 ### Checked by the compiler
@@ -73,21 +77,23 @@ These three claims, in site/src/app.stet, cover every view and handler, includin
 ### Checked on every call
 
 - The string round your pins is checked for dents before it becomes a drawing, and so is each house. That's how the first rule above is kept.
+- The worst case is checked to go round every possible peg.
 - No more than three stars are recorded for a trip.
-- A placement is in whole degrees and tenths of a square, and within the sliders' limits, so any that's saved can be restored.
+- A placement is in whole degrees and tenths of a square, and within the sliders' limits, and a grip is among the pegs, so any that's saved can be restored.
 
 ### Only tested
 
-- What the page draws and says. Nine jobs are played against a plain model, which checks the pegs, flags, chalk lines, the warnings on Draw and Load, and both promises after every push, and the house and wrapper as the trip begins.
+- What the page draws and says. Nine jobs are played against a plain model, which checks the pegs, flags, chalk lines, the warnings on Draw and Load, the worst case, the forecast and its marks, and both promises after every push, and the house and wrapper as the trip begins.
 - The wrapper's shape, which is worked out in floating point. In those games it has to hold the house and nothing past a barrier, and never to grow, even while a barrier slides. On random houses, the whole grid points under it have to be just the possible pegs.
 - The string goes round all your pins, and each bearing gives a direction of its own, within half a degree of it.
 - A corner that the touches force does get its flag, and "That's the whole house" is said once every corner has one and no peg is left outside. (A corner that's forced just because the other possible pegs are all in one line gets no flag.)
-- Collisions, which are compared with a plain model on random loads. They're looked for at every fifth of a grid square along the route, so a graze of about a fiftieth of a square can pass. A house hits nothing that a drawing round it would miss.
+- The forecast's promises before a crash. On nine streets, with a dozen loads each and random pushes, Certain is only given to a house that arrives and Sure to crash to one that doesn't, and no push takes either back.
+- Collisions, which are compared with a plain model on random loads, lines and single points. They're looked for at every fifth of a grid square along the route, so a graze of about a fiftieth of a square can pass. A house hits nothing that a drawing round it would miss.
 - The house can get down its street, which is tested for the first twelve jobs and for random later ones. Each street is built round a trip that works. On five jobs, a game at par is played through to three stars.
-- The white space on the trailer is a guide. On three streets, its sides are tested to be within 0.15 of a square of the truth. Its tips can stop a square or so short. The sentence beside it comes from the same check as the trip.
+- The white space on the trailer is a guide. On three streets, its sides are tested to be within 0.15 of a square of the truth. Its tips can stop a square or so short. The forecast comes from the same check as the trip, so it's the one to go by.
 - A double click or tap spends no touch if it uncovers the yard, and pushes just once if it's on the yard.
 - When the board asks, and that a repeated Enter or a double click or tap doesn't accept.
-- What's saved, across a reload at each stage, between two tabs, and when it has been damaged or edited.
+- What's saved, across a reload at each stage, between two tabs, when it has been damaged or edited, and from before grips were kept.
 
 ## Where the brief was silent
 
@@ -96,15 +102,19 @@ These three claims, in site/src/app.stet, cover every view and handler, includin
 - Par is what a simple strategy needs to find the whole house without peeking. You may use four touches more than par.
 - A press on the yard is ignored if it comes within half a second and 24 pixels of the last one.
 - Only possible pegs can be pinned, and a barrier knocks out any pin that it sweeps over.
+- A load that exactly grazes an obstacle hits it. If that were left to rounding, a worst case could get past something that stopped its house.
+- The marks are rows of teeth. While there's a forecast that isn't Certain, "That's the whole house" isn't shown in green. The button says "Drive off anyway" if the drawing would hit something or the forecast is Sure to crash.
+- A saved grip counts as damage if it's farther out than the pegs go, even if it's still on the lawn, since no play could have put it there.
+- A trip that set off before there were forecasts is judged by today's rule when it's reopened, and a star that it gains is saved.
 - After a crash you can reload with the true footprint, for the delivery star alone.
 - The browser remembers your best stars for each job. The barrier's aim isn't kept.
-- A tab is played in by a push, a pin, a placement, a change of stage or the start of a job. Opening it, aiming, and watching or skipping a trip don't count.
+- A tab is played in by a push, a pin, a placement, centering the load, a change of stage or the start of a job. Opening it, aiming, and watching or skipping a trip don't count.
 - A trip that's going to arrive counts as delivered from when it sets off, so the board doesn't ask during it. Declining the board's question leaves the board open.
 - Saving is at the browser's mercy. If it refuses, the page says so and play goes on, and a browser that's killed outright can lose its last minute of saves. The page then reopens on the last job that was saved.
 - Your stars and which job you're on are saved apart from your work on it. If they can't be read they're set aside, and you're back on job 1. Work that was saved for any other job than the one you're on is ignored. A stored delivery with no stars, or with more than three, is ignored. Job 9223372036854775807 is the last.
 
 ## The code
 
-In site/src/, rules/ has the exact rules, with the longer proofs in rules/proofs/. geometry/ and street/ have the floating-point shapes and the trip. work.stet has the moves of one attempt at a job, and its saved form. None of those has any state. game.stet, barrier.stet, drive.stet and double_press.stet hold the state, and views/ draws it.
+In site/src/, rules/ has the exact rules, with the longer proofs in rules/proofs/. geometry/ and street/ have the floating-point shapes, the forecast and the trip. work.stet has the moves of one attempt at a job, and its saved form. None of those has any state. game.stet, barrier.stet, drive.stet and double_press.stet hold the state, and views/ draws it.
 
 The page uses Stet's look, icons, tabs and dialogs. It leaves out extra/zoomable, since each picture fits whole and dragging is needed for play, and widgets/shortcuts, since its few keys belong to the control in focus. The board's question is an AlertDialog, and not `dialog.confirm`, which two quick clicks can accept if the browser doesn't count them as a pair. Advice stays beside the picture, and isn't in widgets/toasts, because it describes the present state.
