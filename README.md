@@ -63,7 +63,7 @@ These hold for every house and any touches. The claims are in site/src/rules/, w
 - **Each star is earned exactly by its rule.** All need a trip with no collision. The second also needs every corner proved and drawn, and no other drawn, and the third needs par or better, with either the second star or a forecast of Certain. Those two are refused once a crash has shown the house. Finding collisions, noting that the house has been shown, and handing the rule the job in hand are only tested.
 - **No move gives back a touch, or forgets that the house was shown.** Once it has been shown, the job stays on Load or Move, with the house's corners as its pins.
 - **A saved job is restored exactly as it was left,** with the same touches, cost, pins, grip, placement and stage, and the same memory of a crash. Saving it after each move, and its trip through JSON and the browser's storage, are only tested.
-- **Whatever is in a saved job, it's refused or taken whole, and all these rules hold for it.** Its touches are made again on the job's own house. It's refused if one is repeated or can't be paid for, if a pin is repeated or isn't on a possible peg, if its grip is beyond the pegs, if the crane couldn't have set its placement, or if its stage or its grip doesn't go with its pins or its crash. All that's ever added is a grip, for a job that was saved on Load or Move without one.
+- **Whatever is in a saved job, it's refused or taken whole, and all these rules hold for it.** Its touches are made again on the job's own house. It's refused if one is repeated or can't be paid for, if a pin is repeated or isn't on a possible peg, if its grip is beyond the pegs, if the crane couldn't have set its placement, if it's on Move with no drawing, or if its stage, pins or grip don't go with its crash. All that's ever added is a grip, for a job that was saved on Load or Move without one.
 - **Recording a trip never lowers any job's best stars.** Whatever deliveries are stored, a job's best is from 0 to 3, the jobs on offer are the six landmarks and the one after each delivery, and working those out can't panic. Saving and loading are only tested.
 
 ### Checked by the compiler
