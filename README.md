@@ -32,6 +32,8 @@ It's written in Stet, whose pages are experimental. This one has been tried only
 - **Each side of the worst case that would itself hit something is marked,** and not by color alone. The forecast says how many there are, and what to try next.
 - **Once the crane has a grip, Measure shows the forecast, the marks and the trailer's white space.** Until then, it invites you to try the wrapper on the trailer.
 - **Load says whether the drawing clears.** It also warns of possible pegs that the string leaves out, unless the forecast is Certain or a crash has shown the house.
+- **Draw and Load each have an Undo,** which takes back that stage's latest change, and then the one before. On Draw, a change is a pin put in or pulled out, or a press of one of the three buttons that pin or pull. On Load, it's a whole drag of the load, the knob or a slider, a key press on a slider, or "Center the load", and Undo restores the grip and all three sliders. Something that changed nothing doesn't count. The result is saved, and there's no redo.
+- **Each stage remembers its changes while you visit another.** There's nothing to undo in a fresh attempt or just after the page is reopened, and the button is then disabled. Ctrl+Z or Cmd+Z does the same as the button, unless Help or the board is open.
 
 These must always hold:
 
@@ -41,6 +43,8 @@ These must always hold:
 - After "Certain" the house always arrives, and after "Sure to crash" it never does.
 - Until a crash has shown the house, the forecast and the marks go only by the touches, the street and the load's position.
 - While the load is left alone, no push, pin or reopening undoes a "Certain".
+- A change that's undone straight away leaves the job exactly as it was before that change.
+- Undo on Draw never moves the load, and Undo on Load never changes a pin.
 
 ### Proved
 
@@ -102,13 +106,16 @@ These three claims, in site/src/app.stet, cover every view and handler, includin
 - Par is what a simple strategy needs to find the whole house without peeking. You may use four touches more than par.
 - A press on the yard is ignored if it comes within half a second and 24 pixels of the last one.
 - Only possible pegs can be pinned, and a barrier knocks out any pin that it sweeps over.
+- Undo doesn't bring back a pin that a barrier has since swept over, since only possible pegs can be pinned. It passes over a change that was only to such pins.
+- After a crash, Load still remembers its changes, but Undo restores only the sliders, since the crane has to keep its grip on the true footprint. It passes over a change that was only to the grip. Backing up can't be undone.
+- Undo goes back to the start of the attempt, or to when the page was opened. A key that's held down on a slider is one press, and a drag that ends where it began is no change. If you undo in the middle of a drag, the rest of that drag is a new change.
 - A load that exactly grazes an obstacle hits it. If that were left to rounding, a worst case could get past something that stopped its house.
 - The marks are rows of teeth. While there's a forecast that isn't Certain, "That's the whole house" isn't shown in green. The button says "Drive off anyway" if the drawing would hit something or the forecast is Sure to crash.
 - A saved grip counts as damage if it's farther out than the pegs go, even if it's still on the lawn, since no play could have put it there.
 - A trip that set off before there were forecasts is judged by today's rule when it's reopened, and a star that it gains is saved.
 - After a crash you can reload with the true footprint, for the delivery star alone.
 - The browser remembers your best stars for each job. The barrier's aim isn't kept.
-- A tab is played in by a push, a pin, a placement, centering the load, a change of stage or the start of a job. Opening it, aiming, and watching or skipping a trip don't count.
+- A tab is played in by a push, a pin, a placement, centering the load, an undo, a change of stage or the start of a job. Opening it, aiming, and watching or skipping a trip don't count.
 - A trip that's going to arrive counts as delivered from when it sets off, so the board doesn't ask during it. Declining the board's question leaves the board open.
 - Saving is at the browser's mercy. If it refuses, the page says so and play goes on, and a browser that's killed outright can lose its last minute of saves. The page then reopens on the last job that was saved.
 - Your stars and which job you're on are saved apart from your work on it. If they can't be read they're set aside, and you're back on job 1. Work that was saved for any other job than the one you're on is ignored. A stored delivery with no stars, or with more than three, is ignored. Job 9223372036854775807 is the last.
