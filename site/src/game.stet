@@ -1,6 +1,7 @@
 // The job in hand, and how far the player has got with it.
 import storage
 import ./geometry/point { Point }
+import ./history { History }
 import ./rules/compass { Bearing }
 import ./rules/footprint { Footprint }
 import ./rules/grid { Peg }
@@ -25,6 +26,9 @@ var work = resume(@progress, @saved_work.value)
 pub live job = @work.assignment.job
 pub live stage = @work.stage
 pub live has_seen_house = @work.has_seen_house
+
+var history = History()
+pub live can_undo = @history.can_undo(@work)
 
 pub live survey = @work.assignment.survey
 pub live possible = @survey.possible()
@@ -90,6 +94,13 @@ fn play(change: fn(edit Work)) {
   @saved_work.set(@work.saved())
 }
 
+fn play_undoably(change: fn(edit Work)) {
+  @history.remember(@work)
+  play(change)
+}
+
+pub fn undo() { play(it => @history.undo(edit it)) }
+
 pub fn can_go_to(next: Stage) -> Bool { @work.can_go_to(next) }
 
 pub fn go_to(next: Stage) { play(it => it.go_to(next)) }
@@ -100,13 +111,13 @@ pub fn touch_from(bearing: Bearing) -> Bool {
   is_made
 }
 
-pub fn toggle_pin(peg: Peg) { play(it => it.toggle_pin(peg)) }
+pub fn toggle_pin(peg: Peg) { play_undoably(it => it.toggle_pin(peg)) }
 
-pub fn pin_proved_corners() { play(it => it.pin_proved_corners()) }
+pub fn pin_proved_corners() { play_undoably(it => it.pin_proved_corners()) }
 
-pub fn pin_worst_case() { play(it => it.pin_worst_case()) }
+pub fn pin_worst_case() { play_undoably(it => it.pin_worst_case()) }
 
-pub fn clear_pins() { play(it => it.clear_pins()) }
+pub fn clear_pins() { play_undoably(it => it.clear_pins()) }
 
 pub fn set_placement(wanted: Placement) { play(it => it.set_placement(wanted)) }
 
@@ -132,4 +143,7 @@ pub fn back_up() {
   play(it => it.back_up(driven))
 }
 
-pub fn start(number: JobNumber) { play(it => it = Work(job_numbered(number))) }
+pub fn start(number: JobNumber) {
+  @history = History()
+  play(it => it = Work(job_numbered(number)))
+}

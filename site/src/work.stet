@@ -98,6 +98,12 @@ pub fn Work.touch_from(edit self, bearing: Bearing) -> Bool {
   true
 }
 
+// Those of some earlier pins that no barrier has swept over since.
+pub fn Work.unswept(self, earlier: [Peg]) -> List<Peg> {
+  possible = @assignment.survey.possible()
+  earlier.filter(pin => possible.has(pin))
+}
+
 pub fn Work.toggle_pin(edit self, peg: Peg) {
   if @stage != :draw or not @assignment.survey.possible().has(peg) { return }
   if @pins.has(peg) { @pins.retain(pin => pin != peg) } else { @pins.push(peg) }
@@ -117,6 +123,12 @@ pub fn Work.pin_worst_case(edit self) {
 
 pub fn Work.clear_pins(edit self) {
   if @stage == :draw { @pins.clear() }
+}
+
+pub fn Work.put_back_pins(edit self, earlier: [Peg]) {
+  proved require every i in 0..earlier.size { not earlier[..i].has(earlier[i]) }
+
+  if @stage == :draw { @pins = @unswept(earlier) }
 }
 
 pub fn Work.set_placement(edit self, wanted: Placement) {

@@ -2,6 +2,7 @@
 import ../game
 import ../rules/grid { Peg }
 import ./svg
+import ./undo { UndoButton }
 import ./yard { Flags, Yard }
 
 pub view DrawScene() {
@@ -86,6 +87,7 @@ pub view DrawPanel() {
       "Pin round the wrapper"
     </button>
     <button disabled={game.pins.is_empty()} on.click={game.clear_pins()}>"Pull all pins"</button>
+    <UndoButton/>
   </div>
   <button class="primary" on.click={game.go_to(:load)}>"Load the trailer"</button>
 }

@@ -1,0 +1,36 @@
+// What Undo can take back. It's kept apart from the work, since it's never saved.
+import ./rules/grid { Peg }
+import ./work { Work }
+
+// How things stood before each change, oldest first. Undo passes over any entry that would leave
+// them as they stand, so a change that came to nothing doesn't count.
+pub type History { pins: List<List<Peg>> = [] }
+  claim every earlier in @pins {
+    every i in 0..earlier.size { not earlier[..i].has(earlier[i]) }
+  }
+
+pub fn History.new() -> History { History {} }
+
+// Call this just before a change.
+pub fn History.remember(edit self, work: Work) {
+  if work.stage == :draw { @pins.push(work.pins) }
+}
+
+pub fn History.can_undo(self, work: Work) -> Bool { @latest_change(work) is not none }
+
+pub fn History.undo(edit self, edit work: Work) {
+  latest = @latest_change(work) else return
+  work.put_back_pins(@pins[latest])
+  @pins.truncate(latest)
+}
+
+fn History.latest_change(self, work: Work) -> Int? {
+  match work.stage {
+    :draw => @pins.find_last_where(earlier => not are_same_pegs(work.unswept(earlier), work.pins))
+    else => none
+  }
+}
+
+fn are_same_pegs(some_pegs: [Peg], others: [Peg]) -> Bool {
+  some_pegs.all(peg => others.has(peg)) and others.all(peg => some_pegs.has(peg))
+}
