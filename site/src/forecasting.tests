@@ -2,15 +2,11 @@
 import test_tabs { BrowserTab, css, open_blank_tab, open_tab }
 import ./geometry/point { Point }
 import ./player {
-  advice, choose_job, draw_and_load, figures, load_the_box, marked, measure_shed, outline, outlook,
+  advice, choose_job, draw_and_load, figures, is_gripped_at, load_the_box, marked, measure_shed, outline, outlook,
   push_at,
 }
 
 with test_tabs
-
-fn is_gripped_at(tab: BrowserTab, x: F64, y: F64) -> Bool {
-  (tab.stored(:local, "job") else "").contains("\"grip\":\{\"x\":{x},\"y\":{y}}")
-}
 
 fn hint(tab: BrowserTab) -> Text { tab.texts(css(".forecast p")).join("") }
 

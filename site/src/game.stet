@@ -94,8 +94,8 @@ fn play(change: fn(edit Work)) {
   @saved_work.set(@work.saved())
 }
 
-fn play_undoably(change: fn(edit Work)) {
-  @history.remember(@work)
+fn play_undoably(change: fn(edit Work), carries_on: Bool = false) {
+  @history.remember(@work, carries_on)
   play(change)
 }
 
@@ -119,9 +119,12 @@ pub fn pin_worst_case() { play_undoably(it => it.pin_worst_case()) }
 
 pub fn clear_pins() { play_undoably(it => it.clear_pins()) }
 
-pub fn set_placement(wanted: Placement) { play(it => it.set_placement(wanted)) }
+// A move carries on if it's part of a drag that has already made one, and is undone with that.
+pub fn set_placement(wanted: Placement, carries_on: Bool) {
+  play_undoably(it => it.set_placement(wanted), carries_on: carries_on)
+}
 
-pub fn center_load() { play(it => it.center_load()) }
+pub fn center_load() { play_undoably(it => it.center_load()) }
 
 // A trip counts from when it sets off, whether or not anyone watches it arrive.
 pub fn set_off() {

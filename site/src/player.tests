@@ -52,6 +52,10 @@ pub fn outlook(tab: BrowserTab) -> Text {
   tab.texts(css(".forecast strong")).join("").replace("Forecast: ", "")
 }
 
+pub fn is_gripped_at(tab: BrowserTab, x: F64, y: F64) -> Bool {
+  (tab.stored(:local, "job") else "").contains("\"grip\":\{\"x\":{x},\"y\":{y}}")
+}
+
 // The sides that have teeth, as in "2,-3 2,0". A row of teeth starts and ends beside a peg.
 pub fn marked(tab: BrowserTab) -> List<Text> {
   List.filled_by(tab.count(css(".teeth")), i => {

@@ -1,6 +1,6 @@
 // Undo, on Draw and on Load.
-import test_tabs { BrowserTab, css, open_tab }
-import ./player { advice, pin, push_at }
+import test_tabs { BrowserTab, css, open_tab, wait }
+import ./player { advice, is_gripped_at, marked, outlook, pin, push_at }
 
 with test_tabs
 
@@ -20,6 +20,41 @@ fn open_with_the_box() -> BrowserTab {
   tab.click("Draw")
   tab.click("Pin round the wrapper")
   tab
+}
+
+fn open_with_the_box_loaded() -> BrowserTab {
+  tab = open_with_the_box()
+  tab.click("Load")
+  tab
+}
+
+// Turn, Forward and Sideways.
+fn readings(tab: BrowserTab) -> Text { tab.texts(css(".reading")).join(" ") }
+
+type Pointer = mouse | finger
+
+// Presses at the first place, moves through the others, and lets go.
+fn drag(tab: BrowserTab, pointer: Pointer, target: Str, path: [(F64, F64)]) {
+  match pointer {
+    :mouse => {
+      tab.point_at(target, path[0].0, path[0].1)
+      tab.pointer_down()
+      for (x, y) in path[1..] { tab.point_at(target, x, y) }
+      tab.pointer_up()
+    }
+    :finger => {
+      tab.finger_down(target, path[0].0, path[0].1)
+      for (x, y) in path[1..] { tab.finger_move(target, x, y) }
+      tab.finger_up()
+    }
+  }
+}
+
+// Where the middle of the Turn slider's thumb is, at this many degrees.
+fn thumb_at(tab: BrowserTab, degrees: F64) -> (F64, F64) {
+  thumb_width = 16.0
+  track = tab.bounding_box("Turn")
+  (track.width / 2.0 + (track.width - thumb_width) * degrees / 360.0, track.height / 2.0)
 }
 
 test "Undo on Draw goes back one change at a time, until there are none" {
@@ -79,4 +114,130 @@ test "starting the job again leaves nothing to undo" {
   tab.click("Start afresh")
   tab.click("Draw")
   expect tab.is_disabled("Undo")
+}
+
+test "a whole drag of the load is one change, and a press that doesn't move it is none" {
+  pointer = each(Pointer.all)
+  tab = open_with_the_box_loaded()
+  tab.type("Turn", "-90")
+  lengthways = tab.attribute(css(".load"), "points")
+  drag(tab, pointer, css(".deck"), [(0.0, 0.0), (0.0, 0.5), (0.0, 1.2), (0.0, 2.0)])
+  expect readings(tab) == "-90° 0.0 2.0" and outlook(tab) == "Risky" and marked(tab).size == 3
+  drag(tab, pointer, css(".deck"), [(0.0, 2.0)])
+  tab.click("Undo")
+  expect readings(tab) == "-90° 0.0 0.0" and outlook(tab) == "Certain" and marked(tab).is_empty()
+  expect tab.value("Sideways") == "0" and tab.attribute(css(".load"), "points") == lengthways
+}
+
+test "each drag of the knob is a change, but nothing counts that leaves the load where it was" {
+  tab = open_with_the_box_loaded()
+  tab.click("Center the load")
+  drag(tab, :mouse, css(".deck"), [(0.0, 0.0), (1.0, 1.0), (0.0, 0.0)])
+  expect tab.is_disabled("Undo")
+  drag(tab, :mouse, css(".deck"), [(3.6, 0.0), (3.0, -3.0), (0.0, -4.0)])
+  drag(tab, :mouse, css(".deck"), [(0.0, -3.6), (4.0, 0.0), (0.0, 4.0)])
+  tab.click("Center the load")
+  expect readings(tab) == "90° 0.0 0.0"
+  tab.click("Undo")
+  expect readings(tab) == "-90° 0.0 0.0"
+  tab.click("Undo")
+  expect readings(tab) == "0° 0.0 0.0" and tab.is_disabled("Undo")
+}
+
+test "undoing Center the load brings back the grip and the sliders, and leaves the pins" {
+  tab = open_with_the_box_loaded()
+  for (slider, amount) in [("Turn", "-90"), ("Forward", "0.5"), ("Sideways", "0.3")] {
+    tab.type(slider, amount)
+  }
+
+  expect outlook(tab) == "Certain"
+  tab.click("Draw")
+  pin(tab, [(2, 4)])
+  tab.click("Load")
+  tab.click("Center the load")
+  expect outlook(tab) == "Risky" and marked(tab).size == 2 and not is_gripped_at(tab, 0.0, 0.5)
+  tab.click("Undo")
+  expect is_gripped_at(tab, 0.0, 0.5) and readings(tab) == "-90° 0.5 0.3"
+  expect outlook(tab) == "Certain"
+  tab.click("Draw")
+  expect pins(tab) == box[..3]
+  tab.click("Load")
+  tab.click("Drive off")
+  tab.click("Skip to the end")
+  expect tab.texts(css(".earned")) == ["Delivered in one piece", "Measured within par"]
+}
+
+test "a whole drag of a slider is one change, and so is each key press" {
+  pointer = each(Pointer.all)
+  tab = open_with_the_box_loaded()
+  drag(tab, pointer, "Turn", [0.0, -30.0, -60.0, -90.0].map(turn => thumb_at(tab, turn)))
+  expect tab.value("Turn") == "-90"
+  for _ in 0..2 { tab.press_in("Turn", "right") }
+  expect tab.value("Turn") == "-88"
+  for turn in ["-89", "-90", "0"] {
+    tab.click("Undo")
+    expect tab.value("Turn") == turn and readings(tab) == "{turn}° 0.0 0.0"
+  }
+
+  expect tab.is_disabled("Undo")
+}
+
+test "a held key is one press, and a slider that's dragged back leaves the next change its own" {
+  tab = open_with_the_box_loaded()
+  drag(tab, :mouse, "Turn", [0.0, -90.0, 0.0].map(turn => thumb_at(tab, turn)))
+  expect tab.is_disabled("Undo")
+  drag(tab, :mouse, css(".deck"), [(0.0, 0.0), (1.0, 0.0)])
+  tab.focus("Turn")
+  tab.key_down("left")
+  for _ in 0..4 { tab.key_repeat("left") }
+  tab.key_up("left")
+  expect readings(tab) == "-5° 1.0 0.0"
+  tab.click("Undo")
+  expect readings(tab) == "0° 1.0 0.0"
+}
+
+test "a slider that's set with no press, as a screen reader may, makes a change each time" {
+  tab = open_with_the_box_loaded()
+  for turn in 1..=25 { tab.type("Turn", "{turn}") }
+  for turn in reverse 0..25 {
+    tab.click("Undo")
+    expect tab.value("Turn") == "{turn}"
+  }
+
+  expect tab.is_disabled("Undo")
+}
+
+test "after a crash, Undo restores the sliders, and the crane keeps hold of the true footprint" {
+  tab = open_with_the_box_loaded()
+  tab.click("Draw")
+  pin(tab, [(2, 4)])
+  tab.click("Load")
+  tab.click("Center the load")
+  tab.type("Turn", "-90")
+  tab.type("Turn", "0")
+  tab.click("Drive off anyway")
+  tab.click("Skip to the end")
+  tab.click("Back up and reload")
+  tab.click("Undo")
+  expect readings(tab) == "-90° 0.0 0.0" and outlook(tab) == "Certain"
+  expect tab.attribute(css(".load"), "points") == "-2.5,2 -2.5,-2 0.5,-2 4.5,2"
+
+  // All that's left after this is Center the load, which changed only the grip.
+  tab.click("Undo")
+  expect readings(tab) == "0° 0.0 0.0" and tab.is_disabled("Undo")
+  tab.reload()
+  expect is_gripped_at(tab, 0.0, -0.5) and tab.is_disabled("Draw")
+}
+
+test "Move has no Undo, and the next job has nothing to undo" {
+  tab = open_with_the_box_loaded()
+  tab.type("Turn", "-90")
+  tab.click("Drive off")
+  expect not tab.is_visible("Undo")
+  tab.click("Skip to the end")
+  tab.click("Take the next job")
+  for stage in ["Draw", "Load"] {
+    tab.click(stage)
+    expect tab.is_disabled("Undo")
+  }
 }

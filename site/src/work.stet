@@ -22,6 +22,9 @@ pub table Stage | label: Str | is_loaded: Bool {
 
 pub type Setting = Placement where it.is_settled()
 
+// All that says where the load is.
+pub data Position { grip: Grip, placement: Setting }
+
 pub type Work {
   pub readonly assignment: Assignment,
   pub readonly pins: List<Peg> = [],
@@ -89,6 +92,8 @@ fn Work.fresh_grip(self) -> Grip { grip_on(Footprint.around(@pins) else @worst_c
 // Where the load is on the trailer, once the crane has a grip.
 pub fn Work.pose(self) -> Pose? { @placement.pose_about(try @grip) }
 
+pub fn Work.position(self) -> Position? { Position { grip: try @grip, placement: @placement } }
+
 pub fn Work.touch_from(edit self, bearing: Bearing) -> Bool {
   if @stage != :measure or not @assignment.touch_from(bearing) { return false }
 
@@ -141,6 +146,19 @@ pub fn Work.center_load(edit self) {
   // After a crash, the crane already has the true footprint by its middle.
   if not @has_seen_house { @grip = @fresh_grip() }
   @set_placement(Placement { degrees: @placement.degrees })
+}
+
+// An earlier position, as the crane can take it now. After a crash it keeps the grip that it has,
+// which is on the true footprint.
+pub fn Work.regripped(self, earlier: Position) -> Position {
+  if @has_seen_house and @grip is some(grip) { Position { ..earlier, grip } } else { earlier }
+}
+
+pub fn Work.put_back_load(edit self, earlier: Position) {
+  if @stage != :load { return }
+  position = @regripped(earlier)
+  @grip = position.grip
+  @placement = position.placement
 }
 
 // There's none until the crane has a grip.

@@ -12,8 +12,8 @@ import ./yard { Flag }
 const deck_width = 22.0
 const knob_distance = 3.6
 
-// A drag, and how things stood when it began.
-data Hold { pointer: Int, is_on_knob: Bool, from: Point, placement: Placement }
+// A drag, how things stood when it began, and whether it has made a move since.
+data Hold { pointer: Int, is_on_knob: Bool, from: Point, placement: Placement, has_moved: Bool = false }
 
 pub view LoadScene() {
   <div class="loading" class.in-doubt={not game.is_certain}>
@@ -42,11 +42,14 @@ view Deck() {
     held = @hold else return
     if held.pointer != event.id { return }
     place = svg.pointer_place(event, deck_width)
-    if held.is_on_knob {
-      game.set_placement(Placement { ..held.placement, degrees: place.minus(@pivot).angle() })
+    wanted = if held.is_on_knob {
+      Placement { ..held.placement, degrees: place.minus(@pivot).angle() }
     } else {
-      game.set_placement(held.placement.shifted(place.minus(held.from)))
+      held.placement.shifted(place.minus(held.from))
     }
+
+    game.set_placement(wanted, held.has_moved)
+    @hold = Hold { ..held, has_moved: true }
   }
 
   fn let_go(event: PointerEvent) {

@@ -4,7 +4,13 @@ import ../game
 import ../geometry/point { origin }
 import ../street/placement { Placement, max_shift, max_turn }
 import ./forecast { ForecastNote }
+import ./undo { UndoButton }
 import ./yard { Flag }
+
+const slider_keys = ["ArrowLeft", "ArrowRight", "ArrowUp", "ArrowDown", "PageUp", "PageDown", "Home", "End"]
+
+// One step of a slider. It carries on if the same drag or key press has already made one.
+data Slide { amount: F64, carries_on: Bool }
 
 pub view LoadPanel() {
   live now = game.placement
@@ -22,7 +28,7 @@ pub view LoadPanel() {
     step={1.0}
     amount={@now.degrees}
     reading="{@now.degrees.to_int_clamped()}°"
-    on.slide={game.set_placement(Placement { ..game.placement, degrees: value })}
+    on.slide={game.set_placement(Placement { ..game.placement, degrees: value.amount }, value.carries_on)}
   />
   <Slider
     name="Forward"
@@ -30,7 +36,7 @@ pub view LoadPanel() {
     step={0.1}
     amount={@now.forward}
     reading={@now.forward.to_fixed(1)}
-    on.slide={game.set_placement(Placement { ..game.placement, forward: value })}
+    on.slide={game.set_placement(Placement { ..game.placement, forward: value.amount }, value.carries_on)}
   />
   <Slider
     name="Sideways"
@@ -38,9 +44,12 @@ pub view LoadPanel() {
     step={0.1}
     amount={@now.right}
     reading={@now.right.to_fixed(1)}
-    on.slide={game.set_placement(Placement { ..game.placement, right: value })}
+    on.slide={game.set_placement(Placement { ..game.placement, right: value.amount }, value.carries_on)}
   />
-  <div class="controls"><button on.click={game.center_load()}>"Center the load"</button></div>
+  <div class="controls">
+    <button on.click={game.center_load()}>"Center the load"</button>
+    <UndoButton/>
+  </div>
   if game.forecast is some(told) { <ForecastNote now={told}/> }
   <p
     class="advice"
@@ -63,7 +72,16 @@ view Key() {
   </ul>
 }
 
-view Slider(name: Str, limit: F64, step: F64, amount: F64, reading: Str, on.slide: F64) {
+view Slider(name: Str, limit: F64, step: F64, amount: F64, reading: Str, on.slide: Slide) {
+  // The browser ends a drag with a change event, but sends none if it's back where it began, and
+  // sends one for each repeat of a key that's held. So each press has its say too.
+  var carries_on = false
+
+  fn slide(to: F64) {
+    on.slide(Slide { amount: to, carries_on: @carries_on })
+    @carries_on = true
+  }
+
   <div class="slider">
     <span>{name}</span>
     <input
@@ -73,7 +91,10 @@ view Slider(name: Str, limit: F64, step: F64, amount: F64, reading: Str, on.slid
       max={limit}
       step={step}
       value={amount}
-      on.input={on.slide(value)}
+      on.pointerdown={@carries_on = false}
+      on.keydown={if slider_keys.has(event.key) { @carries_on = event.repeat }}
+      on.input={slide(value)}
+      on.change={@carries_on = false}
     />
     <span class="reading">{reading}</span>
   </div>
