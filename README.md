@@ -124,4 +124,4 @@ These three claims, in site/src/app.stet, cover every view and handler, includin
 
 In site/src/, rules/ has the exact rules, with the longer proofs in rules/proofs/. geometry/ and street/ have the floating-point shapes, the forecast and the trip. work.stet has the moves of one attempt at a job, and its saved form. None of those has any state. game.stet, barrier.stet, drive.stet and double_press.stet hold the state, and views/ draws it.
 
-The page uses Stet's look, icons, tabs and dialogs. It leaves out extra/zoomable, since each picture fits whole and dragging is needed for play, and widgets/shortcuts, since its few keys belong to the control in focus. The board's question is an AlertDialog, and not `dialog.confirm`, which two quick clicks can accept if the browser doesn't count them as a pair. Advice stays beside the picture, and isn't in widgets/toasts, because it describes the present state.
+The page uses Stet's look, icons, tabs, dialogs and shortcuts. It leaves out extra/zoomable, since each picture fits whole and dragging is needed for play. The board's question is an AlertDialog, and not `dialog.confirm`, which two quick clicks can accept if the browser doesn't count them as a pair. Advice stays beside the picture, and isn't in widgets/toasts, because it describes the present state.

@@ -1,4 +1,5 @@
 import icons { Icon }
+import widgets/shortcuts
 import widgets/tabs
 import ./double_press
 import ./game
@@ -35,6 +36,8 @@ claim never uses Job.hidden_house except [
 // foreman's, every touch is made on the job's own survey, or made again as the page opens.
 claim never uses Survey.touch_from except [game.touch_from, game.resume, par_for]
 
+const undo_command = shortcuts.Command { id: "undo", label: "Undo", keys: "mod+z" }
+
 // On a phone, the button for the next stage is well below the picture.
 task show_each_stage {
   restart on game.stage
@@ -45,8 +48,14 @@ task show_each_stage {
 view Page() {
   var shows_jobs = false
   var shows_help = false
+  var listener = shortcuts.Listener()
 
-  <div class="app light" id="top" on.pointerup={double_press.note_release(event)}>
+  fn hear_key(event: KeyEvent) {
+    if @shows_jobs or @shows_help or not game.can_undo { return }
+    if @listener.press(event, [undo_command]) is not none { game.undo() }
+  }
+
+  <div class="app light" id="top" on.pointerup={double_press.note_release(event)} on.keydown={hear_key(event)}>
     <header>
       <hgroup>
         <h1>"The House Under Wraps"</h1>

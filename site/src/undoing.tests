@@ -241,3 +241,83 @@ test "Move has no Undo, and the next job has nothing to undo" {
     expect tab.is_disabled("Undo")
   }
 }
+
+test "each stage undoes only its own changes, by Ctrl+Z or Cmd+Z too" {
+  keys = each("ctrl+z", "meta+z")
+  tab = open_tab("/")
+  push_at(tab, [0, 90, 180, 270])
+  tab.click("Draw")
+  pin(tab, [(-2, -3), (2, -3), (-2, 4)])
+  tab.click("Pin round the wrapper")
+  tab.click("Load")
+  expect tab.is_disabled("Undo")
+  tab.type("Turn", "-90")
+  expect outlook(tab) == "Certain"
+  tab.click("Draw")
+  tab.press(keys)
+  expect pins(tab) == box[..3] and advice(tab).contains("leaves out 19 circled pegs")
+  tab.click("Load")
+  expect is_gripped_at(tab, 0.0, 0.5) and tab.value("Turn") == "-90" and outlook(tab) == "Certain"
+  tab.press_in("Turn", keys)
+  expect readings(tab) == "0° 0.0 0.0" and tab.is_disabled("Undo")
+  tab.press(keys)
+  tab.click("Draw")
+  expect pins(tab) == box[..3]
+}
+
+test "Ctrl+Z does nothing while Help or the board is open" {
+  (opener, closer) = each(("Help", "Got it"), ("Jobs", "Close"))
+  tab = open_with_the_box()
+  tab.click("Pull all pins")
+  tab.click(opener)
+  tab.press("ctrl+z")
+  tab.click(css("dialog h2"))
+  tab.press("ctrl+z")
+  tab.click(closer)
+  expect pins(tab).is_empty()
+  tab.click("Undo")
+  tab.reload()
+  expect pins(tab) == box and tab.is_disabled("Undo")
+}
+
+test "only Ctrl+Z undoes, even from a button that has just been disabled, but not on Measure" {
+  tab = open_with_the_box()
+  tab.point_at(css(".yard"), 0.0, 0.0)  // This needs Chromium, whose focus is what's being tried.
+  tab.click("Pull all pins")
+  for keys in ["z", "ctrl+shift+z", "ctrl+y"] { tab.press(keys) }
+  expect pins(tab).is_empty()
+  tab.press("ctrl+z")
+  expect pins(tab) == box
+  tab.click("Measure")
+  tab.press("ctrl+z")
+  expect tab.count(css(".chalk")) == 4
+  tab.click("Draw")
+  expect pins(tab) == box
+}
+
+test "the rest of a drag that's undone halfway is a change of its own" {
+  tab = open_with_the_box_loaded()
+  tab.type("Turn", "-90")
+  tab.point_at(css(".deck"), 0.0, 0.0)
+  tab.pointer_down()
+  tab.point_at(css(".deck"), 0.0, 1.0)
+  tab.press("ctrl+z")
+  expect readings(tab) == "-90° 0.0 0.0"
+  for right in [1.5, 2.0] { tab.point_at(css(".deck"), 0.0, right) }
+  tab.pointer_up()
+  expect readings(tab) == "-90° 0.0 2.0"
+  tab.click("Undo")
+  expect readings(tab) == "-90° 0.0 0.0"
+}
+
+test "each tab undoes its own changes, and Ctrl+Z with nothing to undo isn't play" {
+  first = open_tab("/")
+  first.click("Draw")
+  second = open_tab("/")
+  pin(first, [(0, 0), (1, 0)])
+  second.press("ctrl+z")
+  expect pins(open_tab("/")) == ["0,0", "1,0"]
+  pin(second, [(3, 3)])
+  first.press("ctrl+z")
+  expect pins(open_tab("/")) == ["0,0"] and pins(second) == ["3,3"]
+}

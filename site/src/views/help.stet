@@ -49,7 +49,7 @@ pub view Help(on.close) {
       "A lucky guess doesn’t earn the star for par. You also have to prove and draw every corner, or set off with a forecast of Certain, whatever you’ve drawn."
     </p>
     <p class="muted">
-      "With the yard in focus, the arrow keys aim or move between pegs, and Enter pushes or pins."
+      "With the yard in focus, the arrow keys aim or move between pegs, and Enter pushes or pins. On Draw and Load, Ctrl+Z or Cmd+Z undoes your latest change."
     </p>
     <footer><button class="primary" on.click={on.close()}>"Got it"</button></footer>
   </dialog.Dialog>
