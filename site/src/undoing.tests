@@ -321,3 +321,32 @@ test "each tab undoes its own changes, and Ctrl+Z with nothing to undo isn't pla
   first.press("ctrl+z")
   expect pins(open_tab("/")) == ["0,0"] and pins(second) == ["3,3"]
 }
+
+test "a press on a slider's track is one change with any drag that follows, even off the slider" {
+  pointer = each(Pointer.all)
+  tab = open_tab("/")
+  tab.click("Load")
+  drag(tab, pointer, "Turn", [thumb_at(tab, 90.0)])
+  expect tab.value("Turn") == "90"
+  drag(tab, pointer, "Turn", [thumb_at(tab, -90.0), thumb_at(tab, -135.0), (-30.0, -40.0)])
+  expect tab.value("Turn") == "-180"
+  tab.click("Undo")
+  expect tab.value("Turn") == "90"
+  tab.click("Undo")
+  expect tab.value("Turn") == "0" and tab.is_disabled("Undo")
+}
+
+test "a finger that's interrupted has still made one change, and quick presses each undo one" {
+  tab = open_tab("/")
+  tab.click("Load")
+  tab.type("Turn", "10")
+  for forward in [1.0, 0.5] {
+    tab.finger_down(css(".deck"), -3.0, 0.0)
+    tab.finger_move(css(".deck"), forward - 3.0, 0.0)
+    tab.cancel_touch()
+  }
+
+  expect readings(tab) == "10° 1.5 0.0"
+  tab.double_click("Undo")
+  expect readings(tab) == "10° 0.0 0.0"
+}
