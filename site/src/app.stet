@@ -55,7 +55,12 @@ view Page() {
     if @listener.press(event, [undo_command]) is not none { game.undo() }
   }
 
-  <div class="app light" id="top" on.pointerup={double_press.note_release(event)} on.keydown={hear_key(event)}>
+  <div
+    class="app light"
+    id="top"
+    on.pointerup={double_press.note_release(event)}
+    on.keydown={hear_key(event)}
+  >
     <header>
       <hgroup>
         <h1>"The House Under Wraps"</h1>

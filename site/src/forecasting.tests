@@ -2,8 +2,8 @@
 import test_tabs { BrowserTab, css, open_blank_tab, open_tab }
 import ./geometry/point { Point }
 import ./player {
-  advice, choose_job, draw_and_load, figures, is_gripped_at, load_the_box, marked, measure_shed, outline, outlook,
-  push_at,
+  advice, choose_job, draw_and_load, figures, is_gripped_at, load_the_box, marked, measure_shed,
+  outline, outlook, push_at,
 }
 
 with test_tabs

@@ -13,7 +13,13 @@ const deck_width = 22.0
 const knob_distance = 3.6
 
 // A drag, how things stood when it began, and whether it has made a move since.
-data Hold { pointer: Int, is_on_knob: Bool, from: Point, placement: Placement, has_moved: Bool = false }
+data Hold {
+  pointer: Int,
+  is_on_knob: Bool,
+  from: Point,
+  placement: Placement,
+  has_moved: Bool = false,
+}
 
 pub view LoadScene() {
   <div class="loading" class.in-doubt={not game.is_certain}>

@@ -7,7 +7,9 @@ import ./forecast { ForecastNote }
 import ./undo { UndoButton }
 import ./yard { Flag }
 
-const slider_keys = ["ArrowLeft", "ArrowRight", "ArrowUp", "ArrowDown", "PageUp", "PageDown", "Home", "End"]
+const slider_keys = [
+  "ArrowLeft", "ArrowRight", "ArrowUp", "ArrowDown", "PageUp", "PageDown", "Home", "End",
+]
 
 // One step of a slider. It carries on if the same drag or key press has already made one.
 data Slide { amount: F64, carries_on: Bool }
@@ -28,7 +30,10 @@ pub view LoadPanel() {
     step={1.0}
     amount={@now.degrees}
     reading="{@now.degrees.to_int_clamped()}°"
-    on.slide={game.set_placement(Placement { ..game.placement, degrees: value.amount }, value.carries_on)}
+    on.slide={game.set_placement(
+      Placement { ..game.placement, degrees: value.amount },
+      value.carries_on,
+    )}
   />
   <Slider
     name="Forward"
@@ -36,7 +41,10 @@ pub view LoadPanel() {
     step={0.1}
     amount={@now.forward}
     reading={@now.forward.to_fixed(1)}
-    on.slide={game.set_placement(Placement { ..game.placement, forward: value.amount }, value.carries_on)}
+    on.slide={game.set_placement(
+      Placement { ..game.placement, forward: value.amount },
+      value.carries_on,
+    )}
   />
   <Slider
     name="Sideways"
@@ -44,7 +52,10 @@ pub view LoadPanel() {
     step={0.1}
     amount={@now.right}
     reading={@now.right.to_fixed(1)}
-    on.slide={game.set_placement(Placement { ..game.placement, right: value.amount }, value.carries_on)}
+    on.slide={game.set_placement(
+      Placement { ..game.placement, right: value.amount },
+      value.carries_on,
+    )}
   />
   <div class="controls">
     <button on.click={game.center_load()}>"Center the load"</button>
