@@ -28,6 +28,21 @@ pub fn History.remember(edit self, work: Work, carries_on: Bool) {
 pub fn History.can_undo(self, work: Work) -> Bool { @latest_change(work) is not none }
 
 pub fn History.undo(edit self, edit work: Work) {
+  // It gives back no touch, and each stage undoes only its own changes.
+  claim is_same_but_for_pins_and_load(work, old work)
+  claim if work.stage != :draw {
+    identical(work.pins, old work.pins) and identical(@pins, old @pins)
+  }
+
+  claim if work.stage != :load {
+    identical(work.grip, old work.grip)
+      and identical(work.placement, old work.placement)
+      and identical(@positions, old @positions)
+  }
+
+  // It changes something exactly when it's on offer.
+  claim (old self).can_undo(old work) == differs(work, old work)
+
   latest = @latest_change(work) else return
   @is_open = false
   if work.stage == :draw {
@@ -49,4 +64,55 @@ fn History.latest_change(self, work: Work) -> Int? {
 
 fn are_same_pegs(some_pegs: [Peg], others: [Peg]) -> Bool {
   some_pegs.all(peg => others.has(peg)) and others.all(peg => some_pegs.has(peg))
+}
+
+spec fn is_same_but_for_pins_and_load(work: Work, other: Work) -> Bool {
+  identical(work.assignment, other.assignment)
+    and work.stage == other.stage
+    and work.has_seen_house == other.has_seen_house
+}
+
+// Whether the player would see a change. The order of the pins doesn't show.
+spec fn differs(work: Work, other: Work) -> Bool {
+  (any peg: Peg { work.pins.has(peg) != other.pins.has(peg) })
+    or work.grip != other.grip
+    or work.placement != other.placement
+}
+
+// Whether it changes just what its stage may: the pins on Draw, or the load on Load.
+spec fn is_one_change(before: Work, after: Work) -> Bool {
+  keeps_load = identical(after.grip, before.grip) and identical(after.placement, before.placement)
+  keeps_pins = identical(after.pins, before.pins)
+  is_same_but_for_pins_and_load(after, before)
+    and differs(after, before)
+    and ((before.stage == :draw and keeps_load) or (before.stage == :load and keeps_pins))
+}
+
+// A change that's undone straight away leaves the job exactly as it was, whatever came before it,
+// and whatever a drag passed through on its way. Nothing calls this, which is here for its claim.
+pub fn undone(take history: History, before: Work, passed: [Work], take after: Work) -> Work {
+  claim if is_one_change(before, old after) { result == before }
+
+  history.remember(before, false)
+  spec begun = history
+  for passing in passed {
+    invariant identical(history, begun)
+
+    history.remember(passing, true)
+  }
+
+  spec is_change = is_one_change(before, after)
+  prove identical(before.unswept(before.pins), before.pins)
+  prove if is_change { identical(after.unswept(before.pins), before.pins) }
+  prove if is_change and before.stage == :draw { not are_same_pegs(before.pins, after.pins) }
+  prove if is_change and before.stage == :draw {
+    history.latest_change(after) == some(history.pins.size - 1)
+  }
+
+  prove if is_change and before.stage == :load {
+    history.latest_change(after) == some(history.positions.size - 1)
+  }
+
+  history.undo(edit after)
+  after
 }
