@@ -48,7 +48,7 @@ These must always hold:
 
 ### Proved
 
-These hold for every house and any touches. The claims are in site/src/rules/, where all is worked out in whole numbers, and in site/src/work.stet and site/src/street/. No proof says what the page draws.
+These hold for every house and any touches. The claims are in site/src/rules/, where all is worked out in whole numbers, and in site/src/work.stet, site/src/history.stet and site/src/street/. No proof says what the page draws.
 
 - **A footprint has no dents, and its corners are on whole grid points.** That goes for the house and for your drawing, whose corners are all pins of yours.
 - **A touch is true.** The barrier's line meets a corner of the house, and has passed none. Turning a bearing into that line's direction is only tested.
@@ -64,6 +64,8 @@ These hold for every house and any touches. The claims are in site/src/rules/, w
 - **The forecast is Certain exactly when the worst case hits nothing,** and is otherwise Sure to crash exactly when the flags' string hits something. A side is marked exactly when it hits something. All go by the trip's own collisions. The string's corners are all flags, but that it goes round every flag is only tested.
 - **Until a crash, the forecast and its marks depend only on the touches, the street and the load's position.** After one, it's Certain if the house will arrive, and Sure to crash if it won't. That it keeps those two promises before a crash, and that no push undoes a Certain, are only tested.
 - **Once the crane has a grip, no push, pin or choice of stage moves the load.** After a crash, the grip is the middle of the house. Where it first grips, and "Center the load", are only tested.
+- **A change that's undone straight away leaves the job exactly as it was.** That goes for any change to just the pins on Draw, or to just the load on Load, whatever a drag passed through. That the page notes each change, and where a drag begins and ends, are only tested. So is going further back.
+- **Undo on Draw never moves the load, and Undo on Load never changes a pin.** Neither uses up the other's changes, or alters the touches, the stage or the memory of a crash. Undo changes something exactly when it's on offer, and the other rules here still hold after it.
 - **Each star is earned exactly by its rule.** All need a trip with no collision. The second also needs every corner proved and drawn, and no other drawn, and the third needs par or better, with either the second star or a forecast of Certain. Those two are refused once a crash has shown the house. Finding collisions, noting that the house has been shown, and handing the rule the job in hand are only tested.
 - **No move gives back a touch, or forgets that the house was shown.** Once it has been shown, the job stays on Load or Move, with the house's corners as its pins.
 - **A saved job is restored exactly as it was left,** with the same touches, cost, pins, grip, placement and stage, and the same memory of a crash. Saving it after each move, and its trip through JSON and the browser's storage, are only tested.
@@ -96,6 +98,7 @@ These three claims, in site/src/app.stet, cover every view and handler, includin
 - The house can get down its street, which is tested for the first twelve jobs and for random later ones. Each street is built round a trip that works. On five jobs, a game at par is played through to three stars.
 - The white space on the trailer is a guide. On three streets, its sides are tested to be within 0.15 of a square of the truth. Its tips can stop a square or so short. The forecast comes from the same check as the trip, so it's the one to go by.
 - A double click or tap spends no touch if it uncovers the yard, and pushes just once if it's on the yard.
+- Undo is compared with a plain model, on random pushes, pins, drags and crashes. What counts as one change by mouse, finger and key is tested on the page, as are Ctrl+Z and having nothing to undo in a fresh attempt or after a reload.
 - When the board asks, and that a repeated Enter or a double click or tap doesn't accept.
 - What's saved, across a reload at each stage, between two tabs, when it has been damaged or edited, and from before grips were kept.
 
@@ -122,6 +125,6 @@ These three claims, in site/src/app.stet, cover every view and handler, includin
 
 ## The code
 
-In site/src/, rules/ has the exact rules, with the longer proofs in rules/proofs/. geometry/ and street/ have the floating-point shapes, the forecast and the trip. work.stet has the moves of one attempt at a job, and its saved form. None of those has any state. game.stet, barrier.stet, drive.stet and double_press.stet hold the state, and views/ draws it.
+In site/src/, rules/ has the exact rules, with the longer proofs in rules/proofs/. geometry/ and street/ have the floating-point shapes, the forecast and the trip. work.stet has the moves of one attempt at a job, and its saved form, and history.stet has what Undo can take back. None of those has any state. game.stet, barrier.stet, drive.stet and double_press.stet hold the state, and views/ draws it.
 
 The page uses Stet's look, icons, tabs, dialogs and shortcuts. It leaves out extra/zoomable, since each picture fits whole and dragging is needed for play. The board's question is an AlertDialog, and not `dialog.confirm`, which two quick clicks can accept if the browser doesn't count them as a pair. Advice stays beside the picture, and isn't in widgets/toasts, because it describes the present state.

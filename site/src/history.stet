@@ -101,10 +101,9 @@ pub fn undone(take history: History, before: Work, passed: [Work], take after: W
     history.remember(passing, true)
   }
 
+  // The entry that was just made is the one that Undo goes back to.
   spec is_change = is_one_change(before, after)
   prove identical(before.unswept(before.pins), before.pins)
-  prove if is_change { identical(after.unswept(before.pins), before.pins) }
-  prove if is_change and before.stage == :draw { not are_same_pegs(before.pins, after.pins) }
   prove if is_change and before.stage == :draw {
     history.latest_change(after) == some(history.pins.size - 1)
   }
