@@ -110,7 +110,8 @@ test "with two tabs open, the whole job of the last one played in is kept" {
   second.click("Draw")
   pin(second, [(0, 0), (1, 0)])
   third = open_tab("/")
-  expect third.screen() == second.screen() and third.count(css(".pin")) == 2
+  expect third.screen() == second.screen().replace("[Undo]", "[Undo, disabled]")
+  expect third.count(css(".pin")) == 2 and second.is_enabled("Undo")
   expect third.count(css(".chalk")) == 0
 
   // Opening a tab isn't playing in it, and nor is a trip that rolls on by itself.
