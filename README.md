@@ -48,29 +48,49 @@ These must always hold:
 
 ### Proved
 
-These hold for every house and any touches. The claims are in site/src/rules/, where all is worked out in whole numbers, and in site/src/work.stet, site/src/history.stet and site/src/street/. No proof says what the page draws.
+These hold for every house and any touches. The claims are in site/src/rules/, site/src/street/, site/src/work.stet and site/src/history.stet. They all leave three things to the tests:
+
+- **The page.** The proofs are about the rules. They don't say what's drawn, that a press makes the right move and no other, or that the browser saves and loads it.
+- **Collisions.** No proof says that the house is turned and placed correctly, or that a collision is found when there is one. The game doesn't check that the house is on the trailer at all (see REVIEWS.md).
+- **Setting off and crashing.** No proof says that "Drive off" leaves the load and the pins as they were, that you can't go back to measuring from Move, or that backing up notes that the house was shown.
+
+Measuring and drawing:
 
 - **A footprint has no dents, and its corners are on whole grid points.** That goes for the house and for your drawing, whose corners are all pins of yours.
-- **A touch is true.** The barrier's line meets a corner of the house, and has passed none. Turning a bearing into that line's direction is only tested.
-- **The possible outline always contains the house.** The outline is the part of the wrapper that no barrier has swept. Its pegs are exactly those that no barrier has passed, and every peg in or on the house is among them. A barrier that has passed none of three corners has passed no point between them.
-- **The possible outline never grows.** Whatever is done to a job's survey, it keeps its earlier touches, so no peg ever comes back.
-- **A corner is proved only when the touches force it.** It's a corner of every footprint on the pegs that would have given the same touches. That the wrapper covers no other grid point is only tested.
+- **A touch is true.** The barrier's line meets a corner of the house, and has passed none. That it comes from the bearing you chose is only tested.
+- **The possible outline always contains the house, and never grows.** That's proved of its pegs: they're exactly those that no barrier has passed, they include every peg in or on the house, and none ever comes back. The wrapper that's drawn round them is only tested.
+- **A corner gets a flag only when the touches force it.** It's a corner of every house on the pegs that would have given the same touches.
 - **Three well-chosen touches prove a corner.** They always do if they cross at a possible peg, and come from three directions within less than half a turn.
-- **A survey is complete only when its proved corners are exactly the house's,** and no other footprint would have given the same touches. That's what "That's the whole house" goes by.
-- **The pegs that a warning counts are just the possible ones outside your drawing.** If there are none, the house reaches no farther than your drawing in any direction. That's what "The whole house is certain to be inside your string" goes by. A peg is outside if some barrier could pass it before meeting the drawing.
+- **"That's the whole house" is true.** The flags are then exactly the house's corners, and no other house would have given the same touches.
+- **A warning counts just the possible pegs outside your drawing.** If there are none, the whole house is inside your string.
 - **You can't spend more than your job's allowance, and you can spend all of it.** A touch is accepted exactly when its direction is new and you can pay for it. It costs one at a notch and three elsewhere, and one that's refused costs nothing.
-- **The house that's measured is the job's house, and is the one that travels.** Turning it and setting it on the trailer is only tested.
-- **The worst case has its corners on possible pegs, and holds every house that would have given the same touches.** That rests on a check below. After a crash it's the house itself.
-- **The forecast is Certain exactly when the worst case hits nothing,** and is otherwise Sure to crash exactly when the flags' string hits something. A side is marked exactly when it hits something. All go by the trip's own collisions. The string's corners are all flags, but that it goes round every flag is only tested.
-- **Until a crash, the forecast and its marks depend only on the touches, the street and the load's position.** After one, it's Certain if the house will arrive, and Sure to crash if it won't. That it keeps those two promises before a crash, and that no push undoes a Certain, are only tested.
-- **Once the crane has a grip, no push, pin or choice of stage moves the load.** After a crash, the grip is the middle of the house. Where it first grips, and "Center the load", are only tested.
-- **A change that's undone straight away leaves the job exactly as it was.** That goes for any change to just the pins on Draw, or to just the load on Load, whatever a drag passed through. That the page notes each change, and where a drag begins and ends, are only tested. So is going further back.
-- **Undo on Draw never moves the load, and Undo on Load never changes a pin.** Neither uses up the other's changes, or alters the touches, the stage or the memory of a crash. Undo changes something exactly when it's on offer, and the other rules here still hold after it.
-- **Each star is earned exactly by its rule.** All need a trip with no collision. The second also needs every corner proved and drawn, and no other drawn, and the third needs par or better, with either the second star or a forecast of Certain. Those two are refused once a crash has shown the house. Finding collisions, noting that the house has been shown, and handing the rule the job in hand are only tested.
-- **No move gives back a touch, or forgets that the house was shown.** Once it has been shown, the job stays on Load or Move, with the house's corners as its pins.
-- **A saved job is restored exactly as it was left,** with the same touches, cost, pins, grip, placement and stage, and the same memory of a crash. Saving it after each move, and its trip through JSON and the browser's storage, are only tested.
-- **Whatever is in a saved job, it's refused or taken whole, and all these rules hold for it.** Its touches are made again on the job's own house. It's refused if one is repeated or can't be paid for, if a pin is repeated or isn't on a possible peg, if its grip is beyond the pegs, if the crane couldn't have set its placement, if it's on Move with no drawing, or if its stage, pins or grip don't go with its crash. All that's ever added is a grip, for a job that was saved on Load or Move without one.
-- **Recording a trip never lowers any job's best stars.** Whatever deliveries are stored, a job's best is from 0 to 3, the jobs on offer are the six landmarks and the one after each delivery, and working those out can't panic. Saving and loading are only tested.
+- **Nothing in an attempt gives back a touch.** Once it's noted that a crash has shown the house, that's never forgotten, and the job stays on Load or Move, with the house's corners as its pins.
+
+Loading and moving:
+
+- **Once the crane has a grip, no push, pin or choice of stage moves the load.** After a crash, the grip is the middle of the house. Where it first grips, and "Center the load", are only tested. On a phone, a double tap on "Load the trailer" can also set a slider (see REVIEWS.md).
+- **The worst case holds every house that would have given the same touches,** and its corners are on possible pegs. That rests on a check that's made on every call. After a crash it's the house itself.
+- **The forecast is Certain exactly when the worst case hits nothing,** by the trip's own collisions. Otherwise it's Sure to crash exactly when the string round the flags hits something. A side is marked exactly when it hits something. That the string and the sides go by the trip's collisions too, and that the string goes round every flag, are only tested.
+- **Until a crash, the forecast and its marks depend only on the touches, the street and the load's position.**
+- **After a crash, the forecast for the load that sets off is right:** Certain if the house will arrive, and Sure to crash if it won't. Before a crash, those two promises are only tested, and so is that no push undoes a Certain.
+- **The house that's measured is the job's house, and is the one that travels.**
+- **Each star is earned exactly by its rule.** All need a trip with no collision. The second also needs every corner proved and drawn, and no other drawn. The third needs par or better, with either the second star or a forecast of Certain. Those two are refused once a crash has shown the house. That par is enough to find the house is only tested.
+
+Undo:
+
+- **A change that's undone straight away leaves the job exactly as it was,** if it changed just the pins on Draw, or just the load on Load. That each button and drag changes nothing else, and counts as one change, is only tested. So is going further back.
+- **Undo on Draw never moves the load, and Undo on Load never changes a pin.** Neither uses up the other's changes, or alters the touches, the stage or the memory of a crash. Undo changes something exactly when it's on offer.
+
+Saving:
+
+- **A saved job is restored exactly as it was left,** with the same touches, cost, pins, grip, placement and stage, and the same memory of a crash.
+- **A saved job is either refused or taken whole, and the rules above hold from then on.** Its touches are made again on the job's own house. All that's ever added is a grip, for a job that was saved on Load or Move without one. An edit that only removes a touch, or the memory of a crash, isn't noticed. A job is refused if:
+  - a touch is repeated or can't be paid for;
+  - a pin is repeated or isn't on a possible peg;
+  - its grip is beyond the pegs, or the sliders couldn't have set its placement;
+  - it's on Move with no drawing; or
+  - its stage, pins or grip don't go with its crash.
+- **Recording a trip never lowers any job's best stars.** Whatever deliveries are stored, a job's best is from 0 to 3, and the jobs on offer are the six landmarks and the one after each delivery.
 
 ### Checked by the compiler
 
