@@ -42,3 +42,48 @@ test "Back doesn't forget a crash in a later visit" {
   tab.click("Jobs")
   expect tab.count(css(".lit")) == 1
 }
+
+// These go through every stage, two dialogs, a crash, a delivery and the start of another job.
+const presses: List<Text> = [
+  "Push from 45°", "Aim between the notches", "Aim clockwise", "Push from 46°", "Draw",
+  "Pin round the wrapper", "Load", "Drive off anyway", "Skip to the end", "Back up and reload",
+  "Jobs", "Start this job again", "Start afresh", "Help", "Got it", "Jobs",
+  css(".job:nth-child(3)"), "Push from 45°",
+]
+
+fn press_all(tab: BrowserTab, buttons: [Text]) {
+  for button in buttons { tab.click(button) }
+}
+
+type Way = back | forward
+
+test "whatever two visits did, coming back to the first shows what a reload does, and saves nothing" {
+  set_time_limit(2m)
+  way = each(Way.all)
+  (left_at, played_to) =
+    each((0, 4), (4, 4), (4, 6), (6, 6), (6, 8), (8, 8), (7, 10), (12, 12), (14, 14), (9, 18))
+  tab = open_in_chromium()
+  tab.set_frame_rate(4)
+  if way == :forward { come_again(tab) }
+  press_all(tab, presses[..left_at])
+  if way == :forward { tab.back() } else { come_again(tab) }
+  tab.reload()
+  press_all(tab, presses[left_at..played_to])
+
+  saved = (tab.stored(:local, "job"), tab.stored(:local, "progress"))
+  if way == :forward { tab.forward() } else { tab.back() }
+  shown = tab.screen()
+  tab.reload()
+  expect shown == tab.screen()
+  expect (tab.stored(:local, "job"), tab.stored(:local, "progress")) == saved
+}
+
+test "Back gives back no touch that couldn't be saved" {
+  tab = open_in_chromium()
+  push_at(tab, [0])
+  tab.set_storage_full(true)
+  push_at(tab, [90])
+  come_again(tab)
+  tab.back()
+  expect figures(tab)[0] == "2 of 13"
+}
