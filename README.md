@@ -20,6 +20,7 @@ It's written in Stet, whose pages are experimental. This one has been tried only
 ### What the owner has settled
 
 - **The job in hand is kept.** Reopening the page brings back its touches in order and their cost, its pins, grip, placement and stage, and whether a crash has shown the house. No other job is kept. With two tabs open, it's the whole job of the one that was last played in.
+- **Coming back by Back or Forward is reopening the page.** It shows the saved job as a reload would, even if a later visit or another tab saved it. A tab that just stays open keeps to its own job.
 - **A saved job that can't be read, or that no play could have produced, starts afresh** and costs no stars. That includes a grip outside the yard. Progress from before jobs were kept opens at the beginning of its job. A job from before grips were kept opens with its load exactly where it was if it was on Load or Move, and otherwise has no grip yet.
 - **The board asks before it drops a job** that has a touch or a pin and hasn't been delivered, whether for another job or for "Start this job again". A repeated Enter or a double click never accepts. Choosing the job in hand just closes the board, and the buttons after a delivery don't ask.
 - **A job that's deliberately started again is a fresh attempt,** with its full allowance and all three stars on offer. Reopening the page never is.
@@ -37,7 +38,7 @@ It's written in Stet, whose pages are experimental. This one has been tried only
 
 These must always hold:
 
-- Short of a damaged save or play in another tab, reopening the page never gives back a touch, grows the possible outline, or forgets that the house was shown.
+- Short of a damaged save or play in another tab, coming back to the page in any way never gives back a touch, grows the possible outline, or forgets that the house was shown.
 - Whatever is in the saved data, the possible outline contains the real house, a flag is only on a corner that the touches force, and no more than the allowance is spent.
 - Each star is earned exactly by its rule.
 - After "Certain" the house always arrives, and after "Sure to crash" it never does.
@@ -96,7 +97,7 @@ Saving:
 
 These three claims, in site/src/app.stet, cover every view and handler, including any that are added later.
 
-- **Only opening the page or starting a job gives it a fresh survey.** That nothing else starts a job, or puts back an older copy of its survey, is only tested.
+- **Only opening or returning to the page, or starting a job, gives it a fresh survey.** That nothing else starts a job, or puts back an older copy of its survey, is only tested.
 - **The house stays hidden until the trip.** It's read only to set its par, start its survey, lay out its street, restore a saved job, work out the trip, and back up after a crash. The street is built round the house and par comes from measuring it, so both hint at its shape, on purpose. That there's no trip without a press of "Drive off" is only tested.
 - **The barrier is pushed only by `game.touch_from`, in restoring a saved job, and in working out par.** So no view or other handler can feel the house for free on a copy of the survey. That `game.touch_from` charges the job's own survey is only tested.
 
@@ -120,7 +121,7 @@ These three claims, in site/src/app.stet, cover every view and handler, includin
 - A double click or tap spends no touch if it uncovers the yard, and pushes just once if it's on the yard.
 - Undo is compared with a plain model, on random pushes, pins, drags and crashes. What counts as one change by mouse, finger and key is tested on the page, as are Ctrl+Z and having nothing to undo in a fresh attempt or after a reload.
 - When the board asks, and that a repeated Enter or a double click or tap doesn't accept.
-- What's saved, across a reload at each stage, between two tabs, when it has been damaged or edited, and from before grips were kept.
+- What's saved, across a reload at each stage, between two tabs, when it has been damaged or edited, and from before grips were kept. Back and Forward are compared with a reload, at ten places in a game.
 
 ## Where the brief was silent
 
@@ -140,7 +141,7 @@ These three claims, in site/src/app.stet, cover every view and handler, includin
 - The browser remembers your best stars for each job. The barrier's aim isn't kept.
 - A tab is played in by a push, a pin, a placement, centering the load, an undo, a change of stage or the start of a job. Opening it, aiming, and watching or skipping a trip don't count.
 - A trip that's going to arrive counts as delivered from when it sets off, so the board doesn't ask during it. Declining the board's question leaves the board open.
-- Saving is at the browser's mercy. If it refuses, the page says so and play goes on, and a browser that's killed outright can lose its last minute of saves. The page then reopens on the last job that was saved.
+- Saving is at the browser's mercy. If it refuses, the page says so and play goes on, and a browser that's killed outright can lose its last minute of saves. The page then reopens on the last job that was saved, though Back and Forward keep unsaved play if the browser has kept the page and nothing has been saved since.
 - Your stars and which job you're on are saved apart from your work on it. If they can't be read they're set aside, and you're back on job 1. Work that was saved for any other job than the one you're on is ignored. A stored delivery with no stars, or with more than three, is ignored. Job 9223372036854775807 is the last.
 
 ## The code

@@ -1,7 +1,9 @@
 import icons { Icon }
 import widgets/shortcuts
 import widgets/tabs
+import ./barrier
 import ./double_press
+import ./drive
 import ./game
 import ./rules/assignment { Assignment }
 import ./rules/foreman { par_for }
@@ -49,6 +51,20 @@ view Page() {
   var shows_jobs = false
   var shows_help = false
   var listener = shortcuts.Listener()
+  var visit = 0
+
+  // Back and Forward can wake this page with its old vars, after later visits have played on.
+  task reopen_on_return {
+    loop {
+      await Window.wait_for(["pageshow"])
+      game.reopen()
+      barrier.forget_aim()
+      if game.trip is not none { drive.skip_to_end() }
+      @shows_jobs = false
+      @shows_help = false
+      @visit += 1
+    }
+  }
 
   fn hear_key(event: KeyEvent) {
     if @shows_jobs or @shows_help or not game.can_undo { return }
@@ -74,7 +90,7 @@ view Page() {
       </button>
       <StageTabs/>
     </header>
-    <main><tabs.Panel id="stages" class="stage"><CurrentStage/></tabs.Panel></main>
+    <main><tabs.Panel id="stages" class="stage"><CurrentStage key={@visit}/></tabs.Panel></main>
     if @shows_help { <Help on.close={@shows_help = false}/> }
     if @shows_jobs { <JobBoard on.close={@shows_jobs = false}/> }
   </div>

@@ -6,8 +6,9 @@ import ./rules/compass { Bearing }
 
 pub const track_radius = 7.7
 const slide_seconds = 0.4
+const first_bearing = 45
 
-pub var bearing: Bearing = 45
+pub var bearing: Bearing = first_bearing
 pub var is_any_angle = false
 
 // How much of its way the latest touch's barrier has come. A touch is recorded as soon as it's
@@ -57,6 +58,11 @@ pub fn turn_counterclockwise() {
 pub fn allow_any_angle(is_allowed: Bool) {
   @is_any_angle = is_allowed
   aim_toward(F64(@bearing))
+}
+
+pub fn forget_aim() {
+  @bearing = first_bearing
+  @is_any_angle = false
 }
 
 pub fn push() {

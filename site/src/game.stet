@@ -19,7 +19,7 @@ live saved = storage.slot("progress", Progress {})
 pub live progress = @saved.value
 
 // This has a slot of its own, so that damage to it costs no stars. It's only read as the page
-// opens, so each tab keeps to its own job.
+// opens or is returned to, so each tab keeps to its own job.
 live saved_work = storage.slot<SavedWork?>("job", none)
 
 var work = resume(@progress, @saved_work.value)
@@ -84,6 +84,14 @@ fn resume(progress: Progress, kept: SavedWork?) -> Work {
   current = job_numbered(progress.current)
   if kept is some(found) and Work.restored(current, found) is some(restored) { return restored }
   Work(current)
+}
+
+// A page that's asleep in the browser's history hears of no saves, so they're read again.
+pub fn reopen() {
+  @saved.read_again()
+  @saved_work.read_again()
+  @work = resume(@progress, @saved_work.value)
+  @history = History()
 }
 
 // Every change to the job in hand is made through this, which saves the whole of it at once.

@@ -87,3 +87,14 @@ test "Back gives back no touch that couldn't be saved" {
   tab.back()
   expect figures(tab)[0] == "2 of 13"
 }
+
+test "after Back, Tab still stops at a peg, though a later visit swept the one that it was at" {
+  tab = open_in_chromium()
+  tab.click("Draw")
+  come_again(tab)
+  tab.click("Measure")
+  push_at(tab, [0])
+  tab.click("Draw")
+  tab.back()
+  expect tab.count(css(".spot[tabindex='0']")) == 1
+}
