@@ -26,6 +26,7 @@ It's written in Stet, whose pages are experimental. This one has been tried only
 - **A job that's deliberately started again is a fresh attempt,** with its full allowance and all three stars on offer. Reopening the page never is.
 - **"Measured within par" isn't for a lucky guess.** It needs a first-try delivery at par or better, and also either the star for every corner or a forecast of Certain on setting off, whatever the drawing. A delivery that misses it just for that is told why.
 - **A trip counts from when it sets off.** Its stars are saved then, and reopening the page shows how it ended.
+- **On Measure's yard, a tap or a click pushes, and so does dragging the barrier in.** A finger can drag it only from outside the lawn. A swipe from the lawn scrolls and a pinch zooms, and neither spends anything.
 - **The worst case is a string drawn tight round all the possible pegs,** or the true footprint once a crash has shown the house. The trailer shows it, with the flags and any drawing. "Pin round the wrapper" replaces the pins with its corners.
 - **Load opens with no drawing,** even before the first touch. Driving off needs one.
 - **The crane keeps its grip.** When Load first opens in an attempt, it grips the middle of the drawing, or of the worst case if there's no drawing. After that, pushing and pinning never move the load. "Center the load" takes a new grip in the same way, and sets Forward and Sideways to 0. Backing up after a crash grips the true footprint.
@@ -39,6 +40,7 @@ It's written in Stet, whose pages are experimental. This one has been tried only
 These must always hold:
 
 - Short of a damaged save or play in another tab, coming back to the page in any way never gives back a touch, grows the possible outline, or forgets that the house was shown.
+- Zooming, or scrolling from the lawn, never spends a touch.
 - Whatever is in the saved data, the possible outline contains the real house, a flag is only on a corner that the touches force, and no more than the allowance is spent.
 - Each star is earned exactly by its rule.
 - After "Certain" the house always arrives, and after "Sure to crash" it never does.
@@ -118,6 +120,7 @@ These three claims, in site/src/app.stet, cover every view and handler, includin
 - Collisions, which are compared with a plain model on random loads, lines and single points. They're looked for at every fifth of a grid square along the route, so a graze of about a fiftieth of a square can pass. A house hits nothing that a drawing round it would miss.
 - The house can get down its street, which is tested for the first twelve jobs and for random later ones. Each street is built round a trip that works. On five jobs, a game at par is played through to three stars.
 - The white space on the trailer is a guide. On three streets, its sides are tested to be within 0.15 of a square of the truth. Its tips can stop a square or so short. The forecast comes from the same check as the trip, so it's the one to go by.
+- What taps, swipes, drags and pairs of fingers spend on the yard, with touch emulated. That a pinch does zoom was checked by hand.
 - A double click or tap spends no touch if it uncovers the yard, and pushes just once if it's on the yard.
 - Undo is compared with a plain model, on random pushes, pins, drags and crashes. What counts as one change by mouse, finger and key is tested on the page, as are Ctrl+Z and having nothing to undo in a fresh attempt or after a reload.
 - When the board asks, and that a repeated Enter or a double click or tap doesn't accept.
@@ -129,6 +132,7 @@ These three claims, in site/src/app.stet, cover every view and handler, includin
 - "Any direction" is any whole degree. At 32 notches the barrier lies along a row of pegs, and a touch costs one. Between them its line passes through a single peg and gives a corner away, so that costs three.
 - Par is what a simple strategy needs to find the whole house without peeking. You may use four touches more than par.
 - A press on the yard is ignored if it comes within half a second and 24 pixels of the last one.
+- A second finger anywhere on the page lets go of the barrier. A pen counts as a finger.
 - Only possible pegs can be pinned, and a barrier knocks out any pin that it sweeps over.
 - Undo doesn't bring back a pin that a barrier has since swept over, since only possible pegs can be pinned. It passes over a change that was only to such pins.
 - After a crash, Load still remembers its changes, but Undo restores only the sliders, since the crane has to keep its grip on the true footprint. It passes over a change that was only to the grip. Backing up can't be undone.

@@ -1,5 +1,5 @@
 // On a phone the yard is over half the screen, so fingers scroll and zoom on it too.
-import test_tabs { BrowserTab, css, open_blank_tab, wait }
+import test_tabs { BrowserTab, becomes_true, css, open_blank_tab, wait }
 import ./geometry/point { Point }
 import ./player { figures }
 
@@ -46,9 +46,11 @@ fn scrolled(tab: BrowserTab) -> F64 { -tab.bounding_box(css(".app")).y }
 test "a swipe from the wrapper scrolls the page, and spends nothing" {
   tab = open_on_a_phone()
   swipe(tab, Point(0.0, 60.0), Point(0.0, -60.0))
-  expect figures(tab)[0] == "0 of 13" and scrolled(tab) > 90.0
+
+  // Chromium scrolls on another thread, and the page hears of it a little later.
+  expect becomes_true(5s, () => scrolled(tab) > 90.0) and figures(tab)[0] == "0 of 13"
   swipe(tab, Point(0.0, -30.0), Point(0.0, 130.0))
-  expect scrolled(tab) == 0.0
+  expect becomes_true(5s, () => scrolled(tab) == 0.0)
   tap(tab, Point(152.0, 0.0))
   expect figures(tab)[0] == "1 of 13" and tab.is_disabled("Push from 90°")
 }
@@ -117,7 +119,7 @@ test "a finger that starts outside the lawn drags the barrier round and in, and 
 }
 
 // The second finger may land after the first has moved, and the browser then may not zoom at all.
-type Pinch = spread | late | still
+type Pinch = squeeze | late | still
 
 test "two fingers never push, wherever they land and whichever lifts first" {
   set_time_limit(2m)
@@ -128,7 +130,7 @@ test "two fingers never push, wherever they land and whichever lifts first" {
       put(tab, 1, first.place)
       if pinch == :late { slide(tab, 1, first.place.plus(Point(25.0, 0.0))) }
       put(tab, 2, second.place)
-      if pinch != :still { slide(tab, 2, second.place.toward(first.place, -0.1)) }
+      if pinch != :still { slide(tab, 2, second.place.toward(first.place, 0.25)) }
       for finger in lifting { tab.finger_up(finger: finger) }
       expect figures(tab)[0] == "0 of 13"
       wait(1s)

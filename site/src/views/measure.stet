@@ -1,4 +1,5 @@
 // The first stage's picture, where the barrier is aimed and pushed with the pointer.
+import browser
 import ../barrier { track_radius }
 import ../double_press
 import ../game
@@ -9,7 +10,7 @@ import ../rules/compass { degrees_toward, direction_of, notches }
 import ../rules/touch { Touch }
 import ./forecast { Marks }
 import ./svg
-import ./yard { Flags, Yard, yard_width }
+import ./yard { Flags, Yard, lawn_radius, yard_width }
 
 // The barrier is straight and the numbers stand in a ring, so a longer one would reach over them.
 const waiting_radius = 7.4
@@ -18,6 +19,18 @@ const waiting_length = 4.4
 pub view MeasureScene() {
   // The pointer that's holding the barrier.
   var holder: Int? = none
+
+  // A finger on the lawn may be scrolling or zooming, so it waits for the browser to call it a tap.
+  var may_be_tap = false
+
+  fn watch_fingers(yard: Element) {
+    // One that's dragging the barrier doesn't scroll. `touch-action` can't say that of a part of an
+    // <svg>.
+    yard.on_touchmove(move => if @holder is not none { move.prevent_default() }, passive: false)
+
+    // A second one makes it a pinch, wherever it lands.
+    window.on_pointerdown(press => if not press.is_primary { @holder = none })
+  }
 
   fn aim(event: PointerEvent) {
     place = svg.pointer_place(event, yard_width)
@@ -31,9 +44,26 @@ pub view MeasureScene() {
   }
 
   fn take_hold(event: PointerEvent) {
+    @may_be_tap = false
     if event.button != 0 or @holder is not none or double_press.is_second_half(event) { return }
+    is_on_lawn = svg.pointer_place(event, yard_width).length() < lawn_radius
+    if is_on_lawn and (event.touch or event.pen) {
+      @may_be_tap = true
+    } else {
+      aim(event)
+      @holder = event.id
+    }
+  }
+
+  fn follow(event: PointerEvent) {
+    if @holder is not none or not event.touch { aim(event) }
+  }
+
+  fn tap(event: PointerEvent) {
+    if not @may_be_tap { return }
+    @may_be_tap = false
     aim(event)
-    @holder = event.id
+    barrier.push()
   }
 
   fn let_go(event: PointerEvent) {
@@ -51,10 +81,12 @@ pub view MeasureScene() {
     aria-valuemin="0"
     aria-valuemax="359"
     aria-valuenow={barrier.bearing}
+    on.mount={watch_fingers(element)}
     on.pointerdown={take_hold(event)}
-    on.pointermove={aim(event)}
+    on.pointermove={follow(event)}
     on.pointerup={let_go(event)}
     on.pointercancel={@holder = none}
+    on.click={tap(event)}
     on.keydown.left.prevent={barrier.turn_counterclockwise()}
     on.keydown.right.prevent={barrier.turn_clockwise()}
     on.keydown.enter={barrier.push()}

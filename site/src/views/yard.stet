@@ -9,16 +9,17 @@ import ../rules/touch { Touch }
 import ./svg
 
 pub const yard_width = 19.0
+pub const lawn_radius = 7.4
 
 // Any children lie on the wrapper, beneath the chalk lines and the pegs.
 pub view Yard(children: view()) {
   live certain = Footprint.around(game.proved)
 
   <circle class="track" r="9.3"/>
-  <circle class="lawn" r="7.4"/>
+  <circle class="lawn" r={lawn_radius}/>
   <polygon class="flattened" points={svg.points(loose_wrapper)}/>
   <Wrapper/>
-  <clipPath id="lawn"><circle r="7.4"/></clipPath>
+  <clipPath id="lawn"><circle r={lawn_radius}/></clipPath>
   children()
   <g clip-path="url(#lawn)">
     for line in -7..=7 { <path class="grid" d="M{line} -8V8M-8 {line}H8"/> }
