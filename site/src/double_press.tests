@@ -1,40 +1,15 @@
 // Touches are scarce, so only a press that's meant for the yard may spend one.
 import test_tabs { BrowserTab, css, open_tab, wait }
 import ./geometry/point { Point }
-import ./player { draw_and_load, drive_lengthways, figures, shed }
+import ./player { Pointer, draw_and_load, drive_lengthways, figures, middle_of, press_at, shed }
 
 with test_tabs
-
-type Pointer = mouse | finger
-
-// The place is in pixels from the window's corner, whatever happens to be there.
-fn press_at(tab: BrowserTab, pointer: Pointer, place: Point) {
-  target =
-    css(["[role=alertdialog]", "dialog"].first_where(it => tab.count(css(it)) > 0) else ".app")
-  box = tab.bounding_box(target)
-  match pointer {
-    :mouse => {
-      tab.point_at(target, place.x - box.x, place.y - box.y)
-      tab.pointer_down()
-      tab.pointer_up()
-    }
-    :finger => {
-      tab.finger_down(target, place.x - box.x, place.y - box.y)
-      tab.finger_up()
-    }
-  }
-}
 
 // A hand drifts a little between the two halves.
 fn press_twice_at(tab: BrowserTab, pointer: Pointer, place: Point) {
   press_at(tab, pointer, place)
   wait(200ms)
   press_at(tab, pointer, place.plus(Point(4.0, 3.0)))
-}
-
-fn middle_of(tab: BrowserTab, target: Str) -> Point {
-  box = tab.bounding_box(target)
-  Point(box.x + box.width / 2.0, box.y + box.height / 2.0)
 }
 
 // What a press can land on, and then find the yard in its place.

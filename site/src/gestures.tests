@@ -1,18 +1,11 @@
 // On a phone the yard is over half the screen, so fingers scroll and zoom on it too.
-import test_tabs { BrowserTab, becomes_true, css, open_blank_tab, wait }
+import test_tabs { BrowserTab, becomes_true, css, wait }
 import ./geometry/point { Point }
-import ./player { figures }
+import ./player { figures, open_on_screen }
 
 with test_tabs
 
-fn open_on_a_phone() -> BrowserTab {
-  tab = open_blank_tab()
-  tab.add_touch_screen()
-  tab.resize(390, 664)
-  tab.visit("/")
-  tab.set_frame_rate(4)
-  tab
-}
+fn open_on_a_phone() -> BrowserTab { open_on_screen(:finger, 390, 664) }
 
 // Places are in pixels from the middle of the yard, which is 366 wide. The lawn reaches to 142.
 fn on_page(tab: BrowserTab, place: Point) -> Point {

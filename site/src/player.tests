@@ -1,5 +1,5 @@
 // What the page tests do and read.
-import test_tabs { BrowserTab, css, wait }
+import test_tabs { BrowserTab, becomes_true, css, open_blank_tab, wait }
 import ./geometry/point { Point }
 import ./rules/compass { notches }
 
@@ -94,4 +94,55 @@ pub fn drive_lengthways(tab: BrowserTab) {
   tab.type("Turn", "-90")
   tab.click("Drive off")
   tab.click("Skip to the end")
+}
+
+pub type Pointer = mouse | finger
+
+// The place is in pixels from the window's corner, whatever happens to be there.
+pub fn press_at(tab: BrowserTab, pointer: Pointer, place: Point) {
+  target =
+    css(["[role=alertdialog]", "dialog"].first_where(it => tab.count(css(it)) > 0) else ".app")
+  box = tab.bounding_box(target)
+  match pointer {
+    :mouse => {
+      tab.point_at(target, place.x - box.x, place.y - box.y)
+      tab.pointer_down()
+      tab.pointer_up()
+    }
+    :finger => {
+      tab.finger_down(target, place.x - box.x, place.y - box.y)
+      tab.finger_up()
+    }
+  }
+}
+
+pub fn middle_of(tab: BrowserTab, target: Str) -> Point {
+  box = tab.bounding_box(target)
+  Point(box.x + box.width / 2.0, box.y + box.height / 2.0)
+}
+
+pub fn open_on_screen(pointer: Pointer, width: Int, height: Int) -> BrowserTab {
+  tab = open_blank_tab()
+  if pointer == :finger { tab.add_touch_screen() }
+  tab.resize(width, height)
+  tab.visit("/")
+  tab.set_frame_rate(4)
+  tab
+}
+
+pub fn scroll_to_bottom(tab: BrowserTab, window_height: Int) {
+  tab.scroll_by(css(".panel h2"), 0.0, 5000.0)
+  expect becomes_true(5s, () => {
+    page = tab.bounding_box(css(".app"))
+    page.y + page.height < F64(window_height + 1)
+  })
+}
+
+// Turn, Forward and Sideways.
+pub fn readings(tab: BrowserTab) -> Text { tab.texts(css(".reading")).join(" ") }
+
+pub fn draw_the_box(tab: BrowserTab) {
+  push_at(tab, [0, 90, 180, 270])
+  tab.click("Draw")
+  tab.click("Pin round the wrapper")
 }

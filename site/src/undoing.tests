@@ -1,6 +1,8 @@
 // Undo, on Draw and on Load.
 import test_tabs { BrowserTab, css, open_tab, wait }
-import ./player { advice, is_gripped_at, marked, outlook, pin, push_at }
+import ./player {
+  Pointer, advice, draw_the_box, is_gripped_at, marked, outlook, pin, push_at, readings,
+}
 
 with test_tabs
 
@@ -16,9 +18,7 @@ const box: List<Text> = ["-2,-3", "2,-3", "-2,4", "2,4"]
 
 fn open_with_the_box() -> BrowserTab {
   tab = open_tab("/")
-  push_at(tab, [0, 90, 180, 270])
-  tab.click("Draw")
-  tab.click("Pin round the wrapper")
+  draw_the_box(tab)
   tab
 }
 
@@ -27,11 +27,6 @@ fn open_with_the_box_loaded() -> BrowserTab {
   tab.click("Load")
   tab
 }
-
-// Turn, Forward and Sideways.
-fn readings(tab: BrowserTab) -> Text { tab.texts(css(".reading")).join(" ") }
-
-type Pointer = mouse | finger
 
 // Presses at the first place, moves through the others, and lets go.
 fn drag(tab: BrowserTab, pointer: Pointer, target: Str, path: [(F64, F64)]) {
