@@ -1,8 +1,8 @@
 // A button that's pressed again and again has to stay where it is.
-import test_tabs { css, wait }
+import test_tabs { BrowserTab, css, wait }
 import ./player {
-  Pointer, draw_the_box, middle_of, open_on_screen, outlook, pin, press_at, readings,
-  scroll_to_bottom,
+  Pointer, draw_and_load, draw_the_box, middle_of, open_on_screen, outlook, pin, press_at, push_at,
+  readings, scroll_to_bottom,
 }
 
 with test_tabs
@@ -39,4 +39,44 @@ test "at the bottom of the page, each press on the same spot undoes one more cha
     press_at(tab, pointer, spot)
     expect "{readings(tab)} {outlook(tab)}" == expected
   }
+}
+
+// Where Undo is on the page, and how long the page is, at each of these widths. If neither changes,
+// then Undo stays put however the page is scrolled.
+fn layouts(tab: BrowserTab) -> List<Text> {
+  [280, 320, 344, 360, 390, 430, 600, 820, 1280].map(width => {
+    tab.resize(width, 600)
+    (page, undo) = (tab.bounding_box(css(".app")), tab.bounding_box("Undo"))
+    "{width}: {(undo.x - page.x).round()}, {(undo.y - page.y).round()} of {page.height.round()}"
+  })
+}
+
+test "whatever Draw and Load say, Undo keeps its place and the page its length" {
+  set_time_limit(3m)
+  stage = each("Draw", "Load")
+  tab = open_on_screen(:mouse, 1280, 600)
+  tab.click(stage)
+  first = layouts(tab)
+  var said = Set<Text>()
+
+  // Each makes some pushes, pins some pegs and turns the load.
+  moves: List<(List<Int>, List<(Int, Int)>, Text)> = [
+    ([], [(0, 0), (1, 0), (0, 1)], "0"),
+    ([], [(-2, -3), (-2, 4)], "0"),
+    ([0, 270, 315], [], "0"),
+    ([90, 180], [], "-90"),
+    ([], [(2, -3), (2, 4)], "-100"),
+    ([18, 27, 34, 56, 63, 72, 288, 297], [], "-100"),
+  ]
+  for (bearings, pegs, turn) in moves {
+    tab.click("Measure")
+    push_at(tab, bearings)
+    draw_and_load(tab, pegs)
+    tab.type("Turn", turn)
+    tab.click(stage)
+    said.add(tab.texts(css("[role=status]")).join(" "))
+    expect layouts(tab) == first
+  }
+
+  expect said.size >= 5
 }
