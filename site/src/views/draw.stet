@@ -1,6 +1,7 @@
 // The second stage, where the player pins out a footprint.
 import ../game
 import ../rules/grid { Peg }
+import ./steady_text { SteadyText }
 import ./svg
 import ./undo { UndoButton }
 import ./yard { Flags, Yard }
@@ -74,7 +75,7 @@ pub view DrawPanel() {
     class.bad={not game.left_out.is_empty()}
     role="status"
   >
-    {advice()}
+    <SteadyText words={advice()} longest={peg_warning(134)}/>
   </p>
   <div class="controls">
     <button
@@ -98,5 +99,9 @@ fn advice() -> Text {
     return "The whole house is certain to be inside your string."
   }
 
-  "Your string leaves out {game.left_out.size.with_noun("circled peg", "circled pegs")} that the house could cover."
+  peg_warning(game.left_out.size)
+}
+
+fn peg_warning(count: Int) -> Text {
+  "Your string leaves out {count.with_noun("circled peg", "circled pegs")} that the house could cover."
 }

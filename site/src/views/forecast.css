@@ -1,5 +1,4 @@
-/* It has room for three lines, so that the controls below it seldom move as its words change. */
-.forecast { min-height: 7.5rem; padding: 0.6rem 0.9rem; border-radius: 8px; align-content: center }
+.forecast { padding: 0.6rem 0.9rem; border-radius: 8px }
 .forecast strong { display: flex; align-items: center; gap: 0.4rem }
 .forecast p { margin: 0 }
 .certain-outlook { background: #ddf0d9 }

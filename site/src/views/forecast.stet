@@ -2,7 +2,8 @@
 import icons { Icon }
 import ../game
 import ../geometry/point { Point, point_of }
-import ../street/forecast { Forecast }
+import ../street/forecast { Forecast, Outlook }
+import ./steady_text { SteadyText }
 import ./svg
 
 // The teeth stand off their side, clear of its pegs and of any chalk line along it.
@@ -17,20 +18,29 @@ pub view ForecastNote(now: Forecast) {
         :risky => <Icon name={icons.triangle_alert}/>
         :doomed => <Icon name={icons.octagon_x}/>
       }
-      "Forecast: {now.outlook.label}"
+      <SteadyText words={title(now.outlook)} longest={title(:doomed)}/>
     </strong>
-    <p>{advice(now)}</p>
+    <p><SteadyText words={advice(now)} longest={longest_advice}/></p>
   </div>
 }
 
+fn title(outlook: Outlook) -> Text { "Forecast: {outlook.label}" }
+
+const push_or_move = "Push where the wrapper sticks out, or turn, shift or center the load."
+const longest_advice = "{sides_hit(16)}. {push_or_move}"
+
+fn sides_hit(count: Int) -> Text {
+  "{count.with_noun("marked side", "marked sides")} would hit something"
+}
+
 fn advice(now: Forecast) -> Text {
-  hits = "{now.marked.size.with_noun("marked side", "marked sides")} would hit something"
+  hits = sides_hit(now.marked.size)
   match now.outlook {
     :certain =>
       "No side would hit anything. Leave the load as it is, and drive off with any drawing."
     :risky if game.survey.touches_left() == 0 =>
       "{hits}. Turn, shift or center the load, or take the chance."
-    :risky => "{hits}. Push where the wrapper sticks out, or turn, shift or center the load."
+    :risky => "{hits}. {push_or_move}"
     :doomed if game.has_seen_house => "{hits}. Turn, shift or center the load."
     :doomed => "{hits}, and no push can help. Turn, shift or center the load."
   }

@@ -9,3 +9,5 @@
 .solid { border: 2px solid var(--ink); background: #3f7fbb }
 
 .advice { min-height: 0 }
+/* It has the height of a primary button, whether or not it is one. */
+.drive { min-height: 2.75rem }

@@ -2,8 +2,10 @@
 import ../drive
 import ../game
 import ../geometry/point { origin }
+import ../street/obstacle { Kind }
 import ../street/placement { Placement, max_shift, max_turn }
 import ./forecast { ForecastNote }
+import ./steady_text { SteadyText }
 import ./undo { UndoButton }
 import ./yard { Flag }
 
@@ -68,9 +70,14 @@ pub view LoadPanel() {
     class.bad={not game.is_certain and game.drawing is not none}
     role="status"
   >
-    {advice()}
+    <SteadyText words={advice()} longest={longest_advice}/>
   </p>
-  <button class.primary={@is_all_clear} disabled={game.drawing is none} on.click={drive.set_off()}>
+  <button
+    class="drive"
+    class.primary={@is_all_clear}
+    disabled={game.drawing is none}
+    on.click={drive.set_off()}
+  >
     if @is_warned_off { "Drive off anyway" } else { "Drive off" }
   </button>
 }
@@ -111,18 +118,28 @@ view Slider(name: Str, limit: F64, step: F64, amount: F64, reading: Str, on.slid
   </div>
 }
 
+const longest_advice = "{snag_warning(:lamp)} {peg_warning(134)}"
+
+fn snag_warning(kind: Kind) -> Text {
+  "Your drawing would hit {kind.noun}. It’s ringed on the map."
+}
+
+fn peg_warning(count: Int) -> Text {
+  pegs = count.with_noun("peg", "pegs")
+  "Your string leaves out {pegs}, so the house could stick out of the drawing."
+}
+
 fn advice() -> Text {
   if game.drawing is none {
     return "You can’t drive off without a drawing. Pin one out on Draw."
   }
 
   fit = if game.expected_snag is some(first) {
-    "Your drawing would hit {first.obstacle.kind.noun}. It’s ringed on the map."
+    snag_warning(first.obstacle.kind)
   } else {
     "Your drawing clears the whole street."
   }
 
   if game.is_certain or game.left_out.is_empty() { return fit }
-  pegs = game.left_out.size.with_noun("peg", "pegs")
-  "{fit} Your string leaves out {pegs}, so the house could stick out of the drawing."
+  "{fit} {peg_warning(game.left_out.size)}"
 }
