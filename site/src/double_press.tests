@@ -1,7 +1,10 @@
-// Touches are scarce, so only a press that's meant for the yard may spend one.
+// The second half of a double click or tap mustn't work whatever the first half uncovered.
 import test_tabs { BrowserTab, css, open_tab, wait }
 import ./geometry/point { Point }
-import ./player { Pointer, draw_and_load, drive_lengthways, figures, middle_of, press_at, shed }
+import ./player {
+  Pointer, draw_and_load, draw_the_box, drive_lengthways, figures, middle_of, open_on_screen,
+  outlook, press_at, readings, scroll_to_bottom, shed,
+}
 
 with test_tabs
 
@@ -105,4 +108,28 @@ test "a double press on the board never accepts the question that it brings up" 
   wait(1s)
   press_at(tab, pointer, yes)
   expect figures(tab)[0].starts_with("0 of ")
+}
+
+fn along(tab: BrowserTab, button: Str, share: F64) -> Point {
+  box = tab.bounding_box(button)
+  Point(box.x + box.width * share, box.y + box.height / 2.0)
+}
+
+test "a double tap on Load the trailer sets no slider, and a later tap there does" {
+  set_time_limit(2m)
+  (width, height) = each((390, 844), (390, 800), (820, 1180))
+  tab = open_on_screen(:finger, width, height)
+  draw_the_box(tab)
+  tab.click("Load")
+  tab.type("Turn", "-90")
+  tab.click("Draw")
+  scroll_to_bottom(tab, height)
+  spot = along(tab, "Load the trailer", 0.75)
+  press_at(tab, :finger, spot)
+  wait(120ms)
+  press_at(tab, :finger, spot)
+  expect readings(tab) == "-90° 0.0 0.0" and outlook(tab) == "Certain"
+  wait(600ms)
+  press_at(tab, :finger, spot)
+  expect readings(tab) != "-90° 0.0 0.0"
 }
