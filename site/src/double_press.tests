@@ -133,3 +133,51 @@ test "a double tap on Load the trailer sets no slider, and a later tap there doe
   press_at(tab, :finger, spot)
   expect readings(tab) != "-90° 0.0 0.0"
 }
+
+// The box, Certain at Turn -90 and a crash at 0.
+fn saved_box(stage: Str, turn: Int) -> Text {
+  `{"job":1,"bearings":[0,90,180,270],"pins":[{"x":-2,"y":-3},{"x":2,"y":-3},{"x":2,"y":4},{"x":-2,"y":4}],"grip":GRIP,"placement":{"degrees":TURN,"forward":0,"right":0},"stage":"STAGE","has_seen_house":false}`
+    .replace("GRIP", if stage == "measure" { "null" } else { `{"x":0,"y":0.5}` })
+    .replace("TURN", "{turn}")
+    .replace("STAGE", stage)
+}
+
+// Every button that puts another stage, or the stage behind a dialog, in its place.
+table Door | button: Str                      | stage: Str | turn: Int | dialog: Str {
+  trying   | "Try the wrapper on the trailer" | "measure"  | -90       | ""
+  drawing  | "Draw the footprint"             | "measure"  | -90       | ""
+  loading  | "Load the trailer"               | "draw"     | -90       | ""
+  driving  | "Drive off"                      | "load"     | -90       | ""
+  backing  | "Back up and reload"             | "move"     | 0         | ""
+  next     | "Take the next job"              | "move"     | -90       | ""
+  again    | "Do this one again"              | "move"     | -90       | ""
+  help     | "Got it"                         | "load"     | -90       | "Help"
+  board    | "Close"                          | "load"     | -90       | "Jobs"
+}
+
+test "whatever a press uncovers, more presses straight after on the same spot do nothing to it" {
+  set_time_limit(3m)
+  (pointer, width, height) =
+    each((Pointer.finger, 390, 844), (Pointer.finger, 820, 1180), (Pointer.mouse, 900, 400))
+  door = each(Door.all)
+  tab = open_on_screen(pointer, width, height)
+  tab.store(:local, "job", saved_box(door.stage, door.turn))
+  tab.reload()
+  if not door.dialog.is_empty() { tab.click(door.dialog) }
+  tab.focus(door.button)
+  wait(1s)
+  spot = along(tab, door.button, 0.75)
+  before = tab.screen()
+  press_at(tab, pointer, spot)
+  (shown, saved) = (tab.screen(), tab.stored(:local, "job"))
+  expect shown != before
+
+  // A short stage leaves nothing under the spot.
+  page = tab.bounding_box(css(".app"))
+  if spot.y + 3.0 > page.y + page.height { return }
+  for drift in [Point(4.0, 3.0), Point(-10.0, -12.0), Point(0.0, 0.0)] {
+    wait(300ms)
+    press_at(tab, pointer, spot.plus(drift))
+    expect tab.screen() == shown and tab.stored(:local, "job") == saved
+  }
+}
