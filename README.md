@@ -27,6 +27,7 @@ It's written in Stet, whose pages are experimental. This one has been tried only
 - **"Measured within par" isn't for a lucky guess.** It needs a first-try delivery at par or better, and also either the star for every corner or a forecast of Certain on setting off, whatever the drawing. A delivery that misses it just for that is told why.
 - **A trip counts from when it sets off.** Its stars are saved then, and reopening the page shows how it ended.
 - **On Measure's yard, a tap or a click pushes, and so does dragging the barrier in.** A finger can drag it only from outside the lawn. A swipe from the lawn scrolls and a pinch zooms, and neither spends anything.
+- **The second half of a double click or tap that changes the stage does nothing on the new stage.** The same goes for one that closes Help or the board.
 - **The worst case is a string drawn tight round all the possible pegs,** or the true footprint once a crash has shown the house. The trailer shows it, with the flags and any drawing. "Pin round the wrapper" replaces the pins with its corners.
 - **Load opens with no drawing,** even before the first touch. Driving off needs one.
 - **The crane keeps its grip.** When Load first opens in an attempt, it grips the middle of the drawing, or of the worst case if there's no drawing. After that, pushing and pinning never move the load. "Center the load" takes a new grip in the same way, and sets Forward and Sideways to 0. Backing up after a crash grips the true footprint.
@@ -41,7 +42,7 @@ It's written in Stet, whose pages are experimental. This one has been tried only
 These must always hold:
 
 - Short of a damaged save or play in another tab, coming back to the page in any way never gives back a touch, grows the possible outline, or forgets that the house was shown.
-- Zooming, or scrolling from the lawn, never spends a touch.
+- Zooming, or scrolling from the lawn, never spends a touch, and tapping a button twice on the same spot never sets a slider.
 - Whatever is in the saved data, the possible outline contains the real house, a flag is only on a corner that the touches force, and no more than the allowance is spent.
 - Each star is earned exactly by its rule.
 - After "Certain" the house always arrives, and after "Sure to crash" it never does.
@@ -72,7 +73,7 @@ Measuring and drawing:
 
 Loading and moving:
 
-- **Once the crane has a grip, no push, pin or choice of stage moves the load.** After a crash, the grip is the middle of the house. Where it first grips, and "Center the load", are only tested. On a phone, a double tap on "Load the trailer" can also set a slider (see REVIEWS.md).
+- **Once the crane has a grip, no push, pin or choice of stage moves the load.** After a crash, the grip is the middle of the house. Where it first grips, and "Center the load", are only tested.
 - **The worst case holds every house that would have given the same touches,** and its corners are on possible pegs. That rests on a check that's made on every call. After a crash it's the house itself.
 - **The forecast is Certain exactly when the worst case hits nothing,** by the trip's own collisions. Otherwise it's Sure to crash exactly when the string round the flags hits something. A side is marked exactly when it hits something. That the string and the sides go by the trip's collisions too, and that the string goes round every flag, are only tested.
 - **Until a crash, the forecast and its marks depend only on the touches, the street and the load's position.**
@@ -122,7 +123,7 @@ These three claims, in site/src/app.stet, cover every view and handler, includin
 - The house can get down its street, which is tested for the first twelve jobs and for random later ones. Each street is built round a trip that works. On five jobs, a game at par is played through to three stars.
 - The white space on the trailer is a guide. On three streets, its sides are tested to be within 0.15 of a square of the truth. Its tips can stop a square or so short. The forecast comes from the same check as the trip, so it's the one to go by.
 - What taps, swipes, drags and pairs of fingers spend on the yard, with touch emulated. That a pinch does zoom was checked by hand.
-- A double click or tap spends no touch if it uncovers the yard, and pushes just once if it's on the yard.
+- A double click or tap spends no touch if it uncovers the yard, and pushes just once if it's on the yard. After each button that changes the stage or closes a dialog, more presses on the same spot change nothing.
 - Undo is compared with a plain model, on random pushes, pins, drags and crashes. What counts as one change by mouse, finger and key is tested on the page, as are Ctrl+Z and having nothing to undo in a fresh attempt or after a reload.
 - Undo keeps its place, and the page its length, whatever Draw and Load say, at nine widths from 280 pixels.
 - When the board asks, and that a repeated Enter or a double click or tap doesn't accept.
@@ -133,7 +134,7 @@ These three claims, in site/src/app.stet, cover every view and handler, includin
 - A touch gives the barrier's line, but not the point of contact.
 - "Any direction" is any whole degree. At 32 notches the barrier lies along a row of pegs, and a touch costs one. Between them its line passes through a single peg and gives a corner away, so that costs three.
 - Par is what a simple strategy needs to find the whole house without peeking. You may use four touches more than par.
-- A press on the yard is ignored if it comes within half a second and 24 pixels of the last one.
+- A press is the second half of a double one if it comes within half a second and 24 pixels of the last. A later one is taken to be on purpose. The yard always ignores a second half. If the page is zoomed by a pinch, a tap that changes the stage blocks the whole window for that half second, since the page shifts under the finger.
 - A second finger anywhere on the page lets go of the barrier. A pen counts as a finger.
 - Only possible pegs can be pinned, and a barrier knocks out any pin that it sweeps over.
 - Undo doesn't bring back a pin that a barrier has since swept over, since only possible pegs can be pinned. It passes over a change that was only to such pins.

@@ -19,6 +19,7 @@ import ./views/measure { MeasureScene }
 import ./views/measure_panel { MeasurePanel }
 import ./views/move { MoveScene }
 import ./views/move_panel { MovePanel }
+import ./views/shield { Shield }
 import ./work { Stage }
 
 // Only opening the page or starting a job makes a survey, so nothing else can let the wrapper out.
@@ -91,6 +92,7 @@ view Page() {
       <StageTabs/>
     </header>
     <main><tabs.Panel id="stages" class="stage"><CurrentStage key={@visit}/></tabs.Panel></main>
+    <Shield key={(game.stage, @shows_help, @shows_jobs)}/>
     if @shows_help { <Help on.close={@shows_help = false}/> }
     if @shows_jobs { <JobBoard on.close={@shows_jobs = false}/> }
   </div>

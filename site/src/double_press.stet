@@ -3,22 +3,39 @@
 // the two clicks as a pair.
 import ./geometry/point { Point }
 
-const longest_gap_ms = 500.0
-const widest_drift_pixels = 24.0
+pub const longest_gap = 500ms
+pub const widest_drift_pixels = 24.0
 
 // The place is in the window, and not in the page, which may have scrolled or changed since.
-data Release { place: Point, time_ms: F64 }
+pub data Release { place: Point, time_ms: F64, is_by_finger: Bool }
 
 var last_release: Release? = none
 
 // The whole page has to report to this, since the first half may have been on anything.
 pub fn note_release(event: PointerEvent) {
-  @last_release = Release { place: place_of(event), time_ms: event.time_stamp }
+  @last_release = Release {
+    place: place_of(event),
+    time_ms: event.time_stamp,
+    is_by_finger: event.touch,
+  }
+
+  await_second_half()
+}
+
+action await_second_half() {
+  restart if running
+
+  await sleep(longest_gap)
+}
+
+// The latest release, if it's so recent that a second half could still follow.
+pub fn first_half() -> Release? {
+  if await_second_half.running { @last_release } else { none }
 }
 
 pub fn is_second_half(press: PointerEvent) -> Bool {
   first = @last_release else return false
-  press.time_stamp - first.time_ms < longest_gap_ms
+  press.time_stamp - first.time_ms < F64(longest_gap.ms())
     and place_of(press).distance_to(first.place) < widest_drift_pixels
 }
 

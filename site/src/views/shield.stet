@@ -1,0 +1,39 @@
+// It's drawn afresh with each new screen. If a click or a tap brought that up, it lies unseen over
+// the spot and takes any presses that follow straight on, so no control needs a guard of its own.
+import browser
+import ../double_press { longest_gap, widest_drift_pixels }
+
+pub view Shield() {
+  var first_half = double_press.first_half()
+  var is_pressed = false
+
+  // A page that's been pinched shifts under the finger as it scrolls, so the spot could be
+  // anywhere.
+  var covers_all = @first_half?.is_by_finger == true and is_zoomed()
+
+  // It stays while it's pressed, since a tap goes to whatever is there when the finger lifts.
+  task lower {
+    run while @first_half is not none and not @is_pressed
+
+    await sleep(longest_gap)
+    @first_half = none
+  }
+
+  if @first_half is some(first) {
+    <div
+      class="shield"
+      style.left="{first.place.x}px"
+      style.top="{first.place.y}px"
+      style.padding={if @covers_all { "100vmax" } else { "{widest_drift_pixels}px" }}
+      on.pointerdown={@is_pressed = true}
+      on.pointermove={}
+      on.pointerup={@is_pressed = false}
+      on.pointercancel={@is_pressed = false}
+      on.mousedown.prevent={}
+    ></div>
+  }
+}
+
+fn is_zoomed() -> Bool {
+  window.visual_viewport is some(viewport) and viewport.scale > 1.0
+}
