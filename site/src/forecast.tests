@@ -1,15 +1,18 @@
 // The forecast's promises, on real streets, as a job is measured.
 import random
+import ./geometry/outlines { holds }
 import ./geometry/point { Point, point_of }
 import ./rules/compass { Bearing, notches }
-import ./rules/grid { Peg, pegs_at }
+import ./rules/foreman { foremans_survey }
+import ./rules/grid { Peg, all_pegs, pegs_at }
 import ./rules/jobs { job_numbered }
 import ./street/forecast { Forecast, Outlook }
+import ./street/gauge { clear_space }
 import ./street/obstacle { Obstacle }
 import ./street/placement { Placement, grip_on, load_of, narrowest_placement }
 import ./street/planner { street_for }
 import ./street/street { Street }
-import ./work { Work }
+import ./work { SavedWork, Work }
 
 const shed_job = job_numbered(1)
 const lane = street_for(shed_job)
@@ -84,4 +87,62 @@ test "Certain arrives and stays Certain, and Sure to crash crashes, however a jo
   }
 
   expect seen.size == 3
+}
+
+// Where a load stands in the white space as it's drawn. It's none if that's too close to call.
+fn is_in_white_space(load: [Point], white: [Point]) -> Bool? {
+  for slack in [0.0, 0.3] {
+    if load.any(corner => holds(white, corner, slack))
+        or white.any(place => holds(load, place, slack)) {
+      return if slack == 0.0 { some(true) } else { none }
+    }
+  }
+
+  false
+}
+
+// The crane can grip any peg, since the drawing that it grips needn't be near the house.
+test "wherever it's gripped, a house arrives just if it's in the white space and hits nothing" {
+  set_time_limit(2m)
+  job = job_numbered(each(1, 11, 14, 60))
+  (house, street) = (job.hidden_house(), street_for(job))
+  (white, pegs) = (clear_space(street), all_pegs())
+  var rng = random.new(job.number), found = Work(job), arrivals = 0, flights = 0
+  push(edit found, foremans_survey(house)?.bearings else panic("it has a par"))
+  for attempt in 0..1000 {
+    // Half of the loads lie along the road, which is how one gets past the roadside untouched.
+    grip = point_of(pegs[rng.below(pegs.size)])
+    turn = if rng.chance(0.5) { narrowest_placement(house).degrees } else { F64(rng.below(360)) }
+    placement = Placement {
+      degrees: (turn + F64(rng.below(2) * 180 + rng.below(21) + 530)) % 360.0 - 180.0,
+      forward: F64(rng.below(5) - 2),
+      right: F64(rng.below(5) - 2),
+    }
+
+    load = load_of(house, placement.pose_about(grip))
+    is_clear = street.clears(load)
+    if not is_clear and attempt % 25 != 0 { continue }
+    should_arrive = (is_in_white_space(load, white) else continue) and is_clear
+    if should_arrive { arrivals += 1 } else if is_clear { flights += 1 }
+
+    bearings = found.saved().bearings
+    for pushes in [0, 4, bearings.size - 2, bearings.size] {
+      saved = SavedWork {
+        ..found.saved(),
+        bearings: bearings[..pushes],
+        pins: house.corners,
+        grip,
+        placement,
+        stage: :move,
+      }
+
+      work = Work.restored(job, saved) else panic("it's refused")
+      expect work.trip(street)?.stars.has(:delivered) == should_arrive
+      outlook = forecast_for(work, street).outlook
+      expect outlook != if should_arrive { Outlook.doomed } else { Outlook.certain }
+      if pushes == bearings.size { expect outlook != :risky }
+    }
+  }
+
+  expect arrivals > 0 and (flights > 0 or job.number != 14)
 }
