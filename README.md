@@ -31,10 +31,11 @@ It's written in Stet, whose pages are experimental. This one has been tried only
 - **The worst case is a string drawn tight round all the possible pegs,** or the true footprint once a crash has shown the house. The trailer shows it, with the flags and any drawing. "Pin round the wrapper" replaces the pins with its corners.
 - **Load opens with no drawing,** even before the first touch. Driving off needs one.
 - **The crane keeps its grip.** When Load first opens in an attempt, it grips the middle of the drawing, or of the worst case if there's no drawing. After that, pushing and pinning never move the load. "Center the load" takes a new grip in the same way, and sets Forward and Sideways to 0. Backing up after a crash grips the true footprint.
-- **The forecast is free, and goes by the same collisions as the trip.** It's "Certain" if the worst case, as loaded, clears the whole street. It's "Sure to crash" if the string round the flags would hit something, even if that's one flag or the line between two, and after a crash the true footprint stands for the flags. Otherwise it's "Risky". Only Certain looks like an all-clear, and driving off is allowed under all three.
-- **Each side of the worst case that would itself hit something is marked,** and not by color alone. The forecast says how many there are, and what to try next.
+- **A house with no part in the white space isn't on the trailer, and is left behind.** That counts as a crash in every other rule here. Any other house arrives if it hits nothing. Stars that were saved for such a trip before this rule stay.
+- **The forecast is free, and goes by the same rules as the trip.** It's "Certain" if the worst case, as loaded, would arrive. It's "Sure to crash" if the whole worst case is outside the white space, or if the string round the flags would hit something, even if that's one flag or the line between two. After a crash the true footprint stands for the flags. Otherwise it's "Risky". Only Certain looks like an all-clear, and driving off is allowed under all three.
+- **Each side of the worst case that would itself hit something is marked,** and not by color alone. The forecast says how many there are, or else that the house would be left behind, and what to try next.
 - **Once the crane has a grip, Measure shows the forecast, the marks and the trailer's white space.** Until then, it invites you to try the wrapper on the trailer.
-- **Load says whether the drawing clears.** It also warns of possible pegs that the string leaves out, unless the forecast is Certain or a crash has shown the house.
+- **Load says whether the drawing clears, would hit something, or is wholly outside the white space.** It also warns of possible pegs that the string leaves out, unless the forecast is Certain or a crash has shown the house.
 - **Draw and Load each have an Undo,** which takes back that stage's latest change, and then the one before. On Draw, a change is a pin put in or pulled out, or a press of one of the three buttons that pin or pull. On Load, it's a whole drag of the load, the knob or a slider, a key press on a slider, or "Center the load", and Undo restores the grip and all three sliders. Something that changed nothing doesn't count. The result is saved, and there's no redo.
 - **Undo stays under the finger or the mouse,** however the forecast and the advice change. Each keeps the room that its longest words need.
 - **Each stage remembers its changes while you visit another.** There's nothing to undo in a fresh attempt or just after the page is reopened, and the button is then disabled. Ctrl+Z or Cmd+Z does the same as the button, unless Help or the board is open.
@@ -45,7 +46,7 @@ These must always hold:
 - Zooming, or scrolling from the lawn, never spends a touch, and tapping a button twice on the same spot never sets a slider.
 - Whatever is in the saved data, the possible outline contains the real house, a flag is only on a corner that the touches force, and no more than the allowance is spent.
 - Each star is earned exactly by its rule.
-- After "Certain" the house always arrives, and after "Sure to crash" it never does.
+- No house arrives from outside the white space. After "Certain" the house always arrives, and after "Sure to crash" it never does.
 - Until a crash has shown the house, the forecast and the marks go only by the touches, the street and the load's position.
 - While the load is left alone, no push, pin or reopening undoes a "Certain".
 - A change that's undone straight away leaves the job exactly as it was before that change.
@@ -56,7 +57,7 @@ These must always hold:
 These hold for every house and any touches. The claims are in site/src/rules/, site/src/street/, site/src/work.stet and site/src/history.stet. They all leave three things to the tests:
 
 - **The page.** The proofs are about the rules. They don't say what's drawn, that a press makes the right move and no other, or that the browser saves and loads it.
-- **Collisions.** No proof says that the house is turned and placed correctly, or that a collision is found when there is one. The game doesn't check that the house is on the trailer at all (see REVIEWS.md).
+- **Collisions.** No proof says that the house is turned and placed correctly, that a collision is found when there is one, or that it's worked out correctly whether a load is in the white space.
 - **Setting off and crashing.** No proof says that "Drive off" leaves the load and the pins as they were, that you can't go back to measuring from Move, or that backing up notes that the house was shown.
 
 Measuring and drawing:
@@ -75,11 +76,12 @@ Loading and moving:
 
 - **Once the crane has a grip, no push, pin or choice of stage moves the load.** After a crash, the grip is the middle of the house. Where it first grips, and "Center the load", are only tested.
 - **The worst case holds every house that would have given the same touches,** and its corners are on possible pegs. That rests on a check that's made on every call. After a crash it's the house itself.
-- **The forecast is Certain exactly when the worst case hits nothing,** by the trip's own collisions. Otherwise it's Sure to crash exactly when the string round the flags hits something. A side is marked exactly when it hits something. That the string and the sides go by the trip's collisions too, and that the string goes round every flag, are only tested.
+- **A house arrives exactly when some of it is in the white space and it hits nothing.**
+- **The forecast is Certain exactly when the worst case would arrive,** by the trip's own rule. Otherwise it's Sure to crash exactly when the worst case is wholly outside the white space, or the string round the flags hits something. A side is marked exactly when it hits something. That the string and the sides go by the trip's collisions too, and that the string goes round every flag, are only tested.
 - **Until a crash, the forecast and its marks depend only on the touches, the street and the load's position.**
 - **After a crash, the forecast for the load that sets off is right:** Certain if the house will arrive, and Sure to crash if it won't. Before a crash, those two promises are only tested, and so is that no push undoes a Certain.
 - **The house that's measured is the job's house, and is the one that travels.**
-- **Each star is earned exactly by its rule.** All need a trip with no collision. The second also needs every corner proved and drawn, and no other drawn. The third needs par or better, with either the second star or a forecast of Certain. Those two are refused once a crash has shown the house. That par is enough to find the house is only tested.
+- **Each star is earned exactly by its rule.** All need a house that arrives. The second also needs every corner proved and drawn, and no other drawn. The third needs par or better, with either the second star or a forecast of Certain. Those two are refused once a crash has shown the house. That par is enough to find the house is only tested.
 
 Undo:
 
@@ -118,10 +120,10 @@ These three claims, in site/src/app.stet, cover every view and handler, includin
 - The wrapper's shape, which is worked out in floating point. In those games it has to hold the house and nothing past a barrier, and never to grow, even while a barrier slides. On random houses, the whole grid points under it have to be just the possible pegs.
 - The string goes round all your pins, and each bearing gives a direction of its own, within half a degree of it.
 - A corner that the touches force does get its flag, and "That's the whole house" is said once every corner has one and no peg is left outside. (A corner that's forced just because the other possible pegs are all in one line gets no flag.)
-- The forecast's promises before a crash. On nine streets, with a dozen loads each and random pushes, Certain is only given to a house that arrives and Sure to crash to one that doesn't, and no push takes either back.
+- The forecast's promises before a crash. On nine streets, with a dozen loads each and random pushes, Certain is only given to a house that arrives and Sure to crash to one that doesn't, and no push takes either back. On four streets, both promises and the rule for being left behind are also checked on loads that are gripped at any peg. Certain relies on the roadside sweeping all round the white space, so that a worst case can't be partly in it, hit nothing, and hold a house that's wholly outside.
 - Collisions, which are compared with a plain model on random loads, lines and single points. They're looked for at every fifth of a grid square along the route, so a graze of about a fiftieth of a square can pass. A house hits nothing that a drawing round it would miss.
 - The house can get down its street, which is tested for the first twelve jobs and for random later ones. Each street is built round a trip that works. On five jobs, a game at par is played through to three stars.
-- The white space on the trailer is a guide. On three streets, its sides are tested to be within 0.15 of a square of the truth. Its tips can stop a square or so short. The forecast comes from the same check as the trip, so it's the one to go by.
+- The white space on the trailer is only a guide to what a load will hit. On three streets, its sides are tested to be within 0.15 of a square of the truth. Its tips can stop a square or so short. The forecast comes from the same check as the trip, so it's the one to go by.
 - What taps, swipes, drags and pairs of fingers spend on the yard, with touch emulated. That a pinch does zoom was checked by hand.
 - A double click or tap spends no touch if it uncovers the yard, and pushes just once if it's on the yard. After each button that changes the stage or closes a dialog, more presses on the same spot change nothing.
 - Undo is compared with a plain model, on random pushes, pins, drags and crashes. What counts as one change by mouse, finger and key is tested on the page, as are Ctrl+Z and having nothing to undo in a fresh attempt or after a reload.
@@ -141,9 +143,10 @@ These three claims, in site/src/app.stet, cover every view and handler, includin
 - After a crash, Load still remembers its changes, but Undo restores only the sliders, since the crane has to keep its grip on the true footprint. It passes over a change that was only to the grip. Backing up can't be undone.
 - Undo goes back to the start of the attempt, or to when the page was opened. A key that's held down on a slider is one press, and a drag that ends where it began is no change. If you undo in the middle of a drag, the rest of that drag is a new change.
 - A load that exactly grazes an obstacle hits it. If that were left to rounding, a worst case could get past something that stopped its house.
-- The marks are rows of teeth. While there's a forecast that isn't Certain, "That's the whole house" isn't shown in green. The button says "Drive off anyway" if the drawing would hit something or the forecast is Sure to crash.
+- The marks are rows of teeth. While there's a forecast that isn't Certain, "That's the whole house" isn't shown in green. The button says "Drive off anyway" if the drawing wouldn't arrive or the forecast is Sure to crash.
 - A saved grip counts as damage if it's farther out than the pegs go, even if it's still on the lawn, since no play could have put it there.
 - A trip that set off before there were forecasts is judged by today's rule when it's reopened, and a star that it gains is saved.
+- You can drive off with a house that will be left behind, since refusing would give away where it is. The empty trailer pulls away and stops. A trip that was saved before that rule is judged by it when it's reopened.
 - After a crash you can reload with the true footprint, for the delivery star alone.
 - The browser remembers your best stars for each job. The barrier's aim isn't kept.
 - A tab is played in by a push, a pin, a placement, centering the load, an undo, a change of stage or the start of a job. Opening it, aiming, and watching or skipping a trip don't count.

@@ -5,7 +5,14 @@ import ./motion { seconds_to_next_frame }
 const unwrapping_time = 1.6s
 const top_speed = 52.0
 
-live last_step = F64(game.trip?.crash?.step else (game.street.route.size - 1))
+// The driver gets this far before noticing that the trailer is empty.
+const empty_steps = 35
+
+live last_step = F64(match game.trip?.crash {
+  some(:hit(snag)) => snag.step
+  some(:left_behind) => empty_steps
+  none => game.street.route.size - 1
+})
 
 // How many steps of the route the trailer has come. A trip from an earlier visit is already over.
 pub var step = if game.trip is none { 0.0 } else { @last_step }

@@ -7,7 +7,6 @@ import ./rules/foreman { foremans_survey }
 import ./rules/grid { Peg, all_pegs, pegs_at }
 import ./rules/jobs { job_numbered }
 import ./street/forecast { Forecast, Outlook }
-import ./street/gauge { clear_space }
 import ./street/obstacle { Obstacle }
 import ./street/placement { Placement, grip_on, load_of, narrowest_placement }
 import ./street/planner { street_for }
@@ -51,7 +50,7 @@ test "so is the line between two flags that would each get through" {
 
   // The flags at (-2, -3) and (-2, 4) pass on either side of a lamppost in the middle of the road.
   lamp = Obstacle { kind: :lamp, pose: lane.route[40] }
-  road = Street { route: lane.route[..60], obstacles: [lamp] }
+  road = Street(lane.route[..60], [lamp])
   expect forecast_for(work, road).outlook == :risky
   push(edit work, [224])
   expect work.assignment.survey.proved() == pegs_at([(-2, -3), (-2, 4)])
@@ -106,7 +105,7 @@ test "wherever it's gripped, a house arrives just if it's in the white space and
   set_time_limit(2m)
   job = job_numbered(each(1, 11, 14, 60))
   (house, street) = (job.hidden_house(), street_for(job))
-  (white, pegs) = (clear_space(street), all_pegs())
+  (white, pegs) = (street.clear_space.outline(), all_pegs())
   var rng = random.new(job.number), found = Work(job), arrivals = 0, flights = 0
   push(edit found, foremans_survey(house)?.bearings else panic("it has a par"))
   for attempt in 0..1000 {

@@ -8,10 +8,9 @@ import ./rules/grid { Peg }
 import ./rules/jobs { JobNumber, job_numbered }
 import ./rules/progress { Progress }
 import ./street/forecast { Forecast }
-import ./street/gauge { clear_space }
 import ./street/placement { Placement, load_of }
 import ./street/planner { street_for }
-import ./street/street { Snag }
+import ./street/street { Crash }
 import ./street/trip { Trip }
 import ./work { SavedWork, Stage, Work }
 
@@ -48,7 +47,7 @@ pub live left_out: List<Peg> = if not @has_seen_house and @drawing is some(drawi
 pub live placement = @work.placement
 pub live pose = @work.pose()
 pub live street = street_for(@job)
-pub live clear_outline = clear_space(@street)
+pub live clear_outline = @street.clear_space.outline()
 
 pub live drawn_load: List<Point> = if @drawing is some(drawing) and @pose is some(pose) {
   load_of(drawing, pose)
@@ -56,10 +55,11 @@ pub live drawn_load: List<Point> = if @drawing is some(drawing) and @pose is som
   []
 }
 
-pub live expected_snag: Snag? = if @drawn_load.is_empty() {
+// What would become of the drawing, if it were the house.
+pub live expected_crash: Crash? = if @drawn_load.is_empty() {
   none
 } else {
-  @street.snags(@drawn_load).first()
+  @street.crash_of(@drawn_load)
 }
 
 pub live forecast = find_forecast()

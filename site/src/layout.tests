@@ -80,3 +80,19 @@ test "whatever Draw and Load say, Undo keeps its place and the page its length" 
 
   expect said.size >= 5
 }
+
+test "that goes for a load that's outside the white space too" {
+  set_time_limit(2m)
+  tab = open_on_screen(:mouse, 1280, 600)
+  tab.store(:local, "progress", `{"current":14}`)
+  tab.store(
+    :local,
+    "job",
+    `{"job":14,"bearings":[0,45,72,117,162,207,225,252],"pins":[],"grip":{"x":2,"y":-6},"placement":{"degrees":-10,"forward":0,"right":2},"stage":"load","has_seen_house":false}`,
+  )
+  tab.reload()
+  expect tab.has_text(css(".forecast"), "left behind")
+  outside = layouts(tab)
+  tab.click("Center the load")
+  expect outlook(tab) == "Certain" and layouts(tab) == outside
+}

@@ -1,7 +1,6 @@
 import test_tabs { BrowserTab, css, open_tab }
 import ./player { advice, draw_and_load, load_the_box, measure_shed, pin, push_from, shed }
 import ./rules/jobs { job_numbered }
-import ./street/gauge { clear_space }
 import ./street/planner { street_for }
 import ./views/svg
 
@@ -108,7 +107,7 @@ test "the white space and the map are those of the job's own street" {
   tab.click("Jobs")
   tab.click(css(".job:nth-child(3)"))
   draw_and_load(tab, shed)
-  expect tab.attribute(css(".clear"), "points") == svg.points(clear_space(street))
+  expect tab.attribute(css(".clear"), "points") == svg.points(street.clear_space.outline())
   expect tab.count(css(".map g.shadow")) == street.obstacles.size
   for obstacle in street.obstacles {
     placed = "{svg.transform(obstacle.pose)} scale({obstacle.kind.radius})"

@@ -1,5 +1,5 @@
 // A house has to be on the trailer. On job 14, one can be set down clean beyond the roadside.
-import test_tabs { BrowserTab, css, open_blank_tab }
+import test_tabs { BrowserTab, css, open_blank_tab, wait }
 import ./player { advice, draw_and_load, outlook, push_at }
 
 with test_tabs
@@ -26,6 +26,7 @@ test "a house that's outside the white space isn't delivered, and the page says 
 }
 
 test "nor is it Certain once it's been found, until it's centered" {
+  set_time_limit(2m)
   tab = load_beside_the_house()
   tab.click("Measure")
   push_at(tab, [0, 45, 72, 117, 162, 207, 225, 252])
@@ -33,9 +34,56 @@ test "nor is it Certain once it's been found, until it's centered" {
   tab.click("Pin the flags")
   tab.click("Load")
   expect outlook(tab) != "Certain" and not advice(tab).contains("clears")
+  expect tab.texts(css(".forecast p, .advice, .panel > button")) == [
+    "The house is wholly outside the white space, so it would be left behind. Center the load.",
+    "Your drawing is wholly outside the white space.",
+    "Drive off anyway",
+  ]
   tab.click("Center the load")
   expect tab.value("Turn") == "-10" and outlook(tab) == "Certain"
   tab.click("Drive off")
   tab.click("Skip to the end")
   expect tab.count(css(".earned")) == 3
+}
+
+test "the trailer leaves without the house, which counts as a crash, even after a reload" {
+  set_time_limit(2m)
+  tab = load_beside_the_house()
+  expect outlook(tab) == "Risky"
+  tab.click("Drive off anyway")
+  wait(10s)
+  for _ in 0..2 {
+    expect tab.is_visible("Left behind!") and advice(tab).ends_with("It wasn’t where you drew it.")
+    expect tab.attribute(css(".cargo"), "transform") == "translate(0 0) rotate(0)"
+    expect tab.attribute(css("g:has(> .bed)"), "transform") == "translate(7 0) rotate(0)"
+    expect tab.count(css(".confetti, .burst")) == 0
+    tab.reload()
+  }
+
+  tab.click("Back up and reload")
+  tab.type("Sideways", "0")
+  expect outlook(tab) == "Certain" and tab.is_disabled("Measure")
+  tab.click("Drive off")
+  tab.click("Skip to the end")
+  expect tab.texts(css(".earned")) == ["Delivered in one piece"]
+}
+
+test "Load says so if just the drawing is outside the white space" {
+  tab = load_beside_the_house()
+  tab.click("Draw")
+  tab.click("Pull all pins")
+  draw_and_load(tab, [(0, 5), (1, 5), (0, 6)])
+  expect outlook(tab) == "Risky" and tab.is_enabled("Drive off anyway")
+  expect advice(tab).starts_with("Your drawing is wholly outside the white space. Your string")
+}
+
+test "a star that was saved for such a trip stays" {
+  tab = load_beside_the_house()
+  tab.click("Drive off anyway")
+  won = `{"current":14,"deliveries":[{"job":13,"stars":1},{"job":14,"stars":3}]}`
+  tab.store(:local, "progress", won)
+  tab.reload()
+  tab.click("Back up and reload")
+  tab.click("Jobs")
+  expect tab.attribute(css(".job[aria-current=true] .stars"), "aria-label") == "3 stars"
 }

@@ -13,8 +13,13 @@ pub table Outlook | label: Str {
   doomed          | "Sure to crash"
 }
 
-// The marked sides are those of the worst case that would themselves hit something.
-pub data Forecast { outlook: Outlook, marked: List<(Peg, Peg)> }
+pub data Forecast {
+  outlook: Outlook,
+  // The sides of the worst case that would themselves hit something.
+  marked: List<(Peg, Peg)>,
+  // The whole worst case is outside the clear space, so the house is too.
+  is_off_trailer: Bool,
+}
 
 pub fn forecast_of(
   street: Street,
@@ -22,9 +27,13 @@ pub fn forecast_of(
   worst_case: Footprint,
   flag_string: [Peg],
 ) -> Forecast {
-  claim (result.outlook == :certain) == street.snags(load_of(worst_case, pose)).is_empty()
+  spec worst_load = load_of(worst_case, pose)
+  claim result.is_off_trailer == not street.clear_space.meets(worst_load)
+  claim (result.outlook == :certain)
+    == (not result.is_off_trailer and street.snags(worst_load).is_empty())
   claim (result.outlook == :doomed)
-    == (result.outlook != :certain and would_hit(street, pose, flag_string))
+    == (result.outlook != :certain
+      and (result.is_off_trailer or would_hit(street, pose, flag_string)))
   claim every from: Peg {
     every to: Peg {
       result.marked.has((from, to))
@@ -32,7 +41,12 @@ pub fn forecast_of(
     }
   }
 
-  outlook: Outlook = if not would_hit(street, pose, worst_case.corners) {
+  // If a worst case is partly in the clear space and hits nothing, then its house is in there too.
+  // The roadside sweeps all round that space, and leaves only slivers that no house could hide in.
+  is_off_trailer = not street.clear_space.meets(load_of(worst_case, pose))
+  outlook: Outlook = if is_off_trailer {
+    :doomed
+  } else if not would_hit(street, pose, worst_case.corners) {
     :certain
   } else if would_hit(street, pose, flag_string) {
     :doomed
@@ -41,7 +55,7 @@ pub fn forecast_of(
   }
 
   marked = worst_case.walls().filter(((from, to)) => would_hit(street, pose, [from, to]))
-  Forecast { outlook, marked }
+  Forecast { outlook, marked, is_off_trailer }
 }
 
 fn would_hit(street: Street, pose: Pose, string: [Peg]) -> Bool {

@@ -1,6 +1,9 @@
-// The room that a street leaves round the trailer. It's a guide for the eye, and `snags` decides.
+// The room that a street leaves round the trailer, which is drawn as the white space. It decides
+// whether a load is on the trailer at all, but only `snags` decides what a load hits.
 import ../geometry/point { Point }
-import ./street { Street }
+import ../geometry/polygon { overlaps }
+import ../geometry/pose { Pose }
+import ./obstacle { Obstacle }
 
 const columns = 73
 const column_width = 0.25
@@ -9,12 +12,14 @@ const half_length = 9.0
 // How far a load can reach to each side, at one place along the trailer.
 data Gap { x: F64, left: F64 = -half_length, right: F64 = half_length }
 
-// The outline of the space that nothing enters during the whole trip, measured as a load is.
-pub fn clear_space(street: Street) -> List<Point> {
+// The space that nothing enters during the whole trip, measured as a load is.
+pub type ClearSpace { gaps: List<Gap> }
+
+pub fn ClearSpace.new(route: [Pose], obstacles: [Obstacle]) -> ClearSpace {
   var gaps = List.filled_by(columns, i => Gap { x: F64(i) * column_width - half_length })
-  for obstacle in street.obstacles {
+  for obstacle in obstacles {
     rim = obstacle.rim()
-    for trailer in street.route {
+    for trailer in route {
       if trailer.at.distance_to(obstacle.pose.at) > half_length + obstacle.farthest() { continue }
       for place in rim { narrow(edit gaps, trailer.carry_back(place)) }
     }
@@ -22,6 +27,21 @@ pub fn clear_space(street: Street) -> List<Point> {
 
   // The bends pinch the space shut at each end, and its last sliver is no use to anyone.
   gaps.retain(gap => gap.right - gap.left > 0.5)
+  ClearSpace { gaps }
+}
+
+pub fn ClearSpace.outline(self) -> List<Point> { outline_of(@gaps) }
+
+// Whether any part of a load is in it. The space has dents, but a slice between two gaps has none.
+pub fn ClearSpace.meets(self, load: [Point]) -> Bool {
+  for i in 1..@gaps.size {
+    if overlaps(outline_of(@gaps[i - 1..=i]), load) { return true }
+  }
+
+  false
+}
+
+fn outline_of(gaps: [Gap]) -> List<Point> {
   gaps.map(gap => Point(gap.x, gap.left)) + gaps.reversed().map(gap => Point(gap.x, gap.right))
 }
 

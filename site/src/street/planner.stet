@@ -30,7 +30,7 @@ pub fn street_for(job: Job) -> Street {
     }
   }
 
-  Street { route, obstacles }
+  Street(route, obstacles)
 }
 
 // It heads east on the whole, and swings to each side in turn.

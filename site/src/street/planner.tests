@@ -45,7 +45,7 @@ test "a house hits nothing that a drawing round it would miss" (
 test "that's so even of a house that just grazes what stands beside the first straight" {
   job = job_numbered(1897)
   (house, whole) = (job.hidden_house(), street_for(job))
-  street = Street { ..whole, obstacles: whole.obstacles[..2].filter(it => not it.kind.is_square) }
+  street = Street(whole.route, whole.obstacles[..2].filter(it => not it.kind.is_square))
   drawing = Footprint.around(house.corners + [Peg { x: 3, y: 0 }]) else panic("it isn't flat")
   pose = Placement { forward: -1.0, right: -0.6 }.pose_about(origin)
   expect not street.snags(load_of(house, pose)).is_empty()

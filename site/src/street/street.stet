@@ -3,6 +3,7 @@
 import ../geometry/point { Point }
 import ../geometry/polygon { extent }
 import ../geometry/pose { Pose }
+import ./gauge { ClearSpace }
 import ./obstacle { Obstacle }
 
 // The route has the trailer's pose at every step of this length.
@@ -12,9 +13,30 @@ pub const step_length = 0.2
 // rounding could otherwise let an outline through and stop the house inside it.
 const hair = 1e-7
 
-pub data Street { route: List<Pose>, obstacles: List<Obstacle> }
+pub type Street {
+  pub readonly route: List<Pose>,
+  pub readonly obstacles: List<Obstacle>,
+  pub readonly clear_space: ClearSpace,
+}
+
+pub fn Street.new(take route: List<Pose>, take obstacles: List<Obstacle>) -> Street {
+  clear_space = ClearSpace(route, obstacles)
+  Street { route, obstacles, clear_space }
+}
 
 pub data Snag { step: Int, obstacle: Obstacle }
+
+// Why a load doesn't arrive. One that's wholly outside the clear space isn't on the trailer.
+pub type Crash = left_behind | hit(Snag)
+
+// This is what decides a trip, and none means that the load arrives.
+pub fn Street.crash_of(self, load: [Point]) -> Crash? {
+  claim (result is none) == (@clear_space.meets(load) and @snags(load).is_empty())
+  claim (result is some(:left_behind)) == not @clear_space.meets(load)
+
+  if not @clear_space.meets(load) { return :left_behind }
+  :hit(try @snags(load).first())
+}
 
 // All that a load would hit, in the order that it would get there.
 pub fn Street.snags(self, load: [Point]) -> List<Snag> {

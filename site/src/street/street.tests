@@ -18,7 +18,7 @@ test "a load snags on just what's in its way, nearest first" {
 
   // The crate meets the lamppost after 7.55, misses the tree by 0.1, and meets the cottage after
   // 26.1.
-  snags = Street { route, obstacles }.snags(crate)
+  snags = Street(route, obstacles).snags(crate)
   expect snags.map(snag => (snag.obstacle.kind, snag.step))
     == [(Kind.lamp, 38), (Kind.cottage, 131)]
 }

@@ -6,7 +6,7 @@ import ../rules/evidence { explains }
 import ../rules/footprint { Footprint, shelters }
 import ../rules/grid { Peg }
 import ./placement { load_of }
-import ./street { Snag, Street }
+import ./street { Crash, Street }
 
 pub table Star | goal: Str {
   delivered    | "Delivered in one piece"
@@ -17,7 +17,7 @@ pub table Star | goal: Str {
 // Once a crash has shown the house, the measuring can earn nothing more.
 pub data Attempt { assignment: Assignment, drawing: Footprint, pose: Pose, has_seen_house: Bool }
 
-pub data Trip { pose: Pose, house: List<Point>, crash: Snag?, stars: List<Star> }
+pub data Trip { pose: Pose, house: List<Point>, crash: Crash?, stars: List<Star> }
 
 pub fn make_trip(street: Street, attempt: Attempt) -> Trip {
   spec survey = attempt.assignment.survey
@@ -26,8 +26,9 @@ pub fn make_trip(street: Street, attempt: Attempt) -> Trip {
   // The house that was measured is the one that travels, and that's tried against the street.
   claim identical(result.pose, attempt.pose)
   claim identical(result.house, load_of(survey.measured_house(), result.pose))
-  claim (result.crash is none) == street.snags(result.house).is_empty()
-  claim if result.crash is some(crash) {
+  claim (result.crash is none)
+    == (street.clear_space.meets(result.house) and street.snags(result.house).is_empty())
+  claim if result.crash is some(:hit(crash)) {
     every snag in street.snags(result.house) { crash.step <= snag.step }
   }
 
@@ -40,7 +41,8 @@ pub fn make_trip(street: Street, attempt: Attempt) -> Trip {
       survey.proved().has(peg) == is_corner and attempt.drawing.corners.has(peg) == is_corner
     })
 
-  spec was_certain = street.snags(load_of(survey.worst_case(), result.pose)).is_empty()
+  spec worst_load = load_of(survey.worst_case(), result.pose)
+  spec was_certain = street.clear_space.meets(worst_load) and street.snags(worst_load).is_empty()
   claim result.stars.has(:thrifty)
     == (is_first_try and survey.spent <= par and (result.stars.has(:exact) or was_certain))
 
@@ -58,10 +60,10 @@ pub fn make_trip(street: Street, attempt: Attempt) -> Trip {
 
   pose = attempt.pose
   house = load_of(attempt.assignment.job.hidden_house(), pose)
-  crash = street.snags(house).first()
+  crash = street.crash_of(house)
 
   // Whether the player could know, before setting off, that the house would get through.
-  is_certain = street.clears(load_of(attempt.assignment.survey.worst_case(), pose))
+  is_certain = street.crash_of(load_of(attempt.assignment.survey.worst_case(), pose)) is none
   stars = Star.all.filter(star => crash is none and is_earned(star, attempt, is_certain))
   Trip { pose, house, crash, stars }
 }

@@ -30,12 +30,16 @@ pub view Help(on.close) {
     <p>
       "Open Load at any time to try the wrapper on the trailer. The worst case is a string round every peg that’s left, and red teeth mark each side of it that would hit something. The crane keeps its grip while you push and pin, and the forecast is free."
     </p>
+    <p>
+      "A house that’s wholly outside the white space isn’t on the trailer. It’s left behind, which counts as a crash."
+    </p>
     <ul>
       <li>
         <strong>"Certain:"</strong>" the worst case clears the whole street, so the house will."
       </li>
       <li>
-        <strong>"Sure to crash:"</strong>" even a string round your flags would hit something."
+        <strong>"Sure to crash:"</strong>
+        " even a string round your flags would hit something, or the worst case is wholly outside the white space."
       </li>
       <li>
         <strong>"Risky:"</strong>" it could go either way, until you push again or move the load."

@@ -115,7 +115,7 @@ view StreetMap() {
     <Roadside street={game.street}/>
     <Rig/>
     <polygon class="fitting" points={svg.points(game.drawn_load)}/>
-    if game.expected_snag is some(snag) {
+    if game.expected_crash is some(:hit(snag)) {
       <polygon
         class="ghost"
         points={svg.points(game.drawn_load)}

@@ -19,7 +19,7 @@ data Slide { amount: F64, carries_on: Bool }
 pub view LoadPanel() {
   live now = game.placement
   live is_all_clear = game.is_certain and game.drawing is not none
-  live is_warned_off = game.expected_snag is not none or game.forecast?.outlook == :doomed
+  live is_warned_off = game.expected_crash is not none or game.forecast?.outlook == :doomed
 
   <h2>"Set it on the trailer"</h2>
   <p>
@@ -134,10 +134,10 @@ fn advice() -> Text {
     return "You can’t drive off without a drawing. Pin one out on Draw."
   }
 
-  fit = if game.expected_snag is some(first) {
-    snag_warning(first.obstacle.kind)
-  } else {
-    "Your drawing clears the whole street."
+  fit: Text = match game.expected_crash {
+    some(:hit(snag)) => snag_warning(snag.obstacle.kind)
+    some(:left_behind) => "Your drawing is wholly outside the white space."
+    none => "Your drawing clears the whole street."
   }
 
   if game.is_certain or game.left_out.is_empty() { return fit }

@@ -13,11 +13,12 @@ import ./svg
 pub view MoveScene(trip: Trip) {
   live trailer = game.street.pose_at(drive.step)
   live truck = game.street.pose_at(drive.step + hitch / step_length)
+  live cargo = if trip.crash is some(:left_behind) { game.street.route[0] } else { @trailer }
   live wrapper = trip.pose.carry_all(pressed_wrapper(game.survey.touches.map(cut_of)))
 
   <svg
     class="trip"
-    class.crashed={drive.is_over and trip.crash is not none}
+    class.crashed={drive.is_over and trip.crash is some(:hit(_))}
     viewBox="-15 -13 34 26"
     role="img"
     aria-label="The house on its way"
@@ -27,7 +28,7 @@ pub view MoveScene(trip: Trip) {
       <Road street={game.street}/>
       <Roadside street={game.street}/>
       <Rig trailer={@trailer} truck={@truck}/>
-      <g class="cargo" transform={svg.transform(@trailer)}>
+      <g class="cargo" transform={svg.transform(@cargo)}>
         <polygon class="shadow" points={svg.points(trip.house)} transform="translate(0.25 0.35)"/>
         <House corners={trip.house}/>
         <polygon class="drawn" points={svg.points(game.drawn_load)}/>
@@ -58,12 +59,12 @@ view Meadow() {
 }
 
 view Ending(trip: Trip, trailer: Pose) {
-  if trip.crash is some(crash) {
-    place = crash.obstacle.point_nearest(trailer.carry_all(trip.house))
+  if trip.crash is some(:hit(snag)) {
+    place = snag.obstacle.point_nearest(trailer.carry_all(trip.house))
     <g transform="translate({place.x} {place.y})">
       <polygon class="burst" points={svg.points(burst)}/>
     </g>
-  } else {
+  } else if trip.crash is none {
     for i in 0..48 {
       <g transform="{svg.transform(trailer)} rotate({i * 137}) scale({0.6 + F64(i % 7) / 10.0})">
         <rect class="confetti" width="0.55" height="0.3" fill="hsl({i * 47} 85% 60%)"/>

@@ -3,7 +3,7 @@ import icons { Icon }
 import ../drive
 import ../game
 import ../rules/jobs { job_after }
-import ../street/street { Snag }
+import ../street/street { Crash }
 import ../street/trip { Star, Trip }
 
 pub view MovePanel(trip: Trip) {
@@ -12,22 +12,33 @@ pub view MovePanel(trip: Trip) {
     <p>"There’s the real house at last. The dashed line is your drawing. Mind the corners…"</p>
     <button on.click={drive.skip_to_end()}>"Skip to the end"</button>
   } else if trip.crash is some(crash) {
-    <Crash crash={crash}/>
+    <Failure crash={crash}/>
   } else {
     <Delivery stars={trip.stars}/>
   }
 }
 
-view Crash(crash: Snag) {
-  <h2>"Crunch!"</h2>
-  <p class="advice bad" role="alert">
-    "The house hit {crash.obstacle.kind.noun}. "
-    if game.expected_snag is none {
-      "Your drawing would have got through, but the real house sticks out of it."
-    } else {
-      "Set that way on the trailer, your drawing didn’t fit either."
+view Failure(crash: Crash) {
+  match crash {
+    :left_behind => {
+      <h2>"Left behind!"</h2>
+      <p class="advice bad" role="alert">
+        "The house was wholly outside the white space, so it wasn’t on the trailer."
+        if game.expected_crash is not some(:left_behind) { " It wasn’t where you drew it." }
+      </p>
     }
-  </p>
+    :hit(snag) => {
+      <h2>"Crunch!"</h2>
+      <p class="advice bad" role="alert">
+        "The house hit {snag.obstacle.kind.noun}. "
+        if game.expected_crash is none {
+          "Your drawing would have got through, but the real house sticks out of it."
+        } else {
+          "Set that way on the trailer, your drawing didn’t fit either."
+        }
+      </p>
+    }
+  }
   <p>
     "You can reload it with its true footprint. Now that you’ve seen it, that’s worth one star."
   </p>
