@@ -37,6 +37,7 @@ It's written in Stet, whose pages are experimental. This one has been tried only
 - **Once the crane has a grip, Measure shows the forecast, the marks and the trailer's white space.** Until then, it invites you to try the wrapper on the trailer.
 - **Load says whether the drawing clears, would hit something, or is wholly outside the white space.** It also warns of possible pegs that the string leaves out, unless the forecast is Certain or a crash has shown the house.
 - **Draw and Load each have an Undo,** which takes back that stage's latest change, and then the one before. On Draw, a change is a pin put in or pulled out, or a press of one of the three buttons that pin or pull. On Load, it's a whole drag of the load, the knob or a slider, a key press on a slider, or "Center the load", and Undo restores the grip and all three sliders. Something that changed nothing doesn't count. The result is saved, and there's no redo.
+- **Enter or Space that's held on a peg is one press,** and one change for Undo. Held on Measure's yard, it pushes once.
 - **Undo stays under the finger or the mouse,** however the forecast and the advice change. Each keeps the room that its longest words need.
 - **Each stage remembers its changes while you visit another.** There's nothing to undo in a fresh attempt or just after the page is reopened, and the button is then disabled. Ctrl+Z or Cmd+Z does the same as the button, unless Help or the board is open.
 
@@ -128,6 +129,7 @@ These three claims, in site/src/app.stet, cover every view and handler, includin
 - A double click or tap spends no touch if it uncovers the yard, and pushes just once if it's on the yard. After each button that changes the stage or closes a dialog, more presses on the same spot change nothing.
 - Undo is compared with a plain model, on random pushes, pins, drags and crashes. What counts as one change by mouse, finger and key is tested on the page, as are Ctrl+Z and having nothing to undo in a fresh attempt or after a reload.
 - Undo keeps its place, and the page its length, whatever Draw and Load say, at nine widths from 280 pixels.
+- The repeats of a held Enter or Space change nothing, on the yard, a peg, a button, a switch, a slider or a stage's tab.
 - When the board asks, and that a repeated Enter or a double click or tap doesn't accept.
 - What's saved, across a reload at each stage, between two tabs, when it has been damaged or edited, and from before grips were kept. Back and Forward are compared with a reload, at ten places in a game.
 
@@ -158,4 +160,4 @@ These three claims, in site/src/app.stet, cover every view and handler, includin
 
 In site/src/, rules/ has the exact rules, with the longer proofs in rules/proofs/. geometry/ and street/ have the floating-point shapes, the forecast and the trip. work.stet has the moves of one attempt at a job, and its saved form, and history.stet has what Undo can take back. None of those has any state. game.stet, barrier.stet, drive.stet and double_press.stet hold the state, and views/ draws it.
 
-The page uses Stet's look, icons, tabs, dialogs and shortcuts. It leaves out extra/zoomable, since each picture fits whole and dragging is needed for play. The board's question is an AlertDialog, and not `dialog.confirm`, which two quick clicks can accept if the browser doesn't count them as a pair. Advice stays beside the picture, and isn't in widgets/toasts, because it describes the present state.
+The page uses Stet's look, icons, tabs, dialogs and shortcuts. It leaves out extra/zoomable, since each picture fits whole, dragging is needed for play, and a pinch zooms the whole page. The board's question is an AlertDialog, and not `dialog.confirm`, which two quick clicks can accept if the browser doesn't count them as a pair. Advice stays beside the picture, and isn't in widgets/toasts, because it describes the present state.

@@ -43,8 +43,8 @@ pub view DrawScene() {
         tabindex={if peg == @current { 0 } else { -1 }}
         on.focus={@current = peg}
         on.click={game.toggle_pin(peg)}
-        on.keydown.enter={game.toggle_pin(peg)}
-        on.keydown.space.prevent={game.toggle_pin(peg)}
+        on.keydown.enter={if not event.repeat { game.toggle_pin(peg) }}
+        on.keydown.space.prevent={if not event.repeat { game.toggle_pin(peg) }}
       >
         <circle class="target" r="0.5"/>
         if game.left_out.has(peg) { <circle class="left-out" r="0.32"/> }

@@ -89,8 +89,8 @@ pub view MeasureScene() {
     on.click={tap(event)}
     on.keydown.left.prevent={barrier.turn_counterclockwise()}
     on.keydown.right.prevent={barrier.turn_clockwise()}
-    on.keydown.enter={barrier.push()}
-    on.keydown.space.prevent={barrier.push()}
+    on.keydown.enter={if not event.repeat { barrier.push() }}
+    on.keydown.space.prevent={if not event.repeat { barrier.push() }}
   >
     <Yard>
       if game.pose is some(pose) and game.forecast is some(now) {
