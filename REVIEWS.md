@@ -1,5 +1,7 @@
 # Reviews
 
+Each review describes the commit that it names. The bugs in the first two have since been fixed, as has the swipe that spent a touch and the held key on a peg. The owner has settled that the rest may stay.
+
 ## 2027-01-09, of eb2704a
 
 ### Bugs, worst first

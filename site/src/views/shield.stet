@@ -11,7 +11,8 @@ pub view Shield() {
   // anywhere.
   var covers_all = @first_half?.is_by_finger == true and is_zoomed()
 
-  // It stays while it's pressed, since a tap goes to whatever is there when the finger lifts.
+  // It stays while it's pressed, since a tap goes to whatever is there when the finger lifts. Its
+  // empty handler for moves makes it follow the pointer, so it always hears the release.
   task lower {
     run while @first_half is not none and not @is_pressed
 
