@@ -143,7 +143,9 @@ These three claims, in site/src/app.stet, cover every view and handler, includin
 - Only possible pegs can be pinned, and a barrier knocks out any pin that it sweeps over.
 - Undo doesn't bring back a pin that a barrier has since swept over, since only possible pegs can be pinned. It passes over a change that was only to such pins.
 - After a crash, Load still remembers its changes, but Undo restores only the sliders, since the crane has to keep its grip on the true footprint. It passes over a change that was only to the grip. Backing up can't be undone.
-- Undo goes back to the start of the attempt, or to when the page was opened. A key that's held down on a slider is one press, and a drag that ends where it began is no change. If you undo in the middle of a drag, the rest of that drag is a new change.
+- Undo goes back to the start of the attempt, or to when the page was opened. A key that's held down on a slider is one press, and a drag that leaves the load where it was is no change. The knob turns to face the pointer, so a drag that starts beside it turns the load, even if it ends where it began. If you undo in the middle of a drag, the rest of that drag is a new change.
+- A finger that starts to scroll on a slider sets that slider.
+- Risky can be a sure crash, since only the flags, and not the chalk lines, can make the forecast Sure to crash.
 - A load that exactly grazes an obstacle hits it. If that were left to rounding, a worst case could get past something that stopped its house.
 - The marks are rows of teeth. While there's a forecast that isn't Certain, "That's the whole house" isn't shown in green. The button says "Drive off anyway" if the drawing wouldn't arrive or the forecast is Sure to crash.
 - A saved grip counts as damage if it's farther out than the pegs go, even if it's still on the lawn, since no play could have put it there.
@@ -151,7 +153,7 @@ These three claims, in site/src/app.stet, cover every view and handler, includin
 - You can drive off with a house that will be left behind, since refusing would give away where it is. The empty trailer pulls away and stops. A trip that was saved before that rule is judged by it when it's reopened.
 - After a crash you can reload with the true footprint, for the delivery star alone.
 - The browser remembers your best stars for each job. The barrier's aim isn't kept.
-- A tab is played in by a push, a pin, a placement, centering the load, an undo, a change of stage or the start of a job. Opening it, aiming, and watching or skipping a trip don't count.
+- A tab is played in by a push, a pin, a placement, centering the load, an undo, a change of stage or the start of a job. A push that's refused counts too. Opening it, aiming, and watching or skipping a trip don't count.
 - A trip that's going to arrive counts as delivered from when it sets off, so the board doesn't ask during it. Declining the board's question leaves the board open.
 - Saving is at the browser's mercy. If it refuses, the page says so and play goes on, and a browser that's killed outright can lose its last minute of saves. The page then reopens on the last job that was saved, though Back and Forward keep unsaved play if the browser has kept the page and nothing has been saved since.
 - Your stars and which job you're on are saved apart from your work on it. If they can't be read they're set aside, and you're back on job 1. Work that was saved for any other job than the one you're on is ignored. A stored delivery with no stars, or with more than three, is ignored. Job 9223372036854775807 is the last.
