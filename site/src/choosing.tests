@@ -1,6 +1,6 @@
 // The job board, and when it asks before dropping the job in hand.
 import test_tabs { BrowserTab, css, open_tab, wait }
-import ./player { draw_and_load, drive_lengthways, figures, load_the_box, pin, shed }
+import ./player { draw_and_load, drive_lengthways, figures, load_the_box, pin, push_at, shed }
 
 with test_tabs
 
@@ -35,6 +35,19 @@ test "the job in hand is only dropped for another on a yes, and isn't kept after
   choose(tab, 1)
   expect tab.is_visible("Job 1: The Potting Shed, down Dogleg Lane")
   expect figures(tab)[0] == "0 of 13" and tab.count(css("dialog")) == 0
+}
+
+test "the question names the job that would start, and the one whose work would be lost" {
+  warning = "You’ll lose your touches and pins on The Potting Shed."
+  question = css("[role=alertdialog] :is(h2, p)")
+  tab = open_tab("/")
+  push_at(tab, [0])
+  tab.click("Jobs")
+  choose(tab, 2)
+  expect tab.texts(question) == ["Start The Flatiron Bakery?", warning]
+  tab.click("Keep my work")
+  tab.click("Start this job again")
+  expect tab.texts(question) == ["Start this job again?", warning]
 }
 
 table State     | asks: Bool {

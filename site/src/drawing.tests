@@ -57,6 +57,22 @@ test "the keys move between pegs and pin them" {
   expect tab.attribute(css(".string"), "points") == "-2,-6 -1,-6 -1,-5"
 }
 
+test "an arrow key goes to the nearest peg that way, and stays put if there's none" {
+  tab = open_tab("/")
+  tab.click("Draw")
+  tab.focus("Peg 0, -5")
+  for (key, peg) in [
+    ("up", "Peg 0, -6"),
+    ("up", "Peg 0, -6"),
+    ("left", "Peg -1, -6"),
+    ("left", "Peg -2, -6"),
+    ("left", "Peg -3, -5"),
+  ] {
+    tab.press(key)
+    expect tab.is_focused(peg)
+  }
+}
+
 test "once the whole house is found, the pegs that are left out aren't called corners" {
   tab = open_tab("/")
   measure_shed(tab)

@@ -129,6 +129,15 @@ test "dragging shifts the drawing as far as it may go, and the knob turns it" {
   expect tab.texts(css(".reading")) == ["90°", "1.0", "-1.0"]
 }
 
+test "the right mouse button takes no hold of the load" {
+  tab = open_tab("/")
+  tab.click("Load")
+  tab.point_at(css(".deck"), 0.0, 0.0)
+  tab.right_click(css(".deck"))
+  tab.point_at(css(".deck"), 1.0, 1.0)
+  expect tab.texts(css(".reading")) == ["0°", "0.0", "0.0"] and tab.is_disabled("Undo")
+}
+
 test "pushing and pinning leave the load where it is, until it's centered" {
   tab = open_tab("/")
   load_the_box(tab)

@@ -70,6 +70,13 @@ test "a gesture that's interrupted, or let go outside the yard, costs nothing" {
   expect figures(tab)[0] == "1 of 13"
 }
 
+test "the right mouse button spends no touch" {
+  tab = open_tab("/")
+  tab.point_at(css(".yard"), 8.0, 0.0)
+  tab.right_click(css(".yard"))
+  expect figures(tab)[0] == "0 of 13" and tab.is_enabled("Push from 90°")
+}
+
 test "the keys aim and push" {
   tab = open_tab("/")
   for key in ["right", "right", "left", "enter"] { tab.press_in(css(".yard"), key) }

@@ -77,6 +77,31 @@ test "Load says so if just the drawing is outside the white space" {
   expect advice(tab).starts_with("Your drawing is wholly outside the white space. Your string")
 }
 
+test "a drawing that's left behind too isn't blamed, and the reloaded house earns one star" {
+  set_time_limit(2m)
+  tab = load_beside_the_house()
+  expect tab.is_visible("Job 14: The Beekeeper’s Library, down Pretzel Row")
+  tab.click("Draw")
+  tab.click("Pull all pins")
+  draw_and_load(tab, [(0, 5), (1, 5), (0, 6)])
+  tab.click("Drive off anyway")
+  tab.click("Skip to the end")
+  expect tab.is_visible("Left behind!")
+  expect advice(tab) == "The house was wholly outside the white space, so it wasn’t on the trailer."
+
+  tab.click("Back up and reload")
+  expect outlook(tab) == "Sure to crash"
+  tab.click("Center the load")
+  expect outlook(tab) == "Certain" and tab.value("Turn") == "-10"
+  tab.click("Drive off")
+  tab.click("Skip to the end")
+  expect tab.texts(css(".panel p")) == [
+    "The Beekeeper’s Library has arrived. You used 0 touches, and par is 9.",
+    "After a crash, only the delivery counts.",
+  ]
+  expect tab.stored(:local, "progress") == `{"current":14,"deliveries":[{"job":14,"stars":1}]}`
+}
+
 test "a star that was saved for such a trip stays" {
   tab = load_beside_the_house()
   tab.click("Drive off anyway")

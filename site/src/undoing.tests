@@ -139,6 +139,15 @@ test "each drag of the knob is a change, but nothing counts that leaves the load
   expect readings(tab) == "0° 0.0 0.0" and tab.is_disabled("Undo")
 }
 
+test "a drag from beside the knob turns the load and is a change, though it ends where it began" {
+  tab = open_tab("/")
+  tab.click("Load")
+  drag(tab, :mouse, css(".deck"), [(3.6, 0.9), (3.6, 1.9), (3.6, 0.9)])
+  expect readings(tab) == "14° 0.0 0.0"
+  tab.click("Undo")
+  expect readings(tab) == "0° 0.0 0.0" and tab.is_disabled("Undo")
+}
+
 test "undoing Center the load brings back the grip and the sliders, and leaves the pins" {
   tab = open_with_the_box_loaded()
   for (slider, amount) in [("Turn", "-90"), ("Forward", "0.5"), ("Sideways", "0.3")] {
