@@ -36,7 +36,7 @@ test "however a job is started, its own house is measured and moved" {
     if way == :after_a_reload { tab.reload() }
   }
 
-  push_from(tab, [(8, 0), (0, -8), (6, -6)])
+  push_from(tab, [90, 0, 45])
   for (degrees, distance) in [(0, "4"), (-90, "4"), (-45, "2.828")] {
     expect tab.attribute(css(".chalk[transform='rotate({degrees})']"), "d") == "M{distance} -8v16"
   }

@@ -1,6 +1,6 @@
 // The job board, and when it asks before dropping the job in hand.
 import test_tabs { BrowserTab, css, open_tab, wait }
-import ./player { draw_and_load, drive_lengthways, figures, load_the_box, pin, push_at, shed }
+import ./player { draw_and_load, drive_lengthways, figures, load_the_box, pin, push_from, shed }
 
 with test_tabs
 
@@ -41,7 +41,7 @@ test "the question names the job that would start, and the one whose work would 
   warning = "You’ll lose your touches and pins on The Potting Shed."
   question = css("[role=alertdialog] :is(h2, p)")
   tab = open_tab("/")
-  push_at(tab, [0])
+  push_from(tab, [0])
   tab.click("Jobs")
   choose(tab, 2)
   expect tab.texts(question) == ["Start The Flatiron Bakery?", warning]

@@ -2,7 +2,7 @@
 import test_tabs { BrowserTab, css, open_tab, wait }
 import ./geometry/point { Point }
 import ./player {
-  Pointer, draw_and_load, draw_the_box, drive_lengthways, figures, middle_of, open_on_screen,
+  Pointer, draw_and_load, drive_lengthways, figures, load_the_box, middle_of, open_on_screen,
   outlook, press_at, readings, scroll_to_bottom, shed,
 }
 
@@ -119,9 +119,7 @@ test "a double tap on Load the trailer sets no slider, and a later tap there doe
   set_time_limit(2m)
   (width, height) = each((390, 844), (390, 800), (820, 1180))
   tab = open_on_screen(:finger, width, height)
-  draw_the_box(tab)
-  tab.click("Load")
-  tab.type("Turn", "-90")
+  load_the_box(tab)
   tab.click("Draw")
   scroll_to_bottom(tab, height)
   spot = along(tab, "Load the trailer", 0.75)

@@ -1,5 +1,5 @@
 import test_tabs { css, open_tab }
-import ./player { advice, choose_job, figures, measure_shed, pin, push_at, push_from }
+import ./player { advice, choose_job, figures, measure_shed, pin, push_from }
 
 with test_tabs
 
@@ -44,7 +44,7 @@ test "a later touch knocks out the pins that it rules out" {
   tab.click("Draw")
   pin(tab, [(0, 0), (2, 0), (5, 0), (0, 3)])
   tab.click("Measure")
-  push_from(tab, [(8, 0)])
+  push_from(tab, [90])
   tab.click("Draw")
   expect tab.attribute(css(".string"), "points") == "0,0 2,0 0,3"
 }
@@ -85,7 +85,7 @@ test "once the whole house is found, the pegs that are left out aren't called co
 test "pinning round the wrapper puts the worst case's corners in place of all the pins" {
   tab = open_tab("/")
   choose_job(tab, 4)
-  push_at(tab, [0, 90, 180, 270, 18, 198])
+  push_from(tab, [0, 90, 180, 270, 18, 198])
   tab.click("Draw")
   pin(tab, [(0, 0), (5, 3)])
   tab.click("Pin round the wrapper")

@@ -3,7 +3,7 @@ import test_tabs { BrowserTab, css, open_blank_tab, open_tab }
 import ./geometry/point { Point }
 import ./player {
   advice, choose_job, draw_and_load, figures, is_gripped_at, load_the_box, marked, measure_shed,
-  outline, outlook, push_at,
+  outline, outlook, push_from,
 }
 
 with test_tabs
@@ -25,9 +25,9 @@ test "the forecast is free, and one flag can make it sure of a crash" {
   tab.click("Measure")
   expect figures(tab)[0] == "0 of 13"
   expect marked(tab).size == 16 and not tab.is_visible("Try the wrapper on the trailer")
-  push_at(tab, [0, 270])
+  push_from(tab, [0, 270])
   expect outlook(tab) == "Risky"
-  push_at(tab, [315])
+  push_from(tab, [315])
   expect tab.attribute(css(".proved"), "transform") == "translate(-2 -3)"
   expect outlook(tab) == "Sure to crash"
   tab.click("Load")
@@ -39,16 +39,16 @@ test "the forecast is free, and one flag can make it sure of a crash" {
 test "each push on Measure updates the forecast and its marks" {
   tab = open_tab("/")
   choose_job(tab, 4)
-  push_at(tab, [0, 90, 180, 270])
+  push_from(tab, [0, 90, 180, 270])
   expect_no_street(tab)
   tab.click("Load")
   tab.type("Turn", "-18")
   expect outlook(tab) == "Risky" and marked(tab).size == 4
   tab.click("Measure")
-  push_at(tab, [18])
+  push_from(tab, [18])
   expect outlook(tab) == "Risky" and marked(tab) == ["5,3 -5,3", "-5,3 -5,-4"]
   expect hint(tab).starts_with("2 marked sides would hit something.")
-  push_at(tab, [198])
+  push_from(tab, [198])
   expect outlook(tab) == "Certain" and marked(tab).is_empty()
   tab.click("Draw")
   tab.click("Pin round the wrapper")
@@ -65,7 +65,7 @@ test "a push that knocks out a pin can make the move certain, and earn the star 
   expect outlook(tab) == "Risky" and marked(tab) == ["2,-3 2,4", "2,4 -2,4"]
   box = outline(tab, ".load")
   tab.click("Measure")
-  push_at(tab, [135])
+  push_from(tab, [135])
   expect outlook(tab) == "Certain"
   tab.click("Draw")
   expect advice(tab).contains("leaves out 9 circled pegs")
@@ -118,7 +118,7 @@ test "a drawing that clears can be driven into a sure crash, with no look of an 
   tab = open_tab("/")
   tab.click("Load")
   tab.click("Measure")
-  push_at(tab, [0, 270, 315])
+  push_from(tab, [0, 270, 315])
   draw_and_load(tab, [(0, 0), (1, 0), (0, 1)])
   expect outlook(tab) == "Sure to crash" and advice(tab).starts_with("Your drawing clears")
   expect tab.count(css(".good, .certain-outlook, .panel .primary")) == 0
@@ -131,7 +131,7 @@ test "with no touches left, the forecast doesn't advise another" {
   tab = open_tab("/")
   tab.click("Load")
   tab.click("Measure")
-  push_at(tab, [56, 63, 72, 90, 108, 117, 124, 135, 146, 153, 162, 180, 198])
+  push_from(tab, [56, 63, 72, 90, 108, 117, 124, 135, 146, 153, 162, 180, 198])
   tab.click("Load")
   tab.type("Turn", "-90")
   expect outlook(tab) == "Risky"
@@ -144,7 +144,7 @@ test "centering the load takes a new grip, and keeps its turn" {
   tab.type("Turn", "-90")
   tab.type("Sideways", "2")
   tab.click("Measure")
-  push_at(tab, [0, 90, 180, 270])
+  push_from(tab, [0, 90, 180, 270])
   tab.click("Load")
   expect outlook(tab) == "Risky" and is_gripped_at(tab, 0.0, 0.0)
   expect marked(tab) == ["-2,-3 2,-3", "2,4 -2,4", "-2,4 -2,-3"]

@@ -1,50 +1,43 @@
 // On a phone the yard is over half the screen, so fingers scroll and zoom on it too.
 import test_tabs { BrowserTab, becomes_true, css, wait }
 import ./geometry/point { Point }
-import ./player { figures, open_on_screen }
+import ./player { drag, figures, open_on_screen }
 
 with test_tabs
 
 fn open_on_a_phone() -> BrowserTab { open_on_screen(:finger, 390, 664) }
 
 // Places are in pixels from the middle of the yard, which is 366 wide. The lawn reaches to 142.
-fn on_page(tab: BrowserTab, place: Point) -> Point {
+fn on_page(tab: BrowserTab, place: Point) -> (F64, F64) {
   (yard, page) = (tab.bounding_box(css(".yard")), tab.bounding_box(css(".app")))
-  place.plus(Point(yard.x + yard.width / 2.0 - page.x, yard.y + yard.height / 2.0 - page.y))
+  (place.x + yard.x + yard.width / 2.0 - page.x, place.y + yard.y + yard.height / 2.0 - page.y)
 }
 
 fn put(tab: BrowserTab, finger: Int, place: Point) {
-  at = on_page(tab, place)
-  tab.finger_down(css(".app"), at.x, at.y, finger: finger)
+  (x, y) = on_page(tab, place)
+  tab.finger_down(css(".app"), x, y, finger: finger)
 }
 
 fn slide(tab: BrowserTab, finger: Int, place: Point) {
-  at = on_page(tab, place)
-  tab.finger_move(css(".app"), at.x, at.y, finger: finger)
+  (x, y) = on_page(tab, place)
+  tab.finger_move(css(".app"), x, y, finger: finger)
 }
 
-fn tap(tab: BrowserTab, place: Point) {
-  put(tab, 1, place)
-  tab.finger_up()
-}
-
-fn swipe(tab: BrowserTab, from: Point, to: Point) {
-  put(tab, 1, from)
-  slide(tab, 1, to)
-  tab.finger_up()
+fn touch_yard(tab: BrowserTab, path: [Point]) {
+  drag(tab, :finger, css(".app"), path.map(place => on_page(tab, place)))
 }
 
 fn scrolled(tab: BrowserTab) -> F64 { -tab.bounding_box(css(".app")).y }
 
 test "a swipe from the wrapper scrolls the page, and spends nothing" {
   tab = open_on_a_phone()
-  swipe(tab, Point(0.0, 60.0), Point(0.0, -60.0))
+  touch_yard(tab, [Point(0.0, 60.0), Point(0.0, -60.0)])
 
   // Chromium scrolls on another thread, and the page hears of it a little later.
   expect becomes_true(5s, () => scrolled(tab) > 90.0) and figures(tab)[0] == "0 of 13"
-  swipe(tab, Point(0.0, -30.0), Point(0.0, 130.0))
+  touch_yard(tab, [Point(0.0, -30.0), Point(0.0, 130.0)])
   expect becomes_true(5s, () => scrolled(tab) == 0.0)
-  tap(tab, Point(152.0, 0.0))
+  touch_yard(tab, [Point(152.0, 0.0)])
   expect figures(tab)[0] == "1 of 13" and tab.is_disabled("Push from 90°")
 }
 
@@ -95,7 +88,7 @@ test "no swipe from the lawn pushes or aims, whether or not the page can scroll 
   (spot, length) = (each(on_lawn), each(25.0, 90.0))
   tab = open_on_a_phone()
   for eighth in 0..8 {
-    swipe(tab, spot.place, spot.place.plus(Point(length, 0.0).turned(F64(eighth) * 45.0)))
+    touch_yard(tab, [spot.place, spot.place.plus(Point(length, 0.0).turned(F64(eighth) * 45.0))])
     expect barrier(tab) == "45°, 0 of 13"
     wait(1s)
   }
@@ -130,6 +123,6 @@ test "two fingers never push, wherever they land and whichever lifts first" {
     }
   }
 
-  tap(tab, Spot.wrapper.place)
+  touch_yard(tab, [Spot.wrapper.place])
   expect figures(tab)[0] == "1 of 13"
 }

@@ -1,8 +1,8 @@
 // A button that's pressed again and again has to stay where it is.
 import test_tabs { BrowserTab, css, wait }
 import ./player {
-  Pointer, draw_and_load, draw_the_box, middle_of, open_on_screen, outlook, pin, press_at, push_at,
-  readings, scroll_to_bottom,
+  Pointer, draw_and_load, load_the_box, middle_of, open_on_screen, outlook, pin, press_at,
+  push_from, readings, scroll_to_bottom,
 }
 
 with test_tabs
@@ -16,8 +16,7 @@ test "at the bottom of the page, each press on the same spot undoes one more cha
     (Pointer.mouse, 1366, 650),
   )
   tab = open_on_screen(pointer, width, height)
-  draw_the_box(tab)
-  tab.click("Load")
+  load_the_box(tab, turn: 0)
   for (slider, amount) in [("Turn", "-90"), ("Forward", "0.5"), ("Sideways", "0.3")] {
     tab.type(slider, amount)
   }
@@ -70,7 +69,7 @@ test "whatever Draw and Load say, Undo keeps its place and the page its length" 
   ]
   for (bearings, pegs, turn) in moves {
     tab.click("Measure")
-    push_at(tab, bearings)
+    push_from(tab, bearings)
     draw_and_load(tab, pegs)
     tab.type("Turn", turn)
     tab.click(stage)

@@ -1,17 +1,10 @@
 import test_tabs { BrowserTab, css, open_tab }
-import ./player { advice, draw_and_load, load_the_box, measure_shed, pin, push_from, shed }
+import ./player { advice, drag, draw_and_load, load_the_box, measure_shed, pin, push_from, shed }
 import ./rules/jobs { job_numbered }
 import ./street/planner { street_for }
 import ./views/svg
 
 with test_tabs
-
-fn drag(tab: BrowserTab, from: (F64, F64), to: (F64, F64)) {
-  tab.point_at(css(".deck"), from.0, from.1)
-  tab.pointer_down()
-  tab.point_at(css(".deck"), to.0, to.1)
-  tab.pointer_up()
-}
 
 test "the wrapper can be loaded before the first touch, but can't be driven without a drawing" {
   tab = open_tab("/")
@@ -29,10 +22,10 @@ test "the wrapper can be loaded before the first touch, but can't be driven with
 
 test "the worst case, the flags and the drawing move together" {
   tab = open_tab("/")
-  push_from(tab, [(0, -8), (8, 0), (0, 8), (-8, 0), (6, -6)])
+  push_from(tab, [0, 90, 180, 270, 45])
   draw_and_load(tab, [(-1, 0), (2, 0), (-1, 3)])
   tab.type("Turn", "90")
-  drag(tab, (0.0, 0.0), (1.0, -2.0))
+  drag(tab, :mouse, css(".deck"), [(0.0, 0.0), (1.0, -2.0)])
 
   // The grip, (0, 1), is set down at (1, -2). The flag is at (2, -3).
   expect tab.attribute(css(".load"), "points") == "2,-3 2,0 -1,-3"
@@ -69,7 +62,7 @@ test "a pin that a barrier knocks out is warned of, unless the forecast is Certa
   load_the_box(tab)
   expect advice(tab) == all_clear and looks_all_clear(tab)
   tab.click("Measure")
-  push_from(tab, [(6, 6)])
+  push_from(tab, [135])
   tab.click("Load")
   expect advice(tab) == all_clear and looks_all_clear(tab)
   tab.type("Turn", "-100")
@@ -118,14 +111,14 @@ test "the white space and the map are those of the job's own street" {
 test "dragging shifts the drawing as far as it may go, and the knob turns it" {
   tab = open_tab("/")
   draw_and_load(tab, shed)
-  drag(tab, (0.0, 0.0), (1.0, -5.0))
+  drag(tab, :mouse, css(".deck"), [(0.0, 0.0), (1.0, -5.0)])
   expect tab.texts(css(".reading")) == ["0°", "1.0", "-2.0"]
-  drag(tab, (4.6, -2.0), (1.0, 5.0))
+  drag(tab, :mouse, css(".deck"), [(4.6, -2.0), (1.0, 5.0)])
   expect tab.texts(css(".reading")) == ["90°", "1.0", "-2.0"]
 
   tab.finger_down(css(".deck"), 0.0, 0.0)
   tab.cancel_touch()
-  drag(tab, (-3.0, 0.0), (-3.0, 1.0))
+  drag(tab, :mouse, css(".deck"), [(-3.0, 0.0), (-3.0, 1.0)])
   expect tab.texts(css(".reading")) == ["90°", "1.0", "-1.0"]
 }
 
@@ -145,7 +138,7 @@ test "pushing and pinning leave the load where it is, until it's centered" {
   tab.type("Sideways", "-1")
   expect tab.attribute(css(".load"), "points") == "-3,1 -3,-3 4,-3 4,1"
   tab.click("Measure")
-  push_from(tab, [(6, 6)])
+  push_from(tab, [135])
   tab.click("Load")
   expect tab.attribute(css(".load"), "points") == "-3,1 -3,-3 4,1"
   draw_and_load(tab, [(2, 0)])

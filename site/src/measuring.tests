@@ -3,7 +3,7 @@ import test_tabs { BrowserTab, css, open_tab, wait }
 import ./geometry/point { Point }
 import ./geometry/polygon { distance_outside }
 import ./rules/compass { notches }
-import ./player { advice, figures, push_from }
+import ./player { advice, drag, figures, push_from }
 
 with test_tabs
 
@@ -12,48 +12,45 @@ test "three touches trim the wrapper and prove a corner" {
   expect figures(tab) == ["0 of 13", "9", "0"] and tab.count(css(".peg")) == 137
 
   // The columns east of x = 2 have 11, 11, 9 and 5 pegs.
-  push_from(tab, [(8, 0)])
+  push_from(tab, [90])
   expect tab.count(css(".peg")) == 101 and tab.count(css(".peg.touched")) == 13
   expect tab.attribute(css(".chalk"), "d") == "M2 -8v16"
   expect tab.attribute(css(".chalk"), "transform") == "rotate(0)"
 
-  push_from(tab, [(0, -8)])
+  push_from(tab, [0])
   expect tab.count(css(".proved")) == 0
   expect (tab.attribute(css(".wrapper"), "points") else "").split(' ').any(place => place == "2,-3")
 
-  push_from(tab, [(6, -6)])
+  push_from(tab, [45])
   expect tab.attribute(css(".proved"), "transform") == "translate(2 -3)"
   expect figures(tab) == ["3 of 13", "9", "1"] and tab.count(css(".pips .spent")) == 3
 }
 
 test "the dashed line is at the proved corner that the barrier would meet first" {
   tab = open_tab("/")
-  push_from(tab, [(8, 0), (0, -8), (6, -6), (-8, 0), (-6, -6), (8, 0)])
+  push_from(tab, [90, 0, 45, 270, 315, 90])
   expect figures(tab)[2] == "2" and tab.attribute(css(".backstop"), "d") == "M2 -6.5v13"
 }
 
 test "the advice speaks of two flags only once there are two" {
   tab = open_tab("/")
-  push_from(tab, [(8, 0), (0, -8), (6, -6)])
+  push_from(tab, [90, 0, 45])
   expect figures(tab)[2] == "1"
   expect advice(tab) == "The flag is a proved corner. Push from another side to find the next."
-  push_from(tab, [(-8, 0), (-6, -6)])
+  push_from(tab, [270, 315])
   expect figures(tab)[2] == "2" and advice(tab).contains("between two flags")
 }
 
 test "pushing twice from one side costs one touch" {
   tab = open_tab("/")
-  push_from(tab, [(8, 0)])
-  push_from(tab, [(8, 0)])
+  push_from(tab, [90])
+  push_from(tab, [90])
   expect figures(tab)[0] == "1 of 13" and tab.is_disabled("Push from 90°")
 }
 
 test "a barrier that's dragged in keeps its aim" {
   tab = open_tab("/")
-  tab.point_at(css(".yard"), -8.0, 0.0)
-  tab.pointer_down()
-  tab.point_at(css(".yard"), -1.0, 2.0)
-  tab.pointer_up()
+  drag(tab, :mouse, css(".yard"), [(-8.0, 0.0), (-1.0, 2.0)])
   expect figures(tab)[0] == "1 of 13" and tab.is_disabled("Push from 270°")
 }
 
@@ -61,12 +58,9 @@ test "a gesture that's interrupted, or let go outside the yard, costs nothing" {
   tab = open_tab("/")
   tab.finger_down(css(".yard"), 8.0, 0.0)
   tab.cancel_touch()
-  tab.point_at(css(".yard"), 0.0, 8.0)
-  tab.pointer_down()
-  tab.point_at(css(".yard"), 9.0, 9.0)
-  tab.pointer_up()
+  drag(tab, :mouse, css(".yard"), [(0.0, 8.0), (9.0, 9.0)])
   expect figures(tab)[0] == "0 of 13"
-  push_from(tab, [(0, 8)])
+  push_from(tab, [180])
   expect figures(tab)[0] == "1 of 13"
 }
 
@@ -83,6 +77,24 @@ test "the keys aim and push" {
   expect figures(tab)[0] == "1 of 13" and tab.is_disabled("Push from 56°")
 }
 
+test "the keys go round every notch, and the button pushes from there, or from a degree short" {
+  set_time_limit(2m)
+  tab = open_tab("/")
+  tab.set_frame_rate(4)
+  for bearing in (notches[5..] + notches[..5]).map(notch => notch.bearing) {
+    tab.press_in(css(".yard"), "right")
+    expect tab.attribute(css(".yard"), "aria-valuenow") == "{bearing}"
+    if bearing % 45 == 0 { tab.click("Push from {bearing}°") }
+  }
+
+  expect figures(tab)[0] == "8 of 13"
+  for _ in 0..4 { tab.click("Aim counterclockwise") }
+  tab.click("Aim between the notches")
+  tab.click("Aim counterclockwise")
+  tab.press_in(css(".yard"), "enter")
+  expect figures(tab)[0] == "11 of 13" and tab.is_disabled("Push from 359°")
+}
+
 test "an odd angle proves a corner for three touches, while they last" {
   tab = open_tab("/")
   tab.click("Aim between the notches")
@@ -90,13 +102,13 @@ test "an odd angle proves a corner for three touches, while they last" {
   tab.click("Push from 46°")
   expect figures(tab) == ["3 of 13", "9", "1"]
 
-  push_from(tab, [(8, 1), (1, 8), (-8, -1), (-8, 1)])
+  push_from(tab, [97, 173, 277, 263])
   expect figures(tab) == ["12 of 13", "9", "4"]
   expect advice(tab) == "There aren’t enough touches left for an odd angle."
 
   tab.click("Aim between the notches")
   tab.click("Push from 270°")
-  push_from(tab, [(8, 0)])
+  push_from(tab, [90])
   expect figures(tab)[0] == "13 of 13"
   expect advice(tab) == "You’re out of touches. Draw your best guess."
 }

@@ -13,8 +13,8 @@ test "a house that's proved and drawn earns three stars at par, and two at one t
   is_over_par = each(false, true)
   tab = open_tab("/")
   measure_shed(tab)
-  push_from(tab, [(0, 8)])
-  if is_over_par { push_from(tab, [(-6, 6)]) }
+  push_from(tab, [180])
+  if is_over_par { push_from(tab, [225]) }
   draw_and_load(tab, shed)
   drive_lengthways(tab)
 
@@ -48,7 +48,7 @@ test "a string that holds the house isn't enough for par, if it wouldn't have cl
 
 test "every corner proved and drawn earns the star for par, even when it's Risky" {
   tab = open_tab("/")
-  push_from(tab, [(4, -6), (6, -4), (6, 4), (-8, 0), (-6, -4), (4, 6)])
+  push_from(tab, [34, 56, 124, 270, 304, 146])
   draw_and_load(tab, shed)
   tab.type("Turn", "46")
   tab.type("Sideways", "0.5")
@@ -72,9 +72,9 @@ test "a drawing that's a little wrong can get through, but isn't exact" {
 
 test "a right drawing isn't exact while one of its corners has no flag" {
   tab = open_tab("/")
-  push_from(tab, [(8, 0), (0, -8), (6, -6), (-8, 0), (-6, -6), (0, 8)])
+  push_from(tab, [90, 0, 45, 270, 315, 180])
   expect figures(tab) == ["6 of 13", "9", "2"]
-  push_from(tab, [(-6, 6)])
+  push_from(tab, [225])
   expect figures(tab) == ["7 of 13", "9", "3"]
   draw_and_load(tab, shed)
   drive_lengthways(tab)

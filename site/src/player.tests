@@ -1,33 +1,36 @@
 // What the page tests do and read.
 import test_tabs { BrowserTab, becomes_true, css, open_blank_tab, wait }
 import ./geometry/point { Point }
-import ./rules/compass { notches }
 
-pub fn click_yard(tab: BrowserTab, x: Int, y: Int) {
-  tab.point_at(css(".yard"), F64(x), F64(y))
-  tab.pointer_down()
-  tab.pointer_up()
-}
+pub type Pointer = mouse | finger
 
-// Pushes the barrier in from each of these sides of the yard.
-pub fn push_from(tab: BrowserTab, sides: [(Int, Int)]) {
-  tab.set_frame_rate(4)
-  for (x, y) in sides { click_yard(tab, x, y) }
-  wait(1s)
-}
-
-// Aims with the keys, and pushes from each of these notches.
-pub fn push_at(tab: BrowserTab, bearings: [Int]) {
-  tab.set_frame_rate(4)
-  for bearing in bearings {
-    for _ in notches {
-      if tab.attribute(css(".yard"), "aria-valuenow") == "{bearing}" { break }
-      tab.press_in(css(".yard"), "right")
+// Presses at the first place, moves through the others, and lets go.
+pub fn drag(tab: BrowserTab, pointer: Pointer, target: Str, path: [(F64, F64)]) {
+  match pointer {
+    :mouse => {
+      tab.point_at(target, path[0].0, path[0].1)
+      tab.pointer_down()
+      for (x, y) in path[1..] { tab.point_at(target, x, y) }
+      tab.pointer_up()
     }
-
-    tab.click("Push from {bearing}°")
+    :finger => {
+      tab.finger_down(target, path[0].0, path[0].1)
+      for (x, y) in path[1..] { tab.finger_move(target, x, y) }
+      tab.finger_up()
+    }
   }
+}
 
+// Clicks the yard at this bearing, and returns while the barrier is still sliding.
+pub fn start_push(tab: BrowserTab, bearing: Int) {
+  place = Point(0.0, -8.0).turned(F64(bearing))
+  drag(tab, :mouse, css(".yard"), [(place.x, place.y)])
+  expect tab.is_disabled("Push from {bearing}°")
+}
+
+pub fn push_from(tab: BrowserTab, bearings: [Int]) {
+  tab.set_frame_rate(4)
+  for bearing in bearings { start_push(tab, bearing) }
   wait(1s)
 }
 
@@ -67,9 +70,7 @@ pub fn marked(tab: BrowserTab) -> List<Text> {
 }
 
 // These eight touches find the whole of the first house.
-pub fn measure_shed(tab: BrowserTab) {
-  push_from(tab, [(8, 0), (0, -8), (6, -6), (-8, 0), (-6, -6), (4, 8), (8, 4), (6, 6)])
-}
+pub fn measure_shed(tab: BrowserTab) { push_from(tab, [90, 0, 45, 270, 315, 153, 117, 135]) }
 
 pub fn pin(tab: BrowserTab, pegs: [(Int, Int)]) {
   for (x, y) in pegs { tab.click(css("#peg_{x}_{y}")) }
@@ -83,11 +84,19 @@ pub fn draw_and_load(tab: BrowserTab, pegs: [(Int, Int)]) {
   tab.click("Load the trailer")
 }
 
-// Four touches, and a string round all that they leave, set lengthways on the trailer.
-pub fn load_the_box(tab: BrowserTab) {
-  push_from(tab, [(0, -8), (8, 0), (0, 8), (-8, 0)])
-  draw_and_load(tab, [(-2, -3), (2, -3), (2, 4), (-2, 4)])
-  tab.type("Turn", "-90")
+// The box is four touches of the shed, and a string round all that they leave. Its corners are
+// (-2, -3), (2, -3), (2, 4) and (-2, 4).
+pub fn draw_the_box(tab: BrowserTab) {
+  push_from(tab, [0, 90, 180, 270])
+  tab.click("Draw")
+  tab.click("Pin round the wrapper")
+}
+
+// At -90 it lies lengthways, which is Certain. At 0 the shed crashes.
+pub fn load_the_box(tab: BrowserTab, turn: Int = -90) {
+  draw_the_box(tab)
+  tab.click("Load the trailer")
+  if turn != 0 { tab.type("Turn", "{turn}") }
 }
 
 pub fn drive_lengthways(tab: BrowserTab) {
@@ -96,24 +105,12 @@ pub fn drive_lengthways(tab: BrowserTab) {
   tab.click("Skip to the end")
 }
 
-pub type Pointer = mouse | finger
-
 // The place is in pixels from the window's corner, whatever happens to be there.
 pub fn press_at(tab: BrowserTab, pointer: Pointer, place: Point) {
   target =
     css(["[role=alertdialog]", "dialog"].first_where(it => tab.count(css(it)) > 0) else ".app")
   box = tab.bounding_box(target)
-  match pointer {
-    :mouse => {
-      tab.point_at(target, place.x - box.x, place.y - box.y)
-      tab.pointer_down()
-      tab.pointer_up()
-    }
-    :finger => {
-      tab.finger_down(target, place.x - box.x, place.y - box.y)
-      tab.finger_up()
-    }
-  }
+  drag(tab, pointer, target, [(place.x - box.x, place.y - box.y)])
 }
 
 pub fn middle_of(tab: BrowserTab, target: Str) -> Point {
@@ -140,9 +137,3 @@ pub fn scroll_to_bottom(tab: BrowserTab, window_height: Int) {
 
 // Turn, Forward and Sideways.
 pub fn readings(tab: BrowserTab) -> Text { tab.texts(css(".reading")).join(" ") }
-
-pub fn draw_the_box(tab: BrowserTab) {
-  push_at(tab, [0, 90, 180, 270])
-  tab.click("Draw")
-  tab.click("Pin round the wrapper")
-}

@@ -4,7 +4,7 @@ import test_tabs { BrowserTab, css, open_blank_tab, wait }
 import ./geometry/outlines { holds }
 import ./geometry/point { Point, origin, point_of }
 import ./geometry/polygon { edges, middle_of }
-import ./player { advice, figures, marked, outline, outlook, pin }
+import ./player { advice, figures, marked, outline, outlook, pin, start_push }
 import ./rules/compass { Bearing, direction_of, notches }
 import ./rules/foreman { foremans_survey }
 import ./rules/grid { Peg, all_pegs }
@@ -204,21 +204,11 @@ fn start_job(tab: BrowserTab, job: Job) -> Model {
 
 // Pushes from a notch, or from a degree short of it, and then goes round the stages.
 fn push_and_look(tab: BrowserTab, edit model: Model, notch: Bearing, is_odd: Bool) {
-  for _ in notches {
-    if tab.attribute(css(".yard"), "aria-valuenow") == "{notch}" { break }
-    tab.press_in(css(".yard"), "right")
-  }
-
-  if is_odd {
-    tab.click("Aim between the notches")
-    tab.click("Aim counterclockwise")
-    model.push((notch + 359) % 360, 3)
-  } else {
-    model.push(notch, 1)
-  }
-
+  (bearing, cost) = if is_odd { ((notch + 359) % 360, 3) } else { (notch, 1) }
+  model.push(bearing, cost)
+  if is_odd { tab.click("Aim between the notches") }
   before = outline(tab, ".wrapper")
-  tab.press_in(css(".yard"), "enter")
+  start_push(tab, bearing)
   expect_wrapper_to_shrink(tab, model, before)
   if is_odd { tab.click("Aim between the notches") }
 

@@ -43,7 +43,7 @@ test "a reload brings back the touches, the pins, the placement and the stage" {
   expect tab.count(css(".pin")) == 4
   tab.click("Measure")
   expect figures(tab)[0] == "4 of 13" and lines.size == 4 and chalk_lines(tab) == lines
-  push_from(tab, [(8, 0)])
+  push_from(tab, [90])
   expect figures(tab)[0] == "4 of 13" and tab.is_disabled("Push from 90°")
 }
 

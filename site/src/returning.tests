@@ -1,7 +1,7 @@
 // Back and Forward can wake an earlier visit just as it was left, and that's reopening the page
 // too.
 import test_tabs { BrowserTab, css, open_tab }
-import ./player { figures, load_the_box, push_at }
+import ./player { figures, load_the_box, push_from }
 
 with test_tabs
 
@@ -18,12 +18,12 @@ fn come_again(tab: BrowserTab) { tab.visit("/?again") }
 
 test "Back gives back no touch that a later visit spent" {
   tab = open_in_chromium()
-  push_at(tab, [0])
+  push_from(tab, [0])
   come_again(tab)
-  push_at(tab, [90, 180, 270])
+  push_from(tab, [90, 180, 270])
   tab.back()
   expect figures(tab)[0] == "4 of 13"
-  push_at(tab, [45])
+  push_from(tab, [45])
   tab.reload()
   expect figures(tab)[0] == "5 of 13"
 }
@@ -80,9 +80,9 @@ test "whatever two visits did, coming back to the first shows what a reload does
 
 test "Back gives back no touch that couldn't be saved" {
   tab = open_in_chromium()
-  push_at(tab, [0])
+  push_from(tab, [0])
   tab.set_storage_full(true)
-  push_at(tab, [90])
+  push_from(tab, [90])
   come_again(tab)
   tab.back()
   expect figures(tab)[0] == "2 of 13"
@@ -93,7 +93,7 @@ test "after Back, Tab still stops at a peg, though a later visit swept the one t
   tab.click("Draw")
   come_again(tab)
   tab.click("Measure")
-  push_at(tab, [0])
+  push_from(tab, [0])
   tab.click("Draw")
   tab.back()
   expect tab.count(css(".spot[tabindex='0']")) == 1

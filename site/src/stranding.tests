@@ -1,6 +1,6 @@
 // A house has to be on the trailer. On job 14, one can be set down clean beyond the roadside.
 import test_tabs { BrowserTab, css, open_blank_tab, wait }
-import ./player { advice, draw_and_load, outlook, push_at }
+import ./player { advice, draw_and_load, outlook, push_from }
 
 with test_tabs
 
@@ -29,7 +29,7 @@ test "nor is it Certain once it's been found, until it's centered" {
   set_time_limit(2m)
   tab = load_beside_the_house()
   tab.click("Measure")
-  push_at(tab, [0, 45, 72, 117, 162, 207, 225, 252])
+  push_from(tab, [0, 45, 72, 117, 162, 207, 225, 252])
   tab.click("Draw")
   tab.click("Pin the flags")
   tab.click("Load")

@@ -1,7 +1,8 @@
 // Undo, on Draw and on Load.
 import test_tabs { BrowserTab, css, open_tab, wait }
 import ./player {
-  Pointer, advice, draw_the_box, is_gripped_at, marked, outlook, pin, push_at, readings,
+  Pointer, advice, drag, draw_the_box, is_gripped_at, load_the_box, marked, outlook, pin, push_from,
+  readings,
 }
 
 with test_tabs
@@ -15,35 +16,6 @@ fn pins(tab: BrowserTab) -> List<Text> {
 }
 
 const box: List<Text> = ["-2,-3", "2,-3", "-2,4", "2,4"]
-
-fn open_with_the_box() -> BrowserTab {
-  tab = open_tab("/")
-  draw_the_box(tab)
-  tab
-}
-
-fn open_with_the_box_loaded() -> BrowserTab {
-  tab = open_with_the_box()
-  tab.click("Load")
-  tab
-}
-
-// Presses at the first place, moves through the others, and lets go.
-fn drag(tab: BrowserTab, pointer: Pointer, target: Str, path: [(F64, F64)]) {
-  match pointer {
-    :mouse => {
-      tab.point_at(target, path[0].0, path[0].1)
-      tab.pointer_down()
-      for (x, y) in path[1..] { tab.point_at(target, x, y) }
-      tab.pointer_up()
-    }
-    :finger => {
-      tab.finger_down(target, path[0].0, path[0].1)
-      for (x, y) in path[1..] { tab.finger_move(target, x, y) }
-      tab.finger_up()
-    }
-  }
-}
 
 // Where the middle of the Turn slider's thumb is, at this many degrees.
 fn thumb_at(tab: BrowserTab, degrees: F64) -> (F64, F64) {
@@ -70,7 +42,7 @@ test "Undo on Draw goes back one change at a time, until there are none" {
 
 test "pinning the flags is one change, and an undo is saved but its history isn't" {
   tab = open_tab("/")
-  push_at(tab, [0, 270, 315, 90, 45])
+  push_from(tab, [0, 270, 315, 90, 45])
   tab.click("Draw")
   pin(tab, [(0, 0)])
   tab.click("Pin the flags")
@@ -87,7 +59,7 @@ test "Undo brings back no pin that a barrier has swept over" {
   pin(tab, [(5, 0), (0, 0), (4, 0), (0, 1)])
   tab.click("Pull all pins")
   tab.click("Measure")
-  push_at(tab, [90])
+  push_from(tab, [90])
   tab.click("Draw")
   tab.click("Undo")
   expect pins(tab) == ["0,0", "0,1"] and tab.count(css(".string")) == 0
@@ -98,7 +70,8 @@ test "Undo brings back no pin that a barrier has swept over" {
 }
 
 test "starting the job again leaves nothing to undo" {
-  tab = open_with_the_box()
+  tab = open_tab("/")
+  draw_the_box(tab)
   pin(tab, [(0, 0)])
   tab.click("Undo")
   expect pins(tab) == box
@@ -113,8 +86,8 @@ test "starting the job again leaves nothing to undo" {
 
 test "a whole drag of the load is one change, and a press that doesn't move it is none" {
   pointer = each(Pointer.all)
-  tab = open_with_the_box_loaded()
-  tab.type("Turn", "-90")
+  tab = open_tab("/")
+  load_the_box(tab)
   lengthways = tab.attribute(css(".load"), "points")
   drag(tab, pointer, css(".deck"), [(0.0, 0.0), (0.0, 0.5), (0.0, 1.2), (0.0, 2.0)])
   expect readings(tab) == "-90° 0.0 2.0" and outlook(tab) == "Risky" and marked(tab).size == 3
@@ -125,7 +98,8 @@ test "a whole drag of the load is one change, and a press that doesn't move it i
 }
 
 test "each drag of the knob is a change, but nothing counts that leaves the load where it was" {
-  tab = open_with_the_box_loaded()
+  tab = open_tab("/")
+  load_the_box(tab, turn: 0)
   tab.click("Center the load")
   drag(tab, :mouse, css(".deck"), [(0.0, 0.0), (1.0, 1.0), (0.0, 0.0)])
   expect tab.is_disabled("Undo")
@@ -149,7 +123,8 @@ test "a drag from beside the knob turns the load and is a change, though it ends
 }
 
 test "undoing Center the load brings back the grip and the sliders, and leaves the pins" {
-  tab = open_with_the_box_loaded()
+  tab = open_tab("/")
+  load_the_box(tab, turn: 0)
   for (slider, amount) in [("Turn", "-90"), ("Forward", "0.5"), ("Sideways", "0.3")] {
     tab.type(slider, amount)
   }
@@ -173,7 +148,8 @@ test "undoing Center the load brings back the grip and the sliders, and leaves t
 
 test "a whole drag of a slider is one change, and so is each key press" {
   pointer = each(Pointer.all)
-  tab = open_with_the_box_loaded()
+  tab = open_tab("/")
+  load_the_box(tab, turn: 0)
   drag(tab, pointer, "Turn", [0.0, -30.0, -60.0, -90.0].map(turn => thumb_at(tab, turn)))
   expect tab.value("Turn") == "-90"
   for _ in 0..2 { tab.press_in("Turn", "right") }
@@ -187,7 +163,8 @@ test "a whole drag of a slider is one change, and so is each key press" {
 }
 
 test "a held key is one press, and a slider that's dragged back leaves the next change its own" {
-  tab = open_with_the_box_loaded()
+  tab = open_tab("/")
+  load_the_box(tab, turn: 0)
   drag(tab, :mouse, "Turn", [0.0, -90.0, 0.0].map(turn => thumb_at(tab, turn)))
   expect tab.is_disabled("Undo")
   drag(tab, :mouse, css(".deck"), [(0.0, 0.0), (1.0, 0.0)])
@@ -201,7 +178,8 @@ test "a held key is one press, and a slider that's dragged back leaves the next 
 }
 
 test "a slider that's set with no press, as a screen reader may, makes a change each time" {
-  tab = open_with_the_box_loaded()
+  tab = open_tab("/")
+  load_the_box(tab, turn: 0)
   for turn in 1..=25 { tab.type("Turn", "{turn}") }
   for turn in reverse 0..25 {
     tab.click("Undo")
@@ -212,7 +190,8 @@ test "a slider that's set with no press, as a screen reader may, makes a change 
 }
 
 test "after a crash, Undo restores the sliders, and the crane keeps hold of the true footprint" {
-  tab = open_with_the_box_loaded()
+  tab = open_tab("/")
+  load_the_box(tab, turn: 0)
   tab.click("Draw")
   pin(tab, [(2, 4)])
   tab.click("Load")
@@ -234,8 +213,8 @@ test "after a crash, Undo restores the sliders, and the crane keeps hold of the 
 }
 
 test "Move has no Undo, and the next job has nothing to undo" {
-  tab = open_with_the_box_loaded()
-  tab.type("Turn", "-90")
+  tab = open_tab("/")
+  load_the_box(tab)
   tab.click("Drive off")
   expect not tab.is_visible("Undo")
   tab.click("Skip to the end")
@@ -249,7 +228,7 @@ test "Move has no Undo, and the next job has nothing to undo" {
 test "each stage undoes only its own changes, by Ctrl+Z or Cmd+Z too" {
   keys = each("ctrl+z", "meta+z")
   tab = open_tab("/")
-  push_at(tab, [0, 90, 180, 270])
+  push_from(tab, [0, 90, 180, 270])
   tab.click("Draw")
   pin(tab, [(-2, -3), (2, -3), (-2, 4)])
   tab.click("Pin round the wrapper")
@@ -271,7 +250,8 @@ test "each stage undoes only its own changes, by Ctrl+Z or Cmd+Z too" {
 
 test "Ctrl+Z does nothing while Help or the board is open" {
   (opener, closer) = each(("Help", "Got it"), ("Jobs", "Close"))
-  tab = open_with_the_box()
+  tab = open_tab("/")
+  draw_the_box(tab)
   tab.click("Pull all pins")
   tab.click(opener)
   tab.press("ctrl+z")
@@ -285,7 +265,8 @@ test "Ctrl+Z does nothing while Help or the board is open" {
 }
 
 test "only Ctrl+Z undoes, even from a button that has just been disabled, but not on Measure" {
-  tab = open_with_the_box()
+  tab = open_tab("/")
+  draw_the_box(tab)
   tab.point_at(css(".yard"), 0.0, 0.0)  // This needs Chromium, whose focus is what's being tried.
   tab.click("Pull all pins")
   for keys in ["z", "ctrl+shift+z", "ctrl+y"] { tab.press(keys) }
@@ -300,8 +281,8 @@ test "only Ctrl+Z undoes, even from a button that has just been disabled, but no
 }
 
 test "the rest of a drag that's undone halfway is a change of its own" {
-  tab = open_with_the_box_loaded()
-  tab.type("Turn", "-90")
+  tab = open_tab("/")
+  load_the_box(tab)
   tab.point_at(css(".deck"), 0.0, 0.0)
   tab.pointer_down()
   tab.point_at(css(".deck"), 0.0, 1.0)
