@@ -1,12 +1,12 @@
 import test_tabs { css, open_tab }
-import ./player { draw_and_load, drive_lengthways, figures, load_the_box, push_from, shed }
+import ./player { choose_job, draw_and_load, drive_off, figures, load_the_box, push_from, shed }
 
 with test_tabs
 
 test "the next job starts clean, and stars outlast a reload" {
   tab = open_tab("/")
   load_the_box(tab)
-  drive_lengthways(tab)
+  drive_off(tab)
   tab.click("Take the next job")
   expect figures(tab) == ["0 of 13", "9", "0"] and tab.count(css(".chalk")) == 0
   draw_and_load(tab, [(0, 0), (6, 0), (0, 3)])
@@ -28,11 +28,11 @@ test "however a job is started, its own house is measured and moved" {
   tab = open_tab("/")
   if way == :after_a_delivery {
     draw_and_load(tab, shed)
-    drive_lengthways(tab)
+    tab.type("Turn", "-90")
+    drive_off(tab)
     tab.click("Take the next job")
   } else {
-    tab.click("Jobs")
-    tab.click(css(".job:nth-child(2)"))
+    choose_job(tab, 2)
     if way == :after_a_reload { tab.reload() }
   }
 
@@ -46,8 +46,7 @@ test "however a job is started, its own house is measured and moved" {
     tab.type(slider, amount)
   }
 
-  tab.click("Drive off")
-  tab.click("Skip to the end")
+  drive_off(tab)
   expect tab.attribute(css(".house"), "points") == "-4.48,-2.648 4.464,-2.716 2.716,2.664"
   expect tab.is_visible("The Flatiron Bakery has arrived. You used 3 touches, and par is 9.")
   tab.click("Jobs")
@@ -57,8 +56,7 @@ test "however a job is started, its own house is measured and moved" {
 test "a trip that's left early keeps its star, and a crash isn't held against a fresh start" {
   tab = open_tab("/")
   draw_and_load(tab, shed)
-  tab.click("Drive off anyway")
-  tab.click("Skip to the end")
+  drive_off(tab, button: "Drive off anyway")
   tab.click("Back up and reload")
   tab.type("Turn", "-90")
   tab.click("Drive off")
@@ -69,7 +67,7 @@ test "a trip that's left early keeps its star, and a crash isn't held against a 
   tab.click("Close")
 
   load_the_box(tab)
-  drive_lengthways(tab)
+  drive_off(tab)
   expect tab.count(css(".earned")) == 2
 }
 
@@ -89,9 +87,8 @@ test "stars are saved as the trip sets off, and a crash saves none" {
 test "two tabs share their stars, but each keeps to its own job" {
   (first, second) = (open_tab("/"), open_tab("/"))
   load_the_box(first)
-  second.click("Jobs")
-  second.click(css(".job:nth-child(3)"))
-  drive_lengthways(first)
+  choose_job(second, 3)
+  drive_off(first)
   second.click("Jobs")
   expect second.count(css(".job:first-child .lit")) == 2
   expect second.texts(css(".job[aria-current=true]")) == ["3. The Tin Chapel"]

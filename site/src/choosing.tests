@@ -1,10 +1,10 @@
 // The job board, and when it asks before dropping the job in hand.
 import test_tabs { BrowserTab, css, open_tab, wait }
-import ./player { draw_and_load, drive_lengthways, figures, load_the_box, pin, push_from, shed }
+import ./player {
+  choose_job, draw_and_load, drive_off, figures, job_button, load_the_box, pin, push_from, shed,
+}
 
 with test_tabs
-
-fn choose(tab: BrowserTab, number: Int) { tab.click(css(".job:nth-child({number})")) }
 
 fn is_asking(tab: BrowserTab) -> Bool { tab.is_visible("Start afresh") }
 
@@ -13,26 +13,22 @@ test "the job in hand is only dropped for another on a yes, and isn't kept after
   load_the_box(tab)
   tab.reload()
   (screen, saved) = (tab.screen(), tab.stored(:local, "job"))
-  tab.click("Jobs")
-  choose(tab, 1)
+  choose_job(tab, 1)
   expect tab.screen() == screen and tab.stored(:local, "job") == saved
 
-  tab.click("Jobs")
-  choose(tab, 2)
+  choose_job(tab, 2)
   tab.click("Keep my work")
-  choose(tab, 2)
+  tab.click(job_button(2))
   tab.press("escape")
   tab.click("Close")
   expect tab.screen() == screen and tab.stored(:local, "job") == saved
 
-  tab.click("Jobs")
-  choose(tab, 2)
+  choose_job(tab, 2)
   tab.click("Start afresh")
   expect tab.is_visible("Job 2: The Flatiron Bakery, down Pretzel Row")
   expect figures(tab)[0] == "0 of 13" and tab.count(css("dialog")) == 0
 
-  tab.click("Jobs")
-  choose(tab, 1)
+  choose_job(tab, 1)
   expect tab.is_visible("Job 1: The Potting Shed, down Dogleg Lane")
   expect figures(tab)[0] == "0 of 13" and tab.count(css("dialog")) == 0
 }
@@ -42,8 +38,7 @@ test "the question names the job that would start, and the one whose work would 
   question = css("[role=alertdialog] :is(h2, p)")
   tab = open_tab("/")
   push_from(tab, [0])
-  tab.click("Jobs")
-  choose(tab, 2)
+  choose_job(tab, 2)
   expect tab.texts(question) == ["Start The Flatiron Bakery?", warning]
   tab.click("Keep my work")
   tab.click("Start this job again")
@@ -73,8 +68,7 @@ fn reach(tab: BrowserTab, state: State) {
     }
     :crashed | :backed_up => {
       draw_and_load(tab, shed)
-      tab.click("Drive off anyway")
-      tab.click("Skip to the end")
+      drive_off(tab, button: "Drive off anyway")
       if state == :backed_up { tab.click("Back up and reload") }
     }
     :arriving => {
@@ -84,7 +78,8 @@ fn reach(tab: BrowserTab, state: State) {
     }
     :delivered => {
       draw_and_load(tab, shed)
-      drive_lengthways(tab)
+      tab.type("Turn", "-90")
+      drive_off(tab)
     }
     :started_again => {
       reach(tab, :delivered)
@@ -96,7 +91,7 @@ fn reach(tab: BrowserTab, state: State) {
 
 test "the board asks just when there's a touch or a pin, and this attempt isn't delivered" {
   set_time_limit(2m)
-  (state, button) = (each(State.all), each("Start this job again", css(".job:nth-child(2)")))
+  (state, button) = (each(State.all), each("Start this job again", job_button(2)))
   tab = open_tab("/")
   reach(tab, state)
   tab.click("Jobs")
@@ -115,8 +110,7 @@ test "the board asks just when there's a touch or a pin, and this attempt isn't 
 test "Enter never accepts, whether it's pressed again and again or held down" {
   (from, is_held) = (each("Jobs", "Start this job again"), each(false, true))
   tab = open_tab("/")
-  tab.click("Jobs")
-  choose(tab, 2)
+  choose_job(tab, 2)
   tab.click("Push from 45°")
   if from != "Jobs" { tab.click("Jobs") }
   tab.focus(from)

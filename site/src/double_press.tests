@@ -1,10 +1,10 @@
 // The second half of a double click or tap mustn't work whatever the first half uncovered.
 import test_tabs { BrowserTab, css, open_tab, wait }
-import ./geometry/point { Point }
 import ./player {
-  Pointer, draw_and_load, drive_lengthways, figures, load_the_box, middle_of, open_on_screen,
-  outlook, press_at, readings, scroll_to_bottom, shed,
+  Pointer, choose_job, draw_and_load, drive_off, figures, job_button, load_the_box, middle_of,
+  open_on_screen, outlook, press_at, readings, saved_box, scroll_to_bottom, shed,
 }
+import ./geometry/point { Point }
 
 with test_tabs
 
@@ -22,7 +22,7 @@ fn bring_up(tab: BrowserTab, cover: Cover) -> Point {
   match cover {
     :a_job => {
       tab.click("Jobs")
-      middle_of(tab, css(".job:nth-child(3)"))
+      middle_of(tab, job_button(3))
     }
     :a_fresh_start => {
       tab.click("Jobs")
@@ -30,8 +30,7 @@ fn bring_up(tab: BrowserTab, cover: Cover) -> Point {
     }
     :a_yes => {
       tab.click("Push from 45°")
-      tab.click("Jobs")
-      tab.click(css(".job:nth-child(3)"))
+      choose_job(tab, 3)
       middle_of(tab, "Start afresh")
     }
     :the_help => {
@@ -47,7 +46,8 @@ fn bring_up(tab: BrowserTab, cover: Cover) -> Point {
       // On a small screen, the page scrolls back to the yard as the job starts.
       tab.resize(360, 440)
       draw_and_load(tab, shed)
-      drive_lengthways(tab)
+      tab.type("Turn", "-90")
+      drive_off(tab)
       tab.focus("Do this one again")
       middle_of(tab, "Take the next job")
     }
@@ -57,7 +57,7 @@ fn bring_up(tab: BrowserTab, cover: Cover) -> Point {
 test "a double click on a job starts it with no touch spent" {
   tab = open_tab("/")
   tab.click("Jobs")
-  tab.double_click(css(".job:nth-child(3)"))
+  tab.double_click(job_button(3))
   expect figures(tab)[0] == "0 of 17"
 }
 
@@ -94,8 +94,7 @@ test "a double press on the board never accepts the question that it brings up" 
   tab = open_tab("/")
   tab.set_frame_rate(4)
   tab.click("Push from 45°")
-  tab.click("Jobs")
-  tab.click(css(".job:nth-child(4)"))
+  choose_job(tab, 4)
   wait(1s)
   yes = middle_of(tab, "Start afresh")
   tab.double_click("Keep my work")
@@ -132,14 +131,6 @@ test "a double tap on Load the trailer sets no slider, and a later tap there doe
   expect readings(tab) != "-90° 0.0 0.0"
 }
 
-// The box, Certain at Turn -90 and a crash at 0.
-fn saved_box(stage: Str, turn: Int) -> Text {
-  `{"job":1,"bearings":[0,90,180,270],"pins":[{"x":-2,"y":-3},{"x":2,"y":-3},{"x":2,"y":4},{"x":-2,"y":4}],"grip":GRIP,"placement":{"degrees":TURN,"forward":0,"right":0},"stage":"STAGE","has_seen_house":false}`
-    .replace("GRIP", if stage == "measure" { "null" } else { `{"x":0,"y":0.5}` })
-    .replace("TURN", "{turn}")
-    .replace("STAGE", stage)
-}
-
 // Every button that puts another stage, or the stage behind a dialog, in its place.
 table Door | button: Str                      | stage: Str | turn: Int | dialog: Str {
   trying   | "Try the wrapper on the trailer" | "measure"  | -90       | ""
@@ -159,7 +150,7 @@ test "whatever a press uncovers, more presses straight after on the same spot do
     each((Pointer.finger, 390, 844), (Pointer.finger, 820, 1180), (Pointer.mouse, 900, 400))
   door = each(Door.all)
   tab = open_on_screen(pointer, width, height)
-  tab.store(:local, "job", saved_box(door.stage, door.turn))
+  tab.store(:local, "job", saved_box(stage: door.stage, turn: door.turn))
   tab.reload()
   if not door.dialog.is_empty() { tab.click(door.dialog) }
   tab.focus(door.button)

@@ -1,10 +1,10 @@
 // What the page forecasts. Job 1's house has corners at (-2, -3), (2, -3), (2, 0) and (-2, 4).
-import test_tabs { BrowserTab, css, open_blank_tab, open_tab }
-import ./geometry/point { Point }
+import test_tabs { BrowserTab, css, open_tab }
 import ./player {
-  advice, choose_job, draw_and_load, figures, is_gripped_at, load_the_box, marked, measure_shed,
-  outline, outlook, push_from,
+  advice, choose_job, draw_and_load, drive_off, figures, is_gripped_at, load_the_box, marked,
+  measure_shed, open_with, outline, outlook, push_from, readings,
 }
+import ./geometry/point { Point }
 
 with test_tabs
 
@@ -53,8 +53,7 @@ test "each push on Measure updates the forecast and its marks" {
   tab.click("Draw")
   tab.click("Pin round the wrapper")
   tab.click("Load")
-  tab.click("Drive off")
-  tab.click("Skip to the end")
+  drive_off(tab)
   expect tab.texts(css(".earned")) == ["Delivered in one piece", "Measured within par"]
 }
 
@@ -76,8 +75,7 @@ test "a push that knocks out a pin can make the move certain, and earn the star 
     tab.reload()
   }
 
-  tab.click("Drive off")
-  tab.click("Skip to the end")
+  drive_off(tab)
   expect tab.texts(css(".earned")) == ["Delivered in one piece", "Measured within par"]
 }
 
@@ -122,8 +120,7 @@ test "a drawing that clears can be driven into a sure crash, with no look of an 
   draw_and_load(tab, [(0, 0), (1, 0), (0, 1)])
   expect outlook(tab) == "Sure to crash" and advice(tab).starts_with("Your drawing clears")
   expect tab.count(css(".good, .certain-outlook, .panel .primary")) == 0
-  tab.click("Drive off anyway")
-  tab.click("Skip to the end")
+  drive_off(tab, button: "Drive off anyway")
   expect tab.is_visible("Crunch!")
 }
 
@@ -149,7 +146,7 @@ test "centering the load takes a new grip, and keeps its turn" {
   expect outlook(tab) == "Risky" and is_gripped_at(tab, 0.0, 0.0)
   expect marked(tab) == ["-2,-3 2,-3", "2,4 -2,4", "-2,4 -2,-3"]
   tab.click("Center the load")
-  expect is_gripped_at(tab, 0.0, 0.5) and tab.texts(css(".reading")) == ["-90°", "0.0", "0.0"]
+  expect is_gripped_at(tab, 0.0, 0.5) and readings(tab) == "-90° 0.0 0.0"
   expect outlook(tab) == "Certain" and marked(tab).is_empty() and tab.is_disabled("Drive off")
 }
 
@@ -158,8 +155,7 @@ test "after a crash, the forecast goes by the true footprint" {
   load_the_box(tab)
   tab.type("Turn", "0")
   expect outlook(tab) == "Risky"
-  tab.click("Drive off anyway")
-  tab.click("Skip to the end")
+  drive_off(tab, button: "Drive off anyway")
   expect tab.is_visible("Crunch!")
   tab.click("Back up and reload")
   expect outlook(tab) == "Sure to crash" and is_gripped_at(tab, 0.0, -0.5)
@@ -167,8 +163,7 @@ test "after a crash, the forecast goes by the true footprint" {
   expect hint(tab) == "2 marked sides would hit something. Turn, shift or center the load."
   tab.type("Turn", "-90")
   expect outlook(tab) == "Certain"
-  tab.click("Drive off")
-  tab.click("Skip to the end")
+  drive_off(tab)
   expect tab.texts(css(".earned")) == ["Delivered in one piece"]
   tab.click("Do this one again")
   expect_no_street(tab)
@@ -177,15 +172,8 @@ test "after a crash, the forecast goes by the true footprint" {
 // The box with a pin knocked out, as the page saved it before it had a grip to keep.
 const gripless = `{"job":1,"bearings":[0,90,180,270,135],"pins":[{"x":-2,"y":-3},{"x":2,"y":-3},{"x":-2,"y":4}],"placement":{"degrees":-100,"forward":0,"right":0},"stage":"load","has_seen_house":false}`
 
-fn open_with(job: Str) -> BrowserTab {
-  tab = open_blank_tab()
-  tab.store(:local, "job", job)
-  tab.visit("/")
-  tab
-}
-
 test "a job that was saved on Load without a grip has its load just where it was" {
-  tab = open_with(gripless)
+  tab = open_with(job: gripless)
   expect tab.attribute(css(".load"), "points") == "-2.066,1.718 -2.761,-2.221 4.827,0.503"
   expect outlook(tab) == "Risky" and marked(tab) == ["2,-3 2,0", "2,0 -2,4"]
   expect advice(tab).contains("leaves out 9 pegs")
@@ -196,23 +184,18 @@ test "a job that was saved on Load without a grip has its load just where it was
 }
 
 test "one that was saved on Measure or Draw has no grip until Load opens" {
-  tab = open_with(gripless.replace(`"load"`, each(`"measure"`, `"draw"`)))
+  tab = open_with(job: gripless.replace(`"load"`, each(`"measure"`, `"draw"`)))
   tab.click("Measure")
   expect_no_street(tab)
   draw_and_load(tab, [(2, 0)])
-  expect is_gripped_at(tab, 0.0, -0.5) and tab.texts(css(".reading")) == ["-100°", "0.0", "0.0"]
+  expect is_gripped_at(tab, 0.0, -0.5) and readings(tab) == "-100° 0.0 0.0"
 }
 
 test "one that was saved on Move ends as it did, and the board agrees with its stars" {
   (right, ending, stars) = each(("0", "Crunch!", 0), ("0.6", "Home and dry", 2))
-  tab = open_blank_tab()
-  if stars > 0 {
-    tab.store(:local, "progress", `{"deliveries":[{"job":1,"stars":1}]}`)
-  }
-
+  progress: Str? = if stars > 0 { `{"deliveries":[{"job":1,"stars":1}]}` } else { none }
   placed = gripless.replace(`"right":0`, "\"right\":{right}")
-  tab.store(:local, "job", placed.replace(`"load"`, `"move"`))
-  tab.visit("/")
+  tab = open_with(job: placed.replace(`"load"`, `"move"`), progress: progress)
   expect tab.is_visible(ending) and tab.count(css(".earned")) == stars
   tab.click("Jobs")
   expect tab.count(css(".lit")) == stars

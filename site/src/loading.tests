@@ -1,5 +1,8 @@
 import test_tabs { BrowserTab, css, open_tab }
-import ./player { advice, drag, draw_and_load, load_the_box, measure_shed, pin, push_from, shed }
+import ./player {
+  advice, choose_job, drag, draw_and_load, drive_off, load_the_box, measure_shed, pin, push_from,
+  readings, shed,
+}
 import ./rules/jobs { job_numbered }
 import ./street/planner { street_for }
 import ./views/svg
@@ -85,8 +88,7 @@ test "the true footprint gets no warning of pegs, though nothing was measured" {
   tab = open_tab("/")
   draw_and_load(tab, shed)
   expect advice(tab).contains("leaves out")
-  tab.click("Drive off anyway")
-  tab.click("Skip to the end")
+  drive_off(tab, button: "Drive off anyway")
   tab.click("Back up and reload")
   expect tab.attribute(css(".worst"), "points") == "-2,-2.5 2,-2.5 2,0.5 -2,4.5"
   expect advice(tab).ends_with("It’s ringed on the map.")
@@ -97,8 +99,7 @@ test "the true footprint gets no warning of pegs, though nothing was measured" {
 test "the white space and the map are those of the job's own street" {
   street = street_for(job_numbered(3))
   tab = open_tab("/")
-  tab.click("Jobs")
-  tab.click(css(".job:nth-child(3)"))
+  choose_job(tab, 3)
   draw_and_load(tab, shed)
   expect tab.attribute(css(".clear"), "points") == svg.points(street.clear_space.outline())
   expect tab.count(css(".map g.shadow")) == street.obstacles.size
@@ -112,14 +113,14 @@ test "dragging shifts the drawing as far as it may go, and the knob turns it" {
   tab = open_tab("/")
   draw_and_load(tab, shed)
   drag(tab, :mouse, css(".deck"), [(0.0, 0.0), (1.0, -5.0)])
-  expect tab.texts(css(".reading")) == ["0°", "1.0", "-2.0"]
+  expect readings(tab) == "0° 1.0 -2.0"
   drag(tab, :mouse, css(".deck"), [(4.6, -2.0), (1.0, 5.0)])
-  expect tab.texts(css(".reading")) == ["90°", "1.0", "-2.0"]
+  expect readings(tab) == "90° 1.0 -2.0"
 
   tab.finger_down(css(".deck"), 0.0, 0.0)
   tab.cancel_touch()
   drag(tab, :mouse, css(".deck"), [(-3.0, 0.0), (-3.0, 1.0)])
-  expect tab.texts(css(".reading")) == ["90°", "1.0", "-1.0"]
+  expect readings(tab) == "90° 1.0 -1.0"
 }
 
 test "the right mouse button takes no hold of the load" {
@@ -128,7 +129,7 @@ test "the right mouse button takes no hold of the load" {
   tab.point_at(css(".deck"), 0.0, 0.0)
   tab.right_click(css(".deck"))
   tab.point_at(css(".deck"), 1.0, 1.0)
-  expect tab.texts(css(".reading")) == ["0°", "0.0", "0.0"] and tab.is_disabled("Undo")
+  expect readings(tab) == "0° 0.0 0.0" and tab.is_disabled("Undo")
 }
 
 test "pushing and pinning leave the load where it is, until it's centered" {
@@ -149,5 +150,5 @@ test "pushing and pinning leave the load where it is, until it's centered" {
   tab.click("Center the load")
   tab.reload()
   expect tab.attribute(css(".load"), "points") == "-2.5,2 -2.5,-2 0.5,-2 4.5,2"
-  expect tab.texts(css(".reading")) == ["-90°", "0.0", "0.0"]
+  expect readings(tab) == "-90° 0.0 0.0"
 }

@@ -1,9 +1,9 @@
 // The first house has corners at (-2, -3), (2, -3), (2, 0) and (-2, 4).
-import test_tabs { BrowserTab, css, open_tab, wait }
+import test_tabs { BrowserTab, css, open_tab }
+import ./player { advice, drag, figures, push_from }
 import ./geometry/point { Point }
 import ./geometry/polygon { distance_outside }
 import ./rules/compass { notches }
-import ./player { advice, drag, figures, push_from }
 
 with test_tabs
 

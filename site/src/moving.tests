@@ -1,7 +1,6 @@
 import test_tabs { BrowserTab, css, open_tab, wait }
 import ./player {
-  advice, draw_and_load, drive_lengthways, figures, load_the_box, measure_shed, outlook, push_from,
-  shed,
+  advice, draw_and_load, drive_off, figures, load_the_box, measure_shed, outlook, push_from, shed,
 }
 
 with test_tabs
@@ -16,7 +15,8 @@ test "a house that's proved and drawn earns three stars at par, and two at one t
   push_from(tab, [180])
   if is_over_par { push_from(tab, [225]) }
   draw_and_load(tab, shed)
-  drive_lengthways(tab)
+  tab.type("Turn", "-90")
+  drive_off(tab)
 
   var stars: List<Text> = ["Delivered in one piece", "Every corner proved and drawn"]
   if not is_over_par { stars.push("Measured within par") }
@@ -28,8 +28,7 @@ test "a house that's proved and drawn earns three stars at par, and two at one t
 test "a move that's certain earns the star for par, without every corner" {
   tab = open_tab("/")
   load_the_box(tab)
-  tab.click("Drive off")
-  tab.click("Skip to the end")
+  drive_off(tab)
   expect tab.texts(css(".earned")) == ["Delivered in one piece", "Measured within par"]
   expect not is_told_of_luck(tab)
 }
@@ -40,8 +39,7 @@ test "a string that holds the house isn't enough for par, if it wouldn't have cl
   tab.type("Turn", "-100")
   expect advice(tab) == "Your drawing would hit a lamppost. It’s ringed on the map."
   expect outlook(tab) == "Risky"
-  tab.click("Drive off anyway")
-  tab.click("Skip to the end")
+  drive_off(tab, button: "Drive off anyway")
   expect tab.texts(css(".earned")) == ["Delivered in one piece"] and is_told_of_luck(tab)
   expect tab.has_text(css(".panel"), "or a forecast of Certain as you set off.")
 }
@@ -53,8 +51,7 @@ test "every corner proved and drawn earns the star for par, even when it's Risky
   tab.type("Turn", "46")
   tab.type("Sideways", "0.5")
   expect advice(tab).contains("leaves out") and outlook(tab) == "Risky"
-  tab.click("Drive off")
-  tab.click("Skip to the end")
+  drive_off(tab)
   expect tab.count(css(".earned")) == 3
 }
 
@@ -62,7 +59,8 @@ test "a drawing that's a little wrong can get through, but isn't exact" {
   tab = open_tab("/")
   measure_shed(tab)
   draw_and_load(tab, [(-2, -3), (2, -3), (2, 0), (-2, 3)])
-  drive_lengthways(tab)
+  tab.type("Turn", "-90")
+  drive_off(tab)
   expect tab.texts(css(".earned")) == ["Delivered in one piece", "Measured within par"]
 
   // Both are turned about the drawing's middle, which is (0, -0.75).
@@ -77,7 +75,8 @@ test "a right drawing isn't exact while one of its corners has no flag" {
   push_from(tab, [225])
   expect figures(tab) == ["7 of 13", "9", "3"]
   draw_and_load(tab, shed)
-  drive_lengthways(tab)
+  tab.type("Turn", "-90")
+  drive_off(tab)
   expect tab.texts(css(".earned")) == ["Delivered in one piece"] and is_told_of_luck(tab)
 }
 
@@ -131,18 +130,17 @@ test "a right drawing crashes just where the map said that it would" {
 test "a drawing that's too small crashes the real house, and a second try earns one star" {
   tab = open_tab("/")
   draw_and_load(tab, [(0, 0), (1, 0), (0, 1)])
-  tab.click("Drive off")
-  tab.click("Skip to the end")
+  drive_off(tab)
   expect advice(tab).ends_with("the real house sticks out of it.")
 
   tab.click("Back up and reload")
   expect tab.attribute(css(".load"), "points") == "-2,-2.5 2,-2.5 2,0.5 -2,4.5"
   expect tab.is_disabled("Measure") and tab.is_disabled("Draw")
-  tab.click("Drive off anyway")
-  tab.click("Skip to the end")
+  drive_off(tab, button: "Drive off anyway")
   expect advice(tab).ends_with("your drawing didn’t fit either.")
 
   tab.click("Back up and reload")
-  drive_lengthways(tab)
+  tab.type("Turn", "-90")
+  drive_off(tab)
   expect tab.texts(css(".earned")) == ["Delivered in one piece"] and not is_told_of_luck(tab)
 }

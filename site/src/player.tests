@@ -34,9 +34,11 @@ pub fn push_from(tab: BrowserTab, bearings: [Int]) {
   wait(1s)
 }
 
+pub fn job_button(number: Int) -> Text { css(".job:nth-child({number})") }
+
 pub fn choose_job(tab: BrowserTab, number: Int) {
   tab.click("Jobs")
-  tab.click(css(".job:nth-child({number})"))
+  tab.click(job_button(number))
 }
 
 pub fn figures(tab: BrowserTab) -> List<Text> { tab.texts(css(".figures dd")) }
@@ -99,10 +101,27 @@ pub fn load_the_box(tab: BrowserTab, turn: Int = -90) {
   if turn != 0 { tab.type("Turn", "{turn}") }
 }
 
-pub fn drive_lengthways(tab: BrowserTab) {
-  tab.type("Turn", "-90")
-  tab.click("Drive off")
+// The box as the page saves it, by `load_the_box`. On Measure, it has never been loaded.
+pub fn saved_box(stage: Str = "load", turn: Int = -90) -> Text {
+  `{"job":1,"bearings":[0,90,180,270],"pins":[{"x":-2,"y":-3},{"x":2,"y":-3},{"x":2,"y":4},{"x":-2,"y":4}],"grip":GRIP,"placement":{"degrees":TURN,"forward":0,"right":0},"stage":"STAGE","has_seen_house":false}`
+    .replace("GRIP", if stage == "measure" { "null" } else { `{"x":0,"y":0.5}` })
+    .replace("TURN", "{turn}")
+    .replace("STAGE", stage)
+}
+
+// Sets off by a button that has to have these words, and skips to the end of the trip.
+pub fn drive_off(tab: BrowserTab, button: Str = "Drive off") {
+  tab.click(button)
   tab.click("Skip to the end")
+}
+
+// Opens the page with this text in each of its two slots.
+pub fn open_with(job: Str? = none, progress: Str? = none) -> BrowserTab {
+  tab = open_blank_tab()
+  if progress is not none { tab.store(:local, "progress", progress) }
+  if job is not none { tab.store(:local, "job", job) }
+  tab.visit("/")
+  tab
 }
 
 // The place is in pixels from the window's corner, whatever happens to be there.

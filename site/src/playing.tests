@@ -1,10 +1,10 @@
 // Plays whole jobs, and compares what's on the screen with a plain model after every move.
 import random
-import test_tabs { BrowserTab, css, open_blank_tab, wait }
+import test_tabs { BrowserTab, css, wait }
+import ./player { advice, drive_off, figures, marked, open_with, outline, outlook, pin, start_push }
 import ./geometry/outlines { holds }
 import ./geometry/point { Point, origin, point_of }
 import ./geometry/polygon { edges, middle_of }
-import ./player { advice, figures, marked, outline, outlook, pin, start_push }
 import ./rules/compass { Bearing, direction_of, notches }
 import ./rules/foreman { foremans_survey }
 import ./rules/grid { Peg, all_pegs }
@@ -191,15 +191,14 @@ fn expect_wrapper_to_shrink(tab: BrowserTab, model: Model, take before: List<Poi
   }
 }
 
-fn start_job(tab: BrowserTab, job: Job) -> Model {
-  tab.store(:local, "progress", "\{\"current\":{job.number}}")
-  tab.visit("/")
+fn open_job(job: Job) -> (BrowserTab, Model) {
+  tab = open_with(progress: "\{\"current\":{job.number}}")
   tab.set_frame_rate(4)
   model = Model { corners: job.hidden_house().corners, street: street_for(job), par: job.par }
   tab.click("Draw")
   pin(tab, model.pins().map(corner => (Int(corner.x), Int(corner.y))))
   tab.click("Measure")
-  model
+  (tab, model)
 }
 
 // Pushes from a notch, or from a degree short of it, and then goes round the stages.
@@ -228,8 +227,8 @@ fn push_and_look(tab: BrowserTab, edit model: Model, notch: Bearing, is_odd: Boo
 test "the yard shows what the touches have found, at every stage of a job" {
   set_time_limit(2m)
   number = each(1, 2, 3, 4, 5, 6, 7, 8, 60)
-  tab = open_blank_tab()
-  var model = start_job(tab, job_numbered(number)), rng = random.new(number)
+  (tab, fresh) = open_job(job_numbered(number))
+  var model = fresh, rng = random.new(number)
   for _ in 0..8 {
     push_and_look(tab, edit model, notches[rng.below(32)].bearing, rng.chance(0.25))
   }
@@ -247,8 +246,8 @@ test "the yard shows what the touches have found, at every stage of a job" {
 test "a player who pushes as the foreman does finds the whole house, and can earn three stars" {
   set_time_limit(2m)
   job = job_numbered(each(2, 5, 6, 7))
-  tab = open_blank_tab()
-  var model = start_job(tab, job)
+  (tab, fresh) = open_job(job)
+  var model = fresh
   for touch in (foremans_survey(job.hidden_house()) else panic("it has a par")).touches {
     notch = notches.first_where(notch => notch.direction == touch.direction)
     push_and_look(tab, edit model, notch?.bearing else panic("he keeps to the notches"), false)
@@ -269,7 +268,6 @@ test "a player who pushes as the foreman does finds the whole house, and can ear
     tab.type(slider, "{amount}")
   }
 
-  tab.click("Drive off")
-  tab.click("Skip to the end")
+  drive_off(tab)
   expect tab.count(css(".earned")) == 3
 }

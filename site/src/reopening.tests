@@ -1,6 +1,9 @@
 // Reopening the page brings back the job as it was left.
-import test_tabs { BrowserTab, css, open_blank_tab, open_tab, wait }
-import ./player { advice, draw_and_load, figures, load_the_box, measure_shed, pin, push_from, shed }
+import test_tabs { BrowserTab, css, open_tab, wait }
+import ./player {
+  advice, choose_job, draw_and_load, drive_off, figures, load_the_box, measure_shed, open_with, pin,
+  push_from, readings, saved_box, shed,
+}
 
 with test_tabs
 
@@ -37,7 +40,7 @@ test "a reload brings back the touches, the pins, the placement and the stage" {
   tab.type("Sideways", "-0.7")
 
   tab.reload()
-  expect stage(tab) == "Load" and tab.texts(css(".reading")) == ["-90°", "0.3", "-0.7"]
+  expect stage(tab) == "Load" and readings(tab) == "-90° 0.3 -0.7"
   tab.click("Draw")
   expect tab.attribute(css(".string"), "points") == "-2,-3 2,-3 2,4 -2,4"
   expect tab.count(css(".pin")) == 4
@@ -88,8 +91,7 @@ test "a reload dodges no crash and forgets none, but starting again is a fresh a
   expect tab.is_disabled("Measure") and tab.is_disabled("Draw")
 
   tab.type("Turn", "-90")
-  tab.click("Drive off")
-  tab.click("Skip to the end")
+  drive_off(tab)
   expect tab.texts(css(".earned")) == ["Delivered in one piece"]
   tab.reload()
   expect tab.texts(css(".earned")) == ["Delivered in one piece"]
@@ -101,10 +103,7 @@ test "a reload dodges no crash and forgets none, but starting again is a fresh a
 test "with two tabs open, the whole job of the last one played in is kept" {
   is_same_job = each(true, false)
   (first, second) = (open_tab("/"), open_tab("/"))
-  if not is_same_job {
-    second.click("Jobs")
-    second.click(css(".job:nth-child(3)"))
-  }
+  if not is_same_job { choose_job(second, 3) }
 
   first.click("Push from 45°")
   second.click("Draw")
@@ -144,31 +143,27 @@ test "a tab that slept through another's play still saves the whole of its own j
 }
 
 test "progress from before jobs were kept opens with its stars, at the beginning of its job" {
-  tab = open_blank_tab()
-  tab.store(:local, "progress", `{"current":3,"deliveries":[{"job":2,"stars":2}]}`)
-  tab.visit("/")
+  tab = open_with(progress: `{"current":3,"deliveries":[{"job":2,"stars":2}]}`)
   expect tab.is_visible("Job 3: The Tin Chapel, down Crozier Street")
   expect figures(tab)[0] == "0 of 17"
   tab.click("Jobs")
   expect tab.count(css(".job:nth-child(2) .lit")) == 2
 }
 
-const saved_box = `{"job":1,"bearings":[0,90,180,270],"pins":[{"x":-2,"y":-3},{"x":2,"y":-3},{"x":2,"y":4},{"x":-2,"y":4}],"grip":{"x":0,"y":0.5},"placement":{"degrees":-90,"forward":0,"right":0},"stage":"load","has_seen_house":false}`
-
 // Two pins make no drawing, so this can't have set off, or have been loaded before grips were
 // saved.
-const saved_flat = saved_box.replace(`{"x":2,"y":-3},{"x":2,"y":4},`, "")
+const saved_flat = saved_box().replace(`{"x":2,"y":-3},{"x":2,"y":4},`, "")
 
 test "the box is saved like this" {
   tab = open_tab("/")
   load_the_box(tab)
-  expect tab.stored(:local, "job") == saved_box
+  expect tab.stored(:local, "job") == saved_box()
 }
 
 test "a saved job that can't be read, or couldn't have been played, starts afresh with its stars" {
   (part, damage) = each(
-    (saved_box, ""),
-    (saved_box, `{}`),
+    (saved_box(), ""),
+    (saved_box(), `{}`),
     (`false}`, "fal"),
     (`,"has_seen_house":false`, ""),
     ("270]", "270,1,2,3,45]"),
@@ -178,8 +173,8 @@ test "a saved job that can't be read, or couldn't have been played, starts afres
     (`"x":2,"y":4`, `"x":3,"y":4`),
     (`"x":2,"y":4`, `"x":6,"y":6`),
     (`"x":2,"y":4`, `"x":2,"y":-3`),
-    (saved_box, saved_flat.replace(`"load"`, `"move"`)),
-    (saved_box, saved_flat.replace(`"grip":{"x":0,"y":0.5},`, "")),
+    (saved_box(), saved_flat.replace(`"load"`, `"move"`)),
+    (saved_box(), saved_flat.replace(`"grip":{"x":0,"y":0.5},`, "")),
     (`"x":0,"y":0.5`, `"x":50,"y":0`),
     (`"x":0,"y":0.5`, `"x":-5,"y":-5`),
     (`"x":0,"y":0.5`, `"x":0,"y":1e999`),
@@ -191,13 +186,10 @@ test "a saved job that can't be read, or couldn't have been played, starts afres
     (`"load"`, `"done"`),
     ("false", "true"),
   )
-  tab = open_blank_tab()
-  tab.store(:local, "progress", `{"current":1,"deliveries":[{"job":2,"stars":2}]}`)
-  tab.store(:local, "job", saved_box)
-  tab.visit("/")
+  tab = open_with(job: saved_box(), progress: `{"current":1,"deliveries":[{"job":2,"stars":2}]}`)
   expect stage(tab) == "Load"
 
-  tab.store(:local, "job", saved_box.replace(part, damage))
+  tab.store(:local, "job", saved_box().replace(part, damage))
   tab.reload()
   expect tab.is_visible("Job 1: The Potting Shed, down Dogleg Lane")
   expect figures(tab)[0] == "0 of 13" and tab.is_visible("Try the wrapper on the trailer")

@@ -1,7 +1,7 @@
 // Back and Forward can wake an earlier visit just as it was left, and that's reopening the page
 // too.
 import test_tabs { BrowserTab, css, open_tab }
-import ./player { figures, load_the_box, push_from }
+import ./player { drive_off, figures, job_button, load_the_box, push_from }
 
 with test_tabs
 
@@ -33,7 +33,8 @@ test "Back doesn't forget a crash in a later visit" {
   load_the_box(tab)
   tab.type("Turn", "0")
   come_again(tab)
-  for button in ["Drive off anyway", "Skip to the end", "Back up and reload"] { tab.click(button) }
+  drive_off(tab, button: "Drive off anyway")
+  tab.click("Back up and reload")
   tab.back()
   expect tab.attribute(css(".load"), "points") == "-2,-2.5 2,-2.5 2,0.5 -2,4.5"
   expect tab.is_disabled("Measure") and tab.is_disabled("Draw")
@@ -48,7 +49,7 @@ const presses: List<Text> = [
   "Push from 45°", "Aim between the notches", "Aim clockwise", "Push from 46°", "Draw",
   "Pin round the wrapper", "Load", "Drive off anyway", "Skip to the end", "Back up and reload",
   "Jobs", "Start this job again", "Start afresh", "Help", "Got it", "Jobs",
-  css(".job:nth-child(3)"), "Push from 45°",
+  job_button(3), "Push from 45°",
 ]
 
 fn press_all(tab: BrowserTab, buttons: [Text]) {

@@ -1,41 +1,37 @@
 // What the page makes of saved progress that it didn't write itself.
-import test_tabs { BrowserTab, css, open_blank_tab }
-import ./player { draw_and_load, drive_lengthways, load_the_box }
+import test_tabs { css }
+import ./player { draw_and_load, drive_off, job_button, load_the_box, open_with }
 
 with test_tabs
 
 const last_job = Int.max_value()
 
-fn open_with(progress: Str) -> BrowserTab {
-  tab = open_blank_tab()
-  tab.store(:local, "progress", progress)
-  tab.visit("/")
-  tab
-}
-
 test "a delivery of the last job that there can be brings in no other" {
-  tab = open_with("\{\"deliveries\":[\{\"job\":{last_job},\"stars\":1},\{\"job\":6,\"stars\":2}]}")
+  tab = open_with(
+    progress: "\{\"deliveries\":[\{\"job\":{last_job},\"stars\":1},\{\"job\":6,\"stars\":2}]}"
+  )
   tab.click("Jobs")
   expect tab.count(css(".job")) == 7 and tab.count(css(".lit")) == 2
 }
 
 test "the last job that there can be has no next one to take" {
-  tab = open_with("\{\"current\":{last_job}}")
+  tab = open_with(progress: "\{\"current\":{last_job}}")
   draw_and_load(tab, [(-4, 3), (-2, -3), (0, 0), (0, 3), (-2, 6), (-3, 5)])
   tab.type("Turn", "90")
-  tab.click("Drive off")
-  tab.click("Skip to the end")
+  drive_off(tab)
   expect tab.texts(css(".panel button")) == ["Do this one again"]
 }
 
 test "stars that no trip could have earned are ignored, and real ones can still be won" {
-  tab = open_with(`{"deliveries":[{"job":1,"stars":4},{"job":6,"stars":0},{"job":7,"stars":99}]}`)
+  tab = open_with(
+    progress: `{"deliveries":[{"job":1,"stars":4},{"job":6,"stars":0},{"job":7,"stars":99}]}`
+  )
   tab.click("Jobs")
   expect tab.count(css(".job")) == 6 and tab.count(css(".lit")) == 0
   tab.click("Close")
 
   load_the_box(tab)
-  drive_lengthways(tab)
+  drive_off(tab)
   tab.click("Jobs")
   expect tab.attribute(css(".job:first-child .stars"), "aria-label") == "2 stars"
 }
@@ -50,10 +46,10 @@ test "progress that can't be read starts the player afresh, and is kept aside" {
     `{"deliveries":[{"job":-1,"stars":1}]}`,
     `{"deliveries":[{"job":1,"stars":-1}]}`,
   )
-  tab = open_with(damaged)
+  tab = open_with(progress: damaged)
   expect tab.is_visible("Job 1: The Potting Shed, down Dogleg Lane")
   tab.click("Jobs")
   expect tab.count(css(".job")) == 6 and tab.count(css(".lit")) == 0
-  tab.click(css(".job:nth-child(2)"))
+  tab.click(job_button(2))
   expect tab.stored(:local, "progress.unread") == damaged
 }

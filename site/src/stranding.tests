@@ -1,14 +1,12 @@
 // A house has to be on the trailer. On job 14, one can be set down clean beyond the roadside.
-import test_tabs { BrowserTab, css, open_blank_tab, wait }
-import ./player { advice, draw_and_load, outlook, push_from }
+import test_tabs { BrowserTab, css, wait }
+import ./player { advice, draw_and_load, drive_off, open_with, outlook, push_from }
 
 with test_tabs
 
 // The drawing is on the trailer, but it's far from the house.
 fn load_beside_the_house() -> BrowserTab {
-  tab = open_blank_tab()
-  tab.store(:local, "progress", `{"current":14}`)
-  tab.visit("/")
+  tab = open_with(progress: `{"current":14}`)
   tab.set_frame_rate(4)
   draw_and_load(tab, [(1, -6), (2, -6), (4, -5)])
   tab.type("Turn", "-10")
@@ -18,8 +16,7 @@ fn load_beside_the_house() -> BrowserTab {
 
 test "a house that's outside the white space isn't delivered, and the page says why" {
   tab = load_beside_the_house()
-  tab.click(css(".panel > button"))
-  tab.click("Skip to the end")
+  drive_off(tab, button: "Drive off anyway")
   expect tab.texts(css(".earned")).is_empty()
   expect advice(tab).starts_with("The house was wholly outside the white space")
   expect not (tab.stored(:local, "progress") else "").contains("stars")
@@ -41,8 +38,7 @@ test "nor is it Certain once it's been found, until it's centered" {
   ]
   tab.click("Center the load")
   expect tab.value("Turn") == "-10" and outlook(tab) == "Certain"
-  tab.click("Drive off")
-  tab.click("Skip to the end")
+  drive_off(tab)
   expect tab.count(css(".earned")) == 3
 }
 
@@ -63,8 +59,7 @@ test "the trailer leaves without the house, which counts as a crash, even after 
   tab.click("Back up and reload")
   tab.type("Sideways", "0")
   expect outlook(tab) == "Certain" and tab.is_disabled("Measure")
-  tab.click("Drive off")
-  tab.click("Skip to the end")
+  drive_off(tab)
   expect tab.texts(css(".earned")) == ["Delivered in one piece"]
 }
 
@@ -84,8 +79,7 @@ test "a drawing that's left behind too isn't blamed, and the reloaded house earn
   tab.click("Draw")
   tab.click("Pull all pins")
   draw_and_load(tab, [(0, 5), (1, 5), (0, 6)])
-  tab.click("Drive off anyway")
-  tab.click("Skip to the end")
+  drive_off(tab, button: "Drive off anyway")
   expect tab.is_visible("Left behind!")
   expect advice(tab) == "The house was wholly outside the white space, so it wasn’t on the trailer."
 
@@ -93,8 +87,7 @@ test "a drawing that's left behind too isn't blamed, and the reloaded house earn
   expect outlook(tab) == "Sure to crash"
   tab.click("Center the load")
   expect outlook(tab) == "Certain" and tab.value("Turn") == "-10"
-  tab.click("Drive off")
-  tab.click("Skip to the end")
+  drive_off(tab)
   expect tab.texts(css(".panel p")) == [
     "The Beekeeper’s Library has arrived. You used 0 touches, and par is 9.",
     "After a crash, only the delivery counts.",

@@ -1,8 +1,8 @@
 // Undo, on Draw and on Load.
-import test_tabs { BrowserTab, css, open_tab, wait }
+import test_tabs { BrowserTab, css, open_tab }
 import ./player {
-  Pointer, advice, drag, draw_the_box, is_gripped_at, load_the_box, marked, outlook, pin, push_from,
-  readings,
+  Pointer, advice, drag, draw_the_box, drive_off, is_gripped_at, load_the_box, marked, outlook, pin,
+  push_from, readings,
 }
 
 with test_tabs
@@ -141,8 +141,7 @@ test "undoing Center the load brings back the grip and the sliders, and leaves t
   tab.click("Draw")
   expect pins(tab) == box[..3]
   tab.click("Load")
-  tab.click("Drive off")
-  tab.click("Skip to the end")
+  drive_off(tab)
   expect tab.texts(css(".earned")) == ["Delivered in one piece", "Measured within par"]
 }
 
@@ -198,8 +197,7 @@ test "after a crash, Undo restores the sliders, and the crane keeps hold of the 
   tab.click("Center the load")
   tab.type("Turn", "-90")
   tab.type("Turn", "0")
-  tab.click("Drive off anyway")
-  tab.click("Skip to the end")
+  drive_off(tab, button: "Drive off anyway")
   tab.click("Back up and reload")
   tab.click("Undo")
   expect readings(tab) == "-90° 0.0 0.0" and outlook(tab) == "Certain"
