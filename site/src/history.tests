@@ -27,7 +27,7 @@ type Move =
   | undo_on_load
   | crash
 
-// The ticket's words, done plainly: only what changed something is remembered, and the rest is
+// Undo's rules, done plainly: only what changed something is remembered, and the rest is
 // dropped as soon as a barrier or a crash makes it so.
 data Model { pins: List<List<Peg>> = [], loads: List<(Point?, Placement)> = [] }
 

@@ -1,6 +1,7 @@
 // A house has to be on the trailer. On job 14, one can be set down clean beyond the roadside.
 import test_tabs { BrowserTab, css, wait }
-import ./player { advice, draw_and_load, drive_off, open_with, outlook, push_from }
+import ./player { draw_and_load, drive_off, open_with, push_from }
+import ./screen { advice, outlook }
 
 with test_tabs
 

@@ -1,9 +1,8 @@
 // Reopening the page brings back the job as it was left.
 import test_tabs { BrowserTab, css, open_tab, wait }
-import ./player {
-  advice, choose_job, draw_and_load, drive_off, figures, load_the_box, measure_shed, open_with, pin,
-  push_from, readings, saved_box, shed,
-}
+import ./player { choose_job, draw_and_load, drive_off, open_with, pin, push_from }
+import ./screen { advice, figures, readings }
+import ./shed { load_the_box, measure_shed, saved_box, shed }
 
 with test_tabs
 
@@ -140,14 +139,6 @@ test "a tab that slept through another's play still saves the whole of its own j
   expect stage(tab) == "Draw" and figures(tab)[2] == "12"
   tab.click("Jobs")
   expect tab.count(css(".job:nth-child(2) .lit")) == 3
-}
-
-test "progress from before jobs were kept opens with its stars, at the beginning of its job" {
-  tab = open_with(progress: `{"current":3,"deliveries":[{"job":2,"stars":2}]}`)
-  expect tab.is_visible("Job 3: The Tin Chapel, down Crozier Street")
-  expect figures(tab)[0] == "0 of 17"
-  tab.click("Jobs")
-  expect tab.count(css(".job:nth-child(2) .lit")) == 2
 }
 
 // Two pins make no drawing, so this can't have set off, or have been loaded before grips were

@@ -1,9 +1,10 @@
-// The first house has corners at (-2, -3), (2, -3), (2, 0) and (-2, 4).
+// Measure, by mouse and key. Job 1's house has corners at (-2, -3), (2, -3), (2, 0) and (-2, 4).
 import test_tabs { BrowserTab, css, open_tab }
-import ./player { advice, drag, figures, push_from }
-import ./geometry/point { Point }
-import ./geometry/polygon { distance_outside }
-import ./rules/compass { notches }
+import ../geometry/point { Point }
+import ../geometry/polygon { distance_outside }
+import ../rules/compass { notches }
+import ./player { drag, push_from }
+import ./screen { advice, figures }
 
 with test_tabs
 

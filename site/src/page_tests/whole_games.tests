@@ -1,17 +1,18 @@
 // Plays whole jobs, and compares what's on the screen with a plain model after every move.
 import random
 import test_tabs { BrowserTab, css, wait }
-import ./player { advice, drive_off, figures, marked, open_with, outline, outlook, pin, start_push }
-import ./geometry/outlines { holds }
-import ./geometry/point { Point, origin, point_of }
-import ./geometry/polygon { edges, middle_of }
-import ./rules/compass { Bearing, direction_of, notches }
-import ./rules/foreman { foremans_survey }
-import ./rules/grid { Peg, all_pegs }
-import ./rules/jobs { Job, job_numbered }
-import ./street/placement { narrowest_placement }
-import ./street/planner { street_for }
-import ./street/street { Street }
+import ../geometry/outlines { holds }
+import ../geometry/point { Point, origin, point_of }
+import ../geometry/polygon { edges, middle_of }
+import ../rules/compass { Bearing, direction_of, notches }
+import ../rules/foreman { foremans_survey }
+import ../rules/grid { Peg, all_pegs }
+import ../rules/jobs { Job, job_numbered }
+import ../street/placement { narrowest_placement }
+import ../street/planner { street_for }
+import ../street/street { Street }
+import ./player { drive_off, open_with, pin, start_push }
+import ./screen { advice, figures, marked, outline, outlook }
 
 with test_tabs
 

@@ -1,7 +1,8 @@
+// Move: the trip, how it ends, and the stars that it earns.
 import test_tabs { BrowserTab, css, open_tab, wait }
-import ./player {
-  advice, draw_and_load, drive_off, figures, load_the_box, measure_shed, outlook, push_from, shed,
-}
+import ./player { draw_and_load, drive_off, push_from }
+import ./screen { advice, figures, outlook }
+import ./shed { load_the_box, measure_shed, shed }
 
 with test_tabs
 

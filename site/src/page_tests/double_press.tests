@@ -1,10 +1,12 @@
 // The second half of a double click or tap mustn't work whatever the first half uncovered.
 import test_tabs { BrowserTab, css, open_tab, wait }
+import ../geometry/point { Point }
 import ./player {
-  Pointer, choose_job, draw_and_load, drive_off, figures, job_button, load_the_box, middle_of,
-  open_on_screen, outlook, press_at, readings, saved_box, scroll_to_bottom, shed,
+  Pointer, choose_job, draw_and_load, drive_off, job_button, open_on_screen, press_at,
+  scroll_to_bottom,
 }
-import ./geometry/point { Point }
+import ./screen { figures, middle_of, outlook, readings }
+import ./shed { load_the_box, saved_box, shed }
 
 with test_tabs
 

@@ -1,9 +1,10 @@
-// A button that's pressed again and again has to stay where it is.
+// Undo is pressed again and again, so it has to stay where it is.
 import test_tabs { BrowserTab, css, wait }
 import ./player {
-  Pointer, draw_and_load, load_the_box, middle_of, open_on_screen, outlook, pin, press_at,
-  push_from, readings, scroll_to_bottom,
+  Pointer, draw_and_load, open_on_screen, pin, press_at, push_from, scroll_to_bottom,
 }
+import ./screen { middle_of, outlook, readings }
+import ./shed { load_the_box }
 
 with test_tabs
 

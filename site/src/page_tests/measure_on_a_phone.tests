@@ -1,7 +1,8 @@
 // On a phone the yard is over half the screen, so fingers scroll and zoom on it too.
 import test_tabs { BrowserTab, becomes_true, css, wait }
-import ./player { drag, figures, open_on_screen }
-import ./geometry/point { Point }
+import ../geometry/point { Point }
+import ./player { drag, open_on_screen }
+import ./screen { figures }
 
 with test_tabs
 

@@ -1,5 +1,8 @@
+// Draw: the pins, the string and its warning.
 import test_tabs { css, open_tab }
-import ./player { advice, choose_job, figures, measure_shed, pin, push_from }
+import ./player { choose_job, pin, push_from }
+import ./screen { advice, figures }
+import ./shed { measure_shed }
 
 with test_tabs
 

@@ -1,7 +1,9 @@
 // Back and Forward can wake an earlier visit just as it was left, and that's reopening the page
 // too.
 import test_tabs { BrowserTab, css, open_tab }
-import ./player { drive_off, figures, job_button, load_the_box, push_from }
+import ./player { drive_off, job_button, push_from }
+import ./screen { figures }
+import ./shed { load_the_box }
 
 with test_tabs
 

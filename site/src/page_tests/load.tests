@@ -1,11 +1,11 @@
+// Load: the trailer, the sliders and what is said of the drawing.
 import test_tabs { BrowserTab, css, open_tab }
-import ./player {
-  advice, choose_job, drag, draw_and_load, drive_off, load_the_box, measure_shed, pin, push_from,
-  readings, shed,
-}
-import ./rules/jobs { job_numbered }
-import ./street/planner { street_for }
-import ./views/svg
+import ../rules/jobs { job_numbered }
+import ../street/planner { street_for }
+import ../views/svg
+import ./player { choose_job, drag, draw_and_load, drive_off, pin, push_from }
+import ./screen { advice, readings }
+import ./shed { load_the_box, measure_shed, shed }
 
 with test_tabs
 

@@ -1,9 +1,8 @@
 // Undo, on Draw and on Load.
 import test_tabs { BrowserTab, css, open_tab }
-import ./player {
-  Pointer, advice, drag, draw_the_box, drive_off, is_gripped_at, load_the_box, marked, outlook, pin,
-  push_from, readings,
-}
+import ./player { Pointer, drag, drive_off, pin, push_from }
+import ./screen { advice, is_gripped_at, marked, outlook, readings }
+import ./shed { draw_the_box, load_the_box }
 
 with test_tabs
 

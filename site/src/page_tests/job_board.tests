@@ -1,8 +1,8 @@
-// The job board, and when it asks before dropping the job in hand.
+// Starting a job, and when the board asks before dropping the one in hand.
 import test_tabs { BrowserTab, css, open_tab, wait }
-import ./player {
-  choose_job, draw_and_load, drive_off, figures, job_button, load_the_box, pin, push_from, shed,
-}
+import ./player { choose_job, draw_and_load, drive_off, job_button, pin, push_from }
+import ./screen { figures }
+import ./shed { load_the_box, shed }
 
 with test_tabs
 
@@ -136,4 +136,38 @@ test "the keys can accept, by moving to the other answer" {
   expect tab.is_focused("Keep my work")
   for key in ["tab", "enter"] { tab.press(key) }
   expect figures(tab)[0] == "0 of 13"
+}
+
+type Way = from_the_board | after_a_delivery | after_a_reload
+
+// The second house has corners at (-4, 4), (0, -4) and (4, 0).
+test "however a job is started, its own house is measured and moved" {
+  set_time_limit(2m)
+  way = each(Way.from_the_board, Way.after_a_delivery, Way.after_a_reload)
+  tab = open_tab("/")
+  if way == :after_a_delivery {
+    draw_and_load(tab, shed)
+    tab.type("Turn", "-90")
+    drive_off(tab)
+    tab.click("Take the next job")
+  } else {
+    choose_job(tab, 2)
+    if way == :after_a_reload { tab.reload() }
+  }
+
+  push_from(tab, [90, 0, 45])
+  for (degrees, distance) in [(0, "4"), (-90, "4"), (-45, "2.828")] {
+    expect tab.attribute(css(".chalk[transform='rotate({degrees})']"), "d") == "M{distance} -8v16"
+  }
+
+  draw_and_load(tab, [(-4, 4), (0, -4), (4, 0)])
+  for (slider, amount) in [("Turn", "63"), ("Forward", "0.9"), ("Sideways", "-0.9")] {
+    tab.type(slider, amount)
+  }
+
+  drive_off(tab)
+  expect tab.attribute(css(".house"), "points") == "-4.48,-2.648 4.464,-2.716 2.716,2.664"
+  expect tab.is_visible("The Flatiron Bakery has arrived. You used 3 touches, and par is 9.")
+  tab.click("Jobs")
+  expect tab.count(css(".job:nth-child(2) .lit")) == 1
 }

@@ -1,17 +1,15 @@
 // The forecast's promises, on real streets, as a job is measured.
 import random
-import ./geometry/outlines { holds }
-import ./geometry/point { Point, point_of }
-import ./rules/compass { Bearing, notches }
-import ./rules/foreman { foremans_survey }
-import ./rules/grid { Peg, all_pegs, pegs_at }
-import ./rules/jobs { job_numbered }
-import ./street/forecast { Forecast, Outlook }
-import ./street/obstacle { Obstacle }
-import ./street/placement { Placement, grip_on, load_of, narrowest_placement }
-import ./street/planner { street_for }
-import ./street/street { Street }
-import ./work { SavedWork, Work }
+import ../geometry/outlines { holds }
+import ../geometry/point { Point }
+import ../rules/compass { Bearing, notches }
+import ../rules/foreman { foremans_survey }
+import ../rules/grid { all_pegs, pegs_at }
+import ../rules/jobs { job_numbered }
+import ../work { SavedWork, Work }
+import ./obstacle { Obstacle }
+import ./placement { Placement, narrowest_placement }
+import ./planner { street_for }
 
 const shed_job = job_numbered(1)
 const lane = street_for(shed_job)
