@@ -145,6 +145,8 @@ fn expect_forecast(tab: BrowserTab, model: Model) {
   expect tab.count(css(".deck .proved")) == model.proved().size
   hitting = edges(worst).filter(((from, to)) => model.would_hit([from, to]))
   expect marked(tab) == hitting.map(((from, to)) => "{from.x},{from.y} {to.x},{to.y}")
+
+  // The grip is inside the house, so this load is never left behind.
   expect outlook(tab)
     == if not model.would_hit(worst) {
       "Certain"

@@ -43,21 +43,17 @@ pub fn forecast_of(
 
   // If a worst case is partly in the clear space and hits nothing, then its house is in there too.
   // The roadside sweeps all round that space, and leaves only slivers that no house could hide in.
-  is_off_trailer = not street.clear_space.meets(load_of(worst_case, pose))
-  outlook: Outlook = if is_off_trailer {
-    :doomed
-  } else if not would_hit(street, pose, worst_case.corners) {
-    :certain
-  } else if would_hit(street, pose, flag_string) {
-    :doomed
-  } else {
-    :risky
+  crash = street.crash_of(load_of(worst_case, pose), search: :any_snag)
+  outlook: Outlook = match crash {
+    none => :certain
+    some(:left_behind) => :doomed
+    some(:hit(_)) => if would_hit(street, pose, flag_string) { :doomed } else { :risky }
   }
 
   marked = worst_case.walls().filter(((from, to)) => would_hit(street, pose, [from, to]))
-  Forecast { outlook, marked, is_off_trailer }
+  Forecast { outlook, marked, is_off_trailer: crash is some(:left_behind) }
 }
 
 fn would_hit(street: Street, pose: Pose, string: [Peg]) -> Bool {
-  not street.clears(pose.carry_all(string.map(point_of)))
+  street.any_snag(pose.carry_all(string.map(point_of))) is not none
 }

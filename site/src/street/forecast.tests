@@ -69,7 +69,7 @@ test "Certain arrives and stays Certain, and Sure to crash crashes, however a jo
     stray = Point(rng.float() - 0.5, rng.float() - 0.5).times(F64(attempt) / 4.0)
     degrees = (good.degrees + F64(rng.below(3 * attempt + 1))).clamp(-180.0, 180.0)
     place(edit work, Placement { ..good.shifted(stray), degrees })
-    has_arrived = street.snags(load_of(house, work.placement.pose_for(house))).is_empty()
+    has_arrived = street.crash_of(load_of(house, work.placement.pose_for(house))) is none
 
     var before = Outlook.risky
     for _ in 0..job.allowance() {
@@ -117,10 +117,10 @@ test "wherever it's gripped, a house arrives just if it's in the white space and
     }
 
     load = load_of(house, placement.pose_about(grip))
-    is_clear = street.clears(load)
-    if not is_clear and attempt % 25 != 0 { continue }
-    should_arrive = (is_in_white_space(load, white) else continue) and is_clear
-    if should_arrive { arrivals += 1 } else if is_clear { flights += 1 }
+    hits_nothing = street.any_snag(load) is none
+    if not hits_nothing and attempt % 25 != 0 { continue }
+    should_arrive = (is_in_white_space(load, white) else continue) and hits_nothing
+    if should_arrive { arrivals += 1 } else if hits_nothing { flights += 1 }
 
     bearings = found.saved().bearings
     for pushes in [0, 4, bearings.size - 2, bearings.size] {

@@ -9,8 +9,8 @@ test "each house gets down its street lengthways, but not sideways" {
   (house, street) = (job.hidden_house(), street_for(job))
   good = narrowest_placement(house)
   sideways = Placement { degrees: good.degrees + 90.0 }
-  expect street.snags(load_of(house, good.pose_for(house))).is_empty()
-  expect street.snags(load_of(house, sideways.pose_for(house))).first() is some(snag)
+  expect street.crash_of(load_of(house, good.pose_for(house))) is none
+  expect street.crash_of(load_of(house, sideways.pose_for(house))) is some(:hit(snag))
     and snag.step > 0
 }
 
@@ -18,9 +18,8 @@ test "a house with any job number gets down its street" (number: JobNumber) {
   set_time_limit(2m)
   job = job_numbered(number)
   house = job.hidden_house()
-  expect street_for(job)
-    .snags(load_of(house, narrowest_placement(house).pose_for(house)))
-    .is_empty()
+  load = load_of(house, narrowest_placement(house).pose_for(house))
+  expect street_for(job).crash_of(load) is none
 }
 
 type Landmark = Int where 1 <= it <= 6

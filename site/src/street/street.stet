@@ -29,13 +29,20 @@ pub data Snag { step: Int, obstacle: Obstacle }
 // Why a load doesn't arrive. One that's wholly outside the clear space isn't on the trailer.
 pub type Crash = left_behind | hit(Snag)
 
-// This is what decides a trip, and none means that the load arrives.
-pub fn Street.crash_of(self, load: [Point]) -> Crash? {
+// Which snag a caller needs. Any is much quicker to find than the one that would stop the trip.
+pub type Search = earliest | any_snag
+
+// This alone decides whether a load arrives, for the trip and the forecast alike. None means that
+// it does.
+pub fn Street.crash_of(self, load: [Point], search: Search = :earliest) -> Crash? {
   claim (result is none) == (@clear_space.meets(load) and @snags(load).is_empty())
   claim (result is some(:left_behind)) == not @clear_space.meets(load)
 
   if not @clear_space.meets(load) { return :left_behind }
-  :hit(try @snags(load).first())
+  :hit(try match search {
+    :earliest => @snags(load).first()
+    :any_snag => @any_snag(load)
+  })
 }
 
 // All that a load would hit, in the order that it would get there.
@@ -47,11 +54,18 @@ pub fn Street.snags(self, load: [Point]) -> List<Snag> {
   found.sorted_by(snag => snag.step)
 }
 
-// This stops at the first thing that it finds in the way.
-pub fn Street.clears(self, load: [Point]) -> Bool {
-  claim result == @snags(load).is_empty()
+// This stops at the first thing that it finds in the way. A load that has none may still be left
+// behind.
+pub fn Street.any_snag(self, load: [Point]) -> Snag? {
+  claim (result is none) == @snags(load).is_empty()
 
-  @obstacles.all(obstacle => first_step_near(@route, load, obstacle, hair) is none)
+  for obstacle in @obstacles {
+    if first_step_near(@route, load, obstacle, hair) is some(step) {
+      return Snag { step, obstacle }
+    }
+  }
+
+  none
 }
 
 // This runs for every side of a load as it's dragged. So it skips the steps that can't bring the
