@@ -47,7 +47,7 @@ pub live left_out: List<Peg> = if not @has_seen_house and @drawing is some(drawi
 pub live placement = @work.placement
 pub live pose = @work.pose()
 pub live street = street_for(@job)
-pub live clear_outline = @street.clear_space.outline()
+pub live white_space_outline = @street.white_space.outline()
 
 pub live drawn_load: List<Point> = if @drawing is some(drawing) and @pose is some(pose) {
   load_of(drawing, pose)

@@ -80,9 +80,9 @@ test "the white space lies on the yard as the load lies in it on the trailer" {
   load_the_box(tab)
   tab.type("Forward", "0.3")
   tab.type("Sideways", "-1")
-  on_trailer = outline(tab, ".clear")
+  on_trailer = outline(tab, ".deck .white-space")
   tab.click("Measure")
-  on_yard = outline(tab, ".white-space")
+  on_yard = outline(tab, ".yard .white-space")
 
   // The truck is to the south of the grip, (0, 0.5), and the trailer's right is to the west.
   expect on_yard.size == on_trailer.size

@@ -101,7 +101,7 @@ test "the white space and the map are those of the job's own street" {
   tab = open_tab("/")
   choose_job(tab, 3)
   draw_and_load(tab, shed)
-  expect tab.attribute(css(".clear"), "points") == svg.points(street.clear_space.outline())
+  expect tab.attribute(css(".white-space"), "points") == svg.points(street.white_space.outline())
   expect tab.count(css(".map g.shadow")) == street.obstacles.size
   for obstacle in street.obstacles {
     placed = "{svg.transform(obstacle.pose)} scale({obstacle.kind.radius})"

@@ -92,8 +92,8 @@ test "the trailer and the map show the drawing and the worst case, and no other 
   expect tab.count(css(".deck polygon{drawn}")) == 2
   worst = tab.attribute(css(".worst"), "points") else ""
   expect worst.starts_with("-8,-3 -7,-5 -6,-6 ") and tab.count(css("[points='{worst}']")) == 2
-  clear = tab.attribute(css(".clear"), "points") else ""
-  expect tab.count(css(".deck polygon[points='{clear}']")) == 2
+  white = tab.attribute(css(".white-space"), "points") else ""
+  expect tab.count(css(".deck polygon[points='{white}']")) == 2
 
   tab.type("Turn", "90")
   turned = "[points='1,-2 1,4 -2,-2']"

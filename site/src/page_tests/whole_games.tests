@@ -101,10 +101,10 @@ fn expect_yard(tab: BrowserTab, model: Model) {
   expect_just(tab, ".peg.touched", ringed.map(peg => "[cx='{peg.x}'][cy='{peg.y}']"))
   expect_just(tab, ".proved", proved.map(peg => "[transform='translate({peg.x} {peg.y})']"))
 
-  expect tab.count(css(".certain")) == if proved.size >= 3 { 1 } else { 0 }
+  expect tab.count(css(".among-flags")) == if proved.size >= 3 { 1 } else { 0 }
   if proved.size >= 3 {
-    certain = outline(tab, ".certain")
-    expect certain.size == proved.size and proved.all(corner => certain.has(point_of(corner)))
+    ground = outline(tab, ".among-flags")
+    expect ground.size == proved.size and proved.all(corner => ground.has(point_of(corner)))
   }
 }
 

@@ -17,8 +17,8 @@ pub data Forecast {
   outlook: Outlook,
   // The sides of the worst case that would themselves hit something.
   marked: List<(Peg, Peg)>,
-  // The whole worst case is outside the clear space, so the house is too.
-  is_off_trailer: Bool,
+  // The whole worst case is outside the white space, so the house is too.
+  is_left_behind: Bool,
 }
 
 pub fn forecast_of(
@@ -28,12 +28,12 @@ pub fn forecast_of(
   flag_string: [Peg],
 ) -> Forecast {
   spec worst_load = load_of(worst_case, pose)
-  claim result.is_off_trailer == not street.clear_space.meets(worst_load)
+  claim result.is_left_behind == not street.white_space.meets(worst_load)
   claim (result.outlook == :certain)
-    == (not result.is_off_trailer and street.snags(worst_load).is_empty())
+    == (not result.is_left_behind and street.snags(worst_load).is_empty())
   claim (result.outlook == :doomed)
     == (result.outlook != :certain
-      and (result.is_off_trailer or would_hit(street, pose, flag_string)))
+      and (result.is_left_behind or would_hit(street, pose, flag_string)))
   claim every from: Peg {
     every to: Peg {
       result.marked.has((from, to))
@@ -41,7 +41,7 @@ pub fn forecast_of(
     }
   }
 
-  // If a worst case is partly in the clear space and hits nothing, then its house is in there too.
+  // If a worst case is partly in the white space and hits nothing, then its house is in there too.
   // The roadside sweeps all round that space, and leaves only slivers that no house could hide in.
   crash = street.crash_of(load_of(worst_case, pose), search: :any_snag)
   outlook: Outlook = match crash {
@@ -51,7 +51,7 @@ pub fn forecast_of(
   }
 
   marked = worst_case.walls().filter(((from, to)) => would_hit(street, pose, [from, to]))
-  Forecast { outlook, marked, is_off_trailer: crash is some(:left_behind) }
+  Forecast { outlook, marked, is_left_behind: crash is some(:left_behind) }
 }
 
 fn would_hit(street: Street, pose: Pose, string: [Peg]) -> Bool {

@@ -103,8 +103,8 @@ test "wherever it's gripped, a house arrives just if it's in the white space and
   set_time_limit(2m)
   job = job_numbered(each(1, 11, 14, 60))
   (house, street) = (job.hidden_house(), street_for(job))
-  (white, pegs) = (street.clear_space.outline(), all_pegs())
-  var rng = random.new(job.number), found = Work(job), arrivals = 0, flights = 0
+  (white, pegs) = (street.white_space.outline(), all_pegs())
+  var rng = random.new(job.number), found = Work(job), arrivals = 0, left_behind = 0
   push(edit found, foremans_survey(house)?.bearings else panic("it has a par"))
   for attempt in 0..1000 {
     // Half of the loads lie along the road, which is how one gets past the roadside untouched.
@@ -120,7 +120,7 @@ test "wherever it's gripped, a house arrives just if it's in the white space and
     hits_nothing = street.any_snag(load) is none
     if not hits_nothing and attempt % 25 != 0 { continue }
     should_arrive = (is_in_white_space(load, white) else continue) and hits_nothing
-    if should_arrive { arrivals += 1 } else if hits_nothing { flights += 1 }
+    if should_arrive { arrivals += 1 } else if hits_nothing { left_behind += 1 }
 
     bearings = found.saved().bearings
     for pushes in [0, 4, bearings.size - 2, bearings.size] {
@@ -141,5 +141,5 @@ test "wherever it's gripped, a house arrives just if it's in the white space and
     }
   }
 
-  expect arrivals > 0 and (flights > 0 or job.number != 14)
+  expect arrivals > 0 and (left_behind > 0 or job.number != 14)
 }

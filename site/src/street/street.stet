@@ -3,8 +3,8 @@
 import ../geometry/point { Point }
 import ../geometry/polygon { extent }
 import ../geometry/pose { Pose }
-import ./gauge { ClearSpace }
 import ./obstacle { Obstacle }
+import ./white_space { WhiteSpace }
 
 // The route has the trailer's pose at every step of this length.
 pub const step_length = 0.2
@@ -16,17 +16,17 @@ const hair = 1e-7
 pub type Street {
   pub readonly route: List<Pose>,
   pub readonly obstacles: List<Obstacle>,
-  pub readonly clear_space: ClearSpace,
+  pub readonly white_space: WhiteSpace,
 }
 
 pub fn Street.new(take route: List<Pose>, take obstacles: List<Obstacle>) -> Street {
-  clear_space = ClearSpace(route, obstacles)
-  Street { route, obstacles, clear_space }
+  white_space = WhiteSpace(route, obstacles)
+  Street { route, obstacles, white_space }
 }
 
 pub data Snag { step: Int, obstacle: Obstacle }
 
-// Why a load doesn't arrive. One that's wholly outside the clear space isn't on the trailer.
+// Why a load doesn't arrive. One that's wholly outside the white space is left behind.
 pub type Crash = left_behind | hit(Snag)
 
 // Which snag a caller needs. Any is much quicker to find than the one that would stop the trip.
@@ -35,10 +35,10 @@ pub type Search = earliest | any_snag
 // This alone decides whether a load arrives, for the trip and the forecast alike. None means that
 // it does.
 pub fn Street.crash_of(self, load: [Point], search: Search = :earliest) -> Crash? {
-  claim (result is none) == (@clear_space.meets(load) and @snags(load).is_empty())
-  claim (result is some(:left_behind)) == not @clear_space.meets(load)
+  claim (result is none) == (@white_space.meets(load) and @snags(load).is_empty())
+  claim (result is some(:left_behind)) == not @white_space.meets(load)
 
-  if not @clear_space.meets(load) { return :left_behind }
+  if not @white_space.meets(load) { return :left_behind }
   :hit(try match search {
     :earliest => @snags(load).first()
     :any_snag => @any_snag(load)

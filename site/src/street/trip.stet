@@ -27,7 +27,7 @@ pub fn make_trip(street: Street, attempt: Attempt) -> Trip {
   claim identical(result.pose, attempt.pose)
   claim identical(result.house, load_of(survey.measured_house(), result.pose))
   claim (result.crash is none)
-    == (street.clear_space.meets(result.house) and street.snags(result.house).is_empty())
+    == (street.white_space.meets(result.house) and street.snags(result.house).is_empty())
   claim if result.crash is some(:hit(crash)) {
     every snag in street.snags(result.house) { crash.step <= snag.step }
   }
@@ -42,7 +42,7 @@ pub fn make_trip(street: Street, attempt: Attempt) -> Trip {
     })
 
   spec worst_load = load_of(survey.worst_case(), result.pose)
-  spec was_certain = street.clear_space.meets(worst_load) and street.snags(worst_load).is_empty()
+  spec was_certain = street.white_space.meets(worst_load) and street.snags(worst_load).is_empty()
   claim result.stars.has(:thrifty)
     == (is_first_try and survey.spent <= par and (result.stars.has(:exact) or was_certain))
 

@@ -41,7 +41,7 @@ fn advice(now: Forecast) -> Text {
     :risky if game.survey.touches_left() == 0 =>
       "{hits}. Turn, shift or center the load, or take the chance."
     :risky => "{hits}. {push_or_move}"
-    :doomed if now.is_off_trailer =>
+    :doomed if now.is_left_behind =>
       "The house is wholly outside the white space, so it would be left behind. Center the load."
     :doomed if game.has_seen_house => "{hits}. Turn, shift or center the load."
     :doomed => "{hits}, and no push can help. Turn, shift or center the load."

@@ -7,8 +7,8 @@ svg { width: 100%; border-radius: 14px }
   cursor: move;
 }
 
-.clear { fill: #fffdf7; stroke: var(--safe); stroke-width: 0.07 }
-.in-doubt .clear { stroke: #a08c62 }
+.white-space { fill: #fffdf7; stroke: var(--safe); stroke-width: 0.07 }
+.in-doubt .white-space { stroke: #a08c62 }
 .worst { fill: #9fd4ee; fill-opacity: 0.4; stroke: #1e4670; stroke-width: 0.16 }
 .stitches { fill: none; stroke: #e3f4ff; stroke-width: 0.1; stroke-dasharray: 0.2 0.35 }
 .load { fill: var(--harm); fill-opacity: 0.75; stroke: var(--ink); stroke-width: 0.14 }

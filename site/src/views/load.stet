@@ -72,9 +72,9 @@ view Deck() {
     on.pointerup={let_go(event)}
     on.pointercancel={let_go(event)}
   >
-    <polygon class="clear" points={svg.points(game.clear_outline)}/>
+    <polygon class="white-space" points={svg.points(game.white_space_outline)}/>
     <Rig/>
-    <clipPath id="clear"><polygon points={svg.points(game.clear_outline)}/></clipPath>
+    <clipPath id="white-space"><polygon points={svg.points(game.white_space_outline)}/></clipPath>
     if game.pose is some(pose) { <Load pose={pose}/> }
     <polyline class="lever" points={svg.points([@pivot, @knob])}/>
     <g class="knob" transform="translate({@knob.x} {@knob.y})">
@@ -90,7 +90,7 @@ view Load(pose: Pose) {
   <polygon class="worst" points={@worst_outline}/>
   if game.drawing is not none {
     <polygon class="load" points={svg.points(game.drawn_load)}/>
-    <polygon class="fitting" points={svg.points(game.drawn_load)} clip-path="url(#clear)"/>
+    <polygon class="fitting" points={svg.points(game.drawn_load)} clip-path="url(#white-space)"/>
   }
 
   // This keeps the worst case in sight where a drawing runs along it.

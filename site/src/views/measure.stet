@@ -94,7 +94,7 @@ pub view MeasureScene() {
   >
     <Yard>
       if game.pose is some(pose) and game.forecast is some(now) {
-        <WhiteSpace pose={pose}/>
+        <WhiteSpaceOnYard pose={pose}/>
         <Marks now={now}/>
       }
     </Yard>
@@ -110,8 +110,8 @@ pub view MeasureScene() {
 }
 
 // The room round the trailer, turned and shifted to lie under the load as it stands in the yard.
-view WhiteSpace(pose: Pose) {
-  live outline = svg.points(game.clear_outline.map(place => pose.carry_back(place)))
+view WhiteSpaceOnYard(pose: Pose) {
+  live outline = svg.points(game.white_space_outline.map(place => pose.carry_back(place)))
 
   <g clip-path="url(#lawn)">
     <polygon class="casing" points={@outline}/>

@@ -9,7 +9,7 @@
 .sheen { fill: #fff; opacity: 0.1 }
 .hem { fill: none; stroke: #0d2b4d; stroke-width: 0.5; opacity: 0.16 }
 
-.certain { fill: var(--gold); fill-opacity: 0.3; stroke: var(--gold); stroke-width: 0.05 }
+.among-flags { fill: var(--gold); fill-opacity: 0.3; stroke: var(--gold); stroke-width: 0.05 }
 /* Its edge is lost against the wrapper, and sets it off from a white line beneath. */
 .peg { fill: #eaf3fb; stroke: #3f7fbb; stroke-width: 0.08; paint-order: stroke }
 .peg.touched { fill: #fff; stroke: var(--rust); paint-order: normal }

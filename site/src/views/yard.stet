@@ -13,7 +13,7 @@ pub const lawn_radius = 7.4
 
 // Any children lie on the wrapper, beneath the chalk lines and the pegs.
 pub view Yard(children: view()) {
-  live certain = Footprint.around(game.proved)
+  live among_flags = Footprint.around(game.proved)
 
   <circle class="track" r="9.3"/>
   <circle class="lawn" r={lawn_radius}/>
@@ -25,8 +25,8 @@ pub view Yard(children: view()) {
     for line in -7..=7 { <path class="grid" d="M{line} -8V8M-8 {line}H8"/> }
     <ChalkLines cuts={barrier.cuts}/>
   </g>
-  if @certain is some(part) {
-    <polygon class="certain" points={svg.footprint_points(part)}/>
+  if @among_flags is some(ground) {
+    <polygon class="among-flags" points={svg.footprint_points(ground)}/>
   }
   <Pegs pegs={game.possible} touches={game.survey.touches}/>
 }

@@ -3,9 +3,9 @@ import ./planner { street_for }
 
 fn speck(x: F64, y: F64) -> List<Point> { [Point(x, y), Point(x + 0.001, y), Point(x, y + 0.001)] }
 
-test "the clear space's edge is within 0.15 of where a load starts to snag" {
+test "the white space's edge is within 0.15 of where a load starts to snag" {
   street = street_for(job_numbered(each(1, 4, 7)))
-  edge = street.clear_space.outline()
+  edge = street.white_space.outline()
   expect edge.size > 100
   for i, place in edge {
     outward = if i < edge.size / 2 { -0.15 } else { 0.15 }
@@ -14,8 +14,8 @@ test "the clear space's edge is within 0.15 of where a load starts to snag" {
   }
 }
 
-test "a load meets the clear space if any part of it is in there, even with no corner" {
-  space = street_for(job_numbered(1)).clear_space
+test "a load meets the white space if any part of it is in there, even with no corner" {
+  space = street_for(job_numbered(1)).white_space
   expect space.meets(speck(0.1, 0.0)) and space.meets(speck(-8.5, 0.0))
   expect space.meets([Point(0.1, -9.0), Point(0.2, 9.0), Point(0.1, 9.0)])
   expect space.meets([Point(-40.0, -9.0), Point(40.0, -9.0), Point(0.0, 40.0)])

@@ -1,5 +1,5 @@
-// The room that a street leaves round the trailer, which is drawn as the white space. It decides
-// whether a load is on the trailer at all, but only `snags` decides what a load hits.
+// The white space is the room that a street leaves round the trailer. A load with no part in it is
+// left behind, but only `snags` decides what a load hits.
 import ../geometry/point { Point }
 import ../geometry/polygon { overlaps }
 import ../geometry/pose { Pose }
@@ -13,9 +13,9 @@ const half_length = 9.0
 data Gap { x: F64, left: F64 = -half_length, right: F64 = half_length }
 
 // The space that nothing enters during the whole trip, measured as a load is.
-pub type ClearSpace { gaps: List<Gap> }
+pub type WhiteSpace { gaps: List<Gap> }
 
-pub fn ClearSpace.new(route: [Pose], obstacles: [Obstacle]) -> ClearSpace {
+pub fn WhiteSpace.new(route: [Pose], obstacles: [Obstacle]) -> WhiteSpace {
   var gaps = List.filled_by(columns, i => Gap { x: F64(i) * column_width - half_length })
   for obstacle in obstacles {
     rim = obstacle.rim()
@@ -27,13 +27,13 @@ pub fn ClearSpace.new(route: [Pose], obstacles: [Obstacle]) -> ClearSpace {
 
   // The bends pinch the space shut at each end, and its last sliver is no use to anyone.
   gaps.retain(gap => gap.right - gap.left > 0.5)
-  ClearSpace { gaps }
+  WhiteSpace { gaps }
 }
 
-pub fn ClearSpace.outline(self) -> List<Point> { outline_of(@gaps) }
+pub fn WhiteSpace.outline(self) -> List<Point> { outline_of(@gaps) }
 
 // Whether any part of a load is in it. The space has dents, but a slice between two gaps has none.
-pub fn ClearSpace.meets(self, load: [Point]) -> Bool {
+pub fn WhiteSpace.meets(self, load: [Point]) -> Bool {
   for i in 1..@gaps.size {
     if overlaps(outline_of(@gaps[i - 1..=i]), load) { return true }
   }
