@@ -1,10 +1,10 @@
 // Where the barrier is aimed, and its slide toward the house.
 import ./game
+import ./geometry/rings { start_radius }
 import ./geometry/wrapper { Cut, cut_of }
 import ./motion { seconds_to_next_frame }
 import ./rules/compass { Bearing }
 
-pub const track_radius = 7.7
 const slide_seconds = 0.4
 const first_bearing = 45
 
@@ -24,7 +24,7 @@ fn with_last_sliding(take lines: List<Cut>, share: F64) -> List<Cut> {
   if share < 1.0 and lines.pop() is some(last) {
     lines.push(Cut {
       ..last,
-      distance: track_radius + (last.distance - track_radius) * share * share,
+      distance: start_radius + (last.distance - start_radius) * share * share,
     })
   }
 

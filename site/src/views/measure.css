@@ -1,4 +1,3 @@
-.yard { touch-action: manipulation; cursor: pointer }
 .notch { stroke: #a08c62; stroke-width: 0.07 }
 .notch.used { stroke: var(--rust); stroke-width: 0.22 }
 .degrees { font-size: 0.32px; fill: #6f5f3e; text-anchor: middle; dominant-baseline: central }

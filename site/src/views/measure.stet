@@ -1,97 +1,23 @@
-// The first stage's picture, where the barrier is aimed and pushed with the pointer.
-import browser
-import ../barrier { track_radius }
-import ../double_press
+// The first stage's picture.
+import ../barrier
 import ../game
 import ../geometry/point { point_of }
 import ../geometry/pose { Pose }
+import ../geometry/rings { start_radius }
 import ../geometry/wrapper { cut_of }
-import ../rules/compass { degrees_toward, direction_of, notches }
+import ../rules/compass { direction_of, notches }
 import ../rules/touch { Touch }
+import ./barrier_control { BarrierControl }
 import ./forecast { Marks }
 import ./svg
-import ./yard { Flags, Yard, lawn_radius, yard_width }
+import ./yard { Flags, Yard }
 
 // The barrier is straight and the numbers stand in a ring, so a longer one would reach over them.
 const waiting_radius = 7.4
 const waiting_length = 4.4
 
 pub view MeasureScene() {
-  // The pointer that's holding the barrier.
-  var holder: Int? = none
-
-  // A finger on the lawn may be scrolling or zooming, so it waits for the browser to call it a tap.
-  var may_be_tap = false
-
-  fn watch_fingers(yard: Element) {
-    // One that's dragging the barrier doesn't scroll. `touch-action` can't say that of a part of an
-    // <svg>.
-    yard.on_touchmove(move => if @holder is not none { move.prevent_default() }, passive: false)
-
-    // A second one makes it a pinch, wherever it lands.
-    window.on_pointerdown(press => if not press.is_primary { @holder = none })
-  }
-
-  fn aim(event: PointerEvent) {
-    place = svg.pointer_place(event, yard_width)
-
-    // Someone who drags the barrier in by hand keeps the aim that they set off with.
-    if @holder is not none and (@holder != event.id or place.length() < track_radius - 1.0) {
-      return
-    }
-
-    barrier.aim_toward(degrees_toward(place.x, place.y))
-  }
-
-  fn take_hold(event: PointerEvent) {
-    @may_be_tap = false
-    if event.button != 0 or @holder is not none or double_press.is_second_half(event) { return }
-    is_on_lawn = svg.pointer_place(event, yard_width).length() < lawn_radius
-    if is_on_lawn and (event.touch or event.pen) {
-      @may_be_tap = true
-    } else {
-      aim(event)
-      @holder = event.id
-    }
-  }
-
-  fn follow(event: PointerEvent) {
-    if @holder is not none or not event.touch { aim(event) }
-  }
-
-  fn tap(event: PointerEvent) {
-    if not @may_be_tap { return }
-    @may_be_tap = false
-    aim(event)
-    barrier.push()
-  }
-
-  fn let_go(event: PointerEvent) {
-    if @holder != event.id { return }
-    @holder = none
-    if svg.pointer_place(event, yard_width).length() <= yard_width / 2.0 { barrier.push() }
-  }
-
-  <svg
-    class="yard"
-    viewBox="-9.5 -9.5 19 19"
-    tabindex="0"
-    role="slider"
-    aria-label="Barrier’s bearing"
-    aria-valuemin="0"
-    aria-valuemax="359"
-    aria-valuenow={barrier.bearing}
-    on.mount={watch_fingers(element)}
-    on.pointerdown={take_hold(event)}
-    on.pointermove={follow(event)}
-    on.pointerup={let_go(event)}
-    on.pointercancel={@holder = none}
-    on.click={tap(event)}
-    on.keydown.left.prevent={barrier.turn_counterclockwise()}
-    on.keydown.right.prevent={barrier.turn_clockwise()}
-    on.keydown.enter={if not event.repeat { barrier.push() }}
-    on.keydown.space.prevent={if not event.repeat { barrier.push() }}
-  >
+  <BarrierControl>
     <Yard>
       if game.pose is some(pose) and game.forecast is some(now) {
         <WhiteSpaceOnYard pose={pose}/>
@@ -106,7 +32,7 @@ pub view MeasureScene() {
       </g>
     }
     if game.survey.touches_left() > 0 { <WaitingBarrier/> }
-  </svg>
+  </BarrierControl>
 }
 
 // The room round the trailer, turned and shifted to lie under the load as it stands in the yard.
@@ -125,7 +51,7 @@ view Notches() {
       <path
         class="notch"
         class.used={game.survey.refusal(notch.bearing) == :already_made}
-        d="M0 -7.7v-0.4"
+        d="M0 {-start_radius}v-0.4"
       />
       <text class="degrees" transform="translate(0 -8.75) rotate({-notch.bearing})">
         "{notch.bearing}"

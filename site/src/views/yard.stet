@@ -2,20 +2,18 @@
 import ../barrier
 import ../game
 import ../geometry/point { Point, point_of }
+import ../geometry/rings { lawn_radius, track_radius }
 import ../geometry/wrapper { Cut, loose_wrapper, pressed_wrapper }
 import ../rules/footprint { Footprint }
 import ../rules/grid { Peg }
 import ../rules/touch { Touch }
 import ./svg
 
-pub const yard_width = 19.0
-pub const lawn_radius = 7.4
-
 // Any children lie on the wrapper, beneath the chalk lines and the pegs.
 pub view Yard(children: view()) {
   live among_flags = Footprint.around(game.proved)
 
-  <circle class="track" r="9.3"/>
+  <circle class="track" r={track_radius}/>
   <circle class="lawn" r={lawn_radius}/>
   <polygon class="flattened" points={svg.points(loose_wrapper)}/>
   <Wrapper/>

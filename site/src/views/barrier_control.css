@@ -1,0 +1,1 @@
+.yard { touch-action: manipulation; cursor: pointer }
