@@ -52,6 +52,9 @@ view Page() {
   var shows_jobs = false
   var shows_help = false
   var listener = shortcuts.Listener()
+
+  // This is the stage's key, so that its views start afresh on each return. They would otherwise
+  // keep a drag that was cut off, or Draw's current peg after a later visit has swept it away.
   var visit = 0
 
   // Back and Forward can wake this page with its old vars, after later visits have played on.

@@ -1,10 +1,10 @@
 // The list of jobs, with the best that's been done on each.
 import icons { Icon }
 import widgets/dialog
-import ../double_press
 import ../game
 import ../rules/jobs { JobNumber, name_of }
 import ../street/trip { Star }
+import ./single_click_button { SingleClickButton }
 
 pub view JobBoard(on.close) {
   // The job that will start if the player agrees to drop the one in hand.
@@ -49,16 +49,10 @@ pub view JobBoard(on.close) {
 // Whatever press brought this up mustn't accept it by being repeated. So the focus starts on
 // declining, and a click only accepts if it's a single one.
 view Question(number: JobNumber, on.accept, on.decline) {
-  var is_second_half = false
   live title = if number == game.job.number {
     "Start this job again?"
   } else {
     "Start {name_of(number)}?"
-  }
-
-  fn accept(event: PointerEvent) {
-    is_by_key = event.click_count == 0
-    if is_by_key or (event.click_count == 1 and not @is_second_half) { on.accept() }
   }
 
   <dialog.AlertDialog aria-label={@title} on.close={on.decline()}>
@@ -66,13 +60,7 @@ view Question(number: JobNumber, on.accept, on.decline) {
     <p>"You’ll lose your touches and pins on {game.job.name}."</p>
     <footer>
       <button autofocus on.click={on.decline()}>"Keep my work"</button>
-      <button
-        class="danger"
-        on.pointerdown={@is_second_half = double_press.is_second_half(event)}
-        on.click={accept(event)}
-      >
-        "Start afresh"
-      </button>
+      <SingleClickButton class="danger" on.press={on.accept()}>"Start afresh"</SingleClickButton>
     </footer>
   </dialog.AlertDialog>
 }

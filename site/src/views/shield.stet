@@ -1,10 +1,28 @@
 // It's drawn afresh with each new screen. If a click or a tap brought that up, it lies unseen over
-// the spot and takes any presses that follow straight on, so no control needs a guard of its own.
+// the spot and takes any presses that follow straight on. That protects even a slider, which has no
+// event that could be refused. double_press.stet lists the places that it doesn't reach.
 import browser
-import ../double_press { longest_gap, widest_drift_pixels }
+import ../double_press { Release, longest_gap, widest_drift_pixels }
+
+// A release that's too old to have brought up a screen.
+var stale_release: Release? = none
+
+// The shield has to be in place before a press comes, so it has no event to take the time from. Nor
+// would a clock do, since a slow phone can spend the whole gap on drawing the new screen.
+task age_release {
+  restart on double_press.last_release
+
+  await sleep(longest_gap)
+  @stale_release = double_press.last_release
+}
 
 pub view Shield() {
-  var first_half = double_press.first_half()
+  var first_half = if double_press.last_release == @stale_release {
+    none
+  } else {
+    double_press.last_release
+  }
+
   var is_pressed = false
 
   // A page that's been pinched shifts under the finger as it scrolls, so the spot could be
