@@ -44,8 +44,8 @@ pub live left_out: List<Peg> = if not @has_seen_house and @drawing is some(drawi
   []
 }
 
-pub live placement = @work.placement
-pub live pose = @work.pose()
+pub live placement = @work.crane.placement
+pub live pose = @work.crane.pose()
 pub live street = street_for(@job)
 pub live white_space_outline = @street.white_space.outline()
 

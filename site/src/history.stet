@@ -1,18 +1,20 @@
 // What Undo can take back. It's kept apart from the work, since it's never saved.
 import ./rules/grid { Peg }
-import ./work { Position, Work }
+import ./street/placement { Crane }
+import ./work { Work }
 
 // How things stood before each change, oldest first. Undo passes over any entry that would leave
 // them as they stand, so a change that came to nothing doesn't count.
 pub type History {
   pins: List<List<Peg>> = [],
-  positions: List<Position> = [],
+  cranes: List<Crane> = [],
   // Whether a drag can still add to the latest change, which it can't once Undo has been pressed.
   is_open: Bool = false,
 }
   claim every earlier in @pins {
     every i in 0..earlier.size { not earlier[..i].has(earlier[i]) }
   }
+  claim every earlier in @cranes { earlier.grip is not none }
 
 pub fn History.new() -> History { History {} }
 
@@ -21,7 +23,7 @@ pub fn History.new() -> History { History {} }
 pub fn History.remember(edit self, work: Work, carries_on: Bool) {
   if carries_on and @is_open { return }
   if work.stage == :draw { @pins.push(work.pins) }
-  if work.stage == :load and work.position() is some(position) { @positions.push(position) }
+  if work.stage == :load { @cranes.push(work.crane) }
   @is_open = true
 }
 
@@ -35,9 +37,7 @@ pub fn History.undo(edit self, edit work: Work) {
   }
 
   claim if work.stage != :load {
-    identical(work.grip, old work.grip)
-      and identical(work.placement, old work.placement)
-      and identical(@positions, old @positions)
+    identical(work.crane, old work.crane) and identical(@cranes, old @cranes)
   }
 
   // It changes something exactly when it's on offer.
@@ -46,20 +46,27 @@ pub fn History.undo(edit self, edit work: Work) {
   latest = @latest_change(work) else return
   @is_open = false
   if work.stage == :draw {
-    work.put_back_pins(@pins[latest])
+    work.set_pins(work.assignment.survey.unswept(@pins[latest]))
     @pins.truncate(latest)
   } else {
-    work.put_back_load(@positions[latest])
-    @positions.truncate(latest)
+    work.set_crane(regripped(work, @cranes[latest]))
+    @cranes.truncate(latest)
   }
 }
 
 fn History.latest_change(self, work: Work) -> Int? {
   match work.stage {
-    :draw => @pins.find_last_where(earlier => not are_same_pegs(work.unswept(earlier), work.pins))
-    :load => @positions.find_last_where(earlier => work.regripped(earlier) != work.position())
+    :draw => @pins.find_last_where(earlier => {
+      not are_same_pegs(work.assignment.survey.unswept(earlier), work.pins)
+    })
+    :load => @cranes.find_last_where(earlier => regripped(work, earlier) != work.crane)
     :measure | :move => none
   }
+}
+
+// After a crash, the crane has to keep the grip that it has, which is on the true footprint.
+fn regripped(work: Work, earlier: Crane) -> Crane {
+  if work.has_seen_house { Crane { ..earlier, grip: work.crane.grip } } else { earlier }
 }
 
 fn are_same_pegs(some_pegs: [Peg], others: [Peg]) -> Bool {
@@ -74,14 +81,12 @@ spec fn is_same_but_for_pins_and_load(work: Work, other: Work) -> Bool {
 
 // Whether the player would see a change. The order of the pins doesn't show.
 spec fn differs(work: Work, other: Work) -> Bool {
-  (any peg: Peg { work.pins.has(peg) != other.pins.has(peg) })
-    or work.grip != other.grip
-    or work.placement != other.placement
+  (any peg: Peg { work.pins.has(peg) != other.pins.has(peg) }) or work.crane != other.crane
 }
 
 // Whether it changes just what its stage may: the pins on Draw, or the load on Load.
 spec fn is_one_change(before: Work, after: Work) -> Bool {
-  keeps_load = identical(after.grip, before.grip) and identical(after.placement, before.placement)
+  keeps_load = identical(after.crane, before.crane)
   keeps_pins = identical(after.pins, before.pins)
   is_same_but_for_pins_and_load(after, before)
     and differs(after, before)
@@ -103,13 +108,13 @@ pub fn undone(take history: History, before: Work, passed: [Work], take after: W
 
   // The entry that was just made is the one that Undo goes back to.
   spec is_change = is_one_change(before, after)
-  prove identical(before.unswept(before.pins), before.pins)
+  prove identical(before.assignment.survey.unswept(before.pins), before.pins)
   prove if is_change and before.stage == :draw {
     history.latest_change(after) == some(history.pins.size - 1)
   }
 
   prove if is_change and before.stage == :load {
-    history.latest_change(after) == some(history.positions.size - 1)
+    history.latest_change(after) == some(history.cranes.size - 1)
   }
 
   history.undo(edit after)

@@ -33,7 +33,7 @@ data Model { pins: List<List<Peg>> = [], loads: List<(Point?, Placement)> = [] }
 
 fn in_order(pins: [Peg]) -> List<Peg> { all_pegs().filter(peg => pins.has(peg)) }
 
-fn load_in(work: Work) -> (Point?, Placement) { (work.grip, work.placement) }
+fn load_in(work: Work) -> (Point?, Placement) { (work.crane.grip, work.crane.placement) }
 
 fn Model.note(edit self, before: Work, after: Work) {
   if in_order(before.pins) != in_order(after.pins) { @pins.push(before.pins) }
@@ -52,9 +52,9 @@ fn Model.sweep(edit self, work: Work) {
 }
 
 fn Model.regrip(edit self, work: Work) {
-  var later = work.placement, kept = List<(Point?, Placement)>()
+  var later = work.crane.placement, kept = List<(Point?, Placement)>()
   for (_, placement) in @loads.reversed() {
-    if placement != later { kept.insert(0, (work.grip, placement)) }
+    if placement != later { kept.insert(0, (work.crane.grip, placement)) }
     later = placement
   }
 

@@ -1,7 +1,6 @@
 // All that the player has done on one attempt at a job.
 import json { Json }
 import ./geometry/point { Point }
-import ./geometry/pose { Pose }
 import ./rules/assignment { Assignment }
 import ./rules/compass { Bearing }
 import ./rules/evidence { flag_string_of, worst_case_of }
@@ -9,7 +8,7 @@ import ./rules/footprint { Footprint }
 import ./rules/grid { Peg }
 import ./rules/jobs { Job, JobNumber }
 import ./street/forecast { Forecast, forecast_of }
-import ./street/placement { Grip, Placement, grip_on, is_among_pegs }
+import ./street/placement { Crane, Grip, Placement, grip_on, is_among_pegs }
 import ./street/street { Street }
 import ./street/trip { Attempt, Trip, make_trip }
 
@@ -20,28 +19,22 @@ pub table Stage | label: Str | is_loaded: Bool {
   move          | "Move"     | true
 }
 
-pub type Setting = Placement where it.is_settled()
-
-// All that says where the load is.
-pub data Position { grip: Grip, placement: Setting }
-
 pub type Work {
   pub readonly assignment: Assignment,
   pub readonly pins: List<Peg> = [],
-  pub readonly grip: Grip? = none,
-  pub readonly placement: Setting = Placement {},
+  pub readonly crane: Crane = Crane {},
   pub readonly stage: Stage = :measure,
   pub readonly has_seen_house: Bool = false,
 }
   claim every pin in @pins { @assignment.survey.possible().has(pin) }
   claim every i in 0..@pins.size { not @pins[..i].has(@pins[i]) }
   claim if @stage == :move { Footprint.around(@pins) is not none }
-  claim if @stage.is_loaded { @grip is not none }
+  claim if @stage.is_loaded { @crane.grip is not none }
   // Once a crash has shown the house, there's no more measuring or drawing.
   claim if @has_seen_house {
     @stage.is_loaded
       and @pins == @assignment.job.hidden_house().corners
-      and @grip == grip_on(@assignment.job.hidden_house())
+      and @crane.grip == grip_on(@assignment.job.hidden_house())
   }
   // Nothing that's done in an attempt gives back a touch, or forgets that the house was shown.
   claim every method {
@@ -52,9 +45,7 @@ pub type Work {
   }
   // Once the crane has a grip, the load can only be moved on Load, or by backing up after a crash.
   claim every method {
-    if old @grip is not none and not (old @stage).is_loaded {
-      identical(@grip, old @grip) and identical(@placement, old @placement)
-    }
+    if old @crane.grip is not none and not (old @stage).is_loaded { identical(@crane, old @crane) }
   }
 
 pub fn Work.new(job: Job) -> Work { Work { assignment: Assignment(job) } }
@@ -68,10 +59,10 @@ pub fn Work.can_go_to(self, next: Stage) -> Bool {
 }
 
 pub fn Work.go_to(edit self, next: Stage) {
-  claim if old @grip is not none { identical(@pose(), old @pose()) }
+  claim if old @crane.grip is not none { identical(@crane.pose(), old @crane.pose()) }
 
   if not @can_go_to(next) { return }
-  if next == :load and @grip is none { @grip = @fresh_grip() }
+  if next == :load and @crane.grip is none { @crane.grip = @fresh_grip() }
   @stage = next
 }
 
@@ -89,24 +80,19 @@ pub fn Work.worst_case(self) -> Footprint {
 
 fn Work.fresh_grip(self) -> Grip { grip_on(Footprint.around(@pins) else @worst_case()) }
 
-// Where the load is on the trailer, once the crane has a grip.
-pub fn Work.pose(self) -> Pose? { @placement.pose_about(try @grip) }
-
-pub fn Work.position(self) -> Position? { Position { grip: try @grip, placement: @placement } }
-
 pub fn Work.touch_from(edit self, bearing: Bearing) -> Bool {
   if @stage != :measure or not @assignment.touch_from(bearing) { return false }
 
   // The barrier knocks out any pin that it sweeps over.
-  possible = @assignment.survey.possible()
-  @pins = @pins.filter(pin => possible.has(pin))
+  @pins = @assignment.survey.unswept(@pins)
   true
 }
 
-// Those of some earlier pins that no barrier has swept over since.
-pub fn Work.unswept(self, earlier: [Peg]) -> List<Peg> {
-  possible = @assignment.survey.possible()
-  earlier.filter(pin => possible.has(pin))
+pub fn Work.set_pins(edit self, take pins: List<Peg>) {
+  proved require every pin in pins { @assignment.survey.possible().has(pin) }
+  proved require every i in 0..pins.size { not pins[..i].has(pins[i]) }
+
+  if @stage == :draw { @pins = pins }
 }
 
 pub fn Work.toggle_pin(edit self, peg: Peg) {
@@ -123,56 +109,41 @@ pub fn Work.pin_proved_corners(edit self) {
 pub fn Work.pin_worst_case(edit self) {
   claim if @stage == :draw { @pins == @assignment.survey.worst_case().corners }
 
-  if @stage == :draw { @pins = @assignment.survey.worst_case().corners }
+  @set_pins(@assignment.survey.worst_case().corners)
 }
 
-pub fn Work.clear_pins(edit self) {
-  if @stage == :draw { @pins.clear() }
-}
+pub fn Work.clear_pins(edit self) { @set_pins([]) }
 
-pub fn Work.put_back_pins(edit self, earlier: [Peg]) {
-  proved require every i in 0..earlier.size { not earlier[..i].has(earlier[i]) }
+// The crane never lets go, and after a crash it keeps the true footprint by its middle.
+pub fn Work.set_crane(edit self, crane: Crane) {
+  proved require if @stage == :load {
+    crane.grip is not none and (not @has_seen_house or crane.grip == @crane.grip)
+  }
 
-  if @stage == :draw { @pins = @unswept(earlier) }
+  if @stage == :load { @crane = crane }
 }
 
 pub fn Work.set_placement(edit self, wanted: Placement) {
-  if @stage == :load { @placement = wanted.settled() }
+  @set_crane(Crane { grip: @crane.grip, placement: wanted.settled() })
 }
 
 pub fn Work.center_load(edit self) {
-  if @stage != :load { return }
-
-  // After a crash, the crane already has the true footprint by its middle.
-  if not @has_seen_house { @grip = @fresh_grip() }
-  @set_placement(Placement { degrees: @placement.degrees })
-}
-
-// An earlier position, as the crane can take it now. After a crash it keeps the grip that it has,
-// which is on the true footprint.
-pub fn Work.regripped(self, earlier: Position) -> Position {
-  if @has_seen_house and @grip is some(grip) { Position { ..earlier, grip } } else { earlier }
-}
-
-pub fn Work.put_back_load(edit self, earlier: Position) {
-  if @stage != :load { return }
-  position = @regripped(earlier)
-  @grip = position.grip
-  @placement = position.placement
+  grip = if @has_seen_house { @crane.grip } else { some(@fresh_grip()) }
+  @set_crane(Crane { grip, placement: Placement { degrees: @crane.placement.degrees } })
 }
 
 // There's none until the crane has a grip.
 pub fn Work.forecast(self, street: Street) -> Forecast? {
-  claim (result is none) == (@grip is none)
+  claim (result is none) == (@crane.grip is none)
 
   // While the house is hidden, it goes only by the touches, the street and the load's position.
   spec touches = @assignment.survey.touches
-  claim if not @has_seen_house and @pose() is some(pose) {
+  claim if not @has_seen_house and @crane.pose() is some(pose) {
     result == forecast_of(street, pose, worst_case_of(touches), flag_string_of(touches))
   }
 
   flag_string = if @has_seen_house { @pins } else { flag_string_of(@assignment.survey.touches) }
-  forecast_of(street, try @pose(), @worst_case(), flag_string)
+  forecast_of(street, try @crane.pose(), @worst_case(), flag_string)
 }
 
 pub fn Work.set_off(edit self) {
@@ -201,7 +172,7 @@ pub fn Work.trip(self, street: Street) -> Trip? {
   attempt = Attempt {
     assignment: @assignment,
     drawing: try Footprint.around(@pins),
-    pose: try @pose(),
+    pose: try @crane.pose(),
     has_seen_house: @has_seen_house,
   }
 
@@ -213,7 +184,7 @@ pub fn Work.back_up(edit self, street: Street) {
   if @trip(street)?.crash is none { return }
   @has_seen_house = true
   @pins = @assignment.job.hidden_house().corners
-  @grip = grip_on(@assignment.job.hidden_house())
+  @crane.grip = grip_on(@assignment.job.hidden_house())
   @stage = :load
 }
 
@@ -236,8 +207,8 @@ pub fn Work.saved(self) -> SavedWork {
     job: @assignment.job.number,
     bearings: @assignment.survey.bearings,
     pins: @pins,
-    grip: @grip,
-    placement: @placement,
+    grip: @crane.grip,
+    placement: @crane.placement,
     stage: @stage,
     has_seen_house: @has_seen_house,
   }
@@ -285,8 +256,7 @@ pub fn Work.restored(job: Job, saved: SavedWork) -> Work? {
   Work {
     assignment,
     pins: saved.pins,
-    grip,
-    placement: saved.placement,
+    crane: Crane { grip, placement: saved.placement },
     stage: saved.stage,
     has_seen_house: saved.has_seen_house,
   }

@@ -68,7 +68,7 @@ test "every setting of the crane comes back" {
   for turn in -180..=180 {
     shift = F64(turn) / 80.0
     work.set_placement(Placement { degrees: F64(turn) - 0.3, forward: shift, right: -shift })
-    expect work.placement.degrees == F64(turn) and reopened(work) == work
+    expect work.crane.placement.degrees == F64(turn) and reopened(work) == work
   }
 }
 
@@ -101,6 +101,6 @@ test "a job from before grips were saved is held by its drawing's middle, if it 
   pins = shed_job.hidden_house().corners
   saved = SavedWork { ..Work(shed_job).saved(), stage, pins, placement: Placement { right: 0.3 } }
   work = Work.restored(shed_job, saved) else panic("it's refused")
-  expect work.grip == if stage is :load | :move { some(Point(0.0, -0.5)) } else { none }
-  expect work.placement == saved.placement
+  expect work.crane.grip == if stage is :load | :move { some(Point(0.0, -0.5)) } else { none }
+  expect work.crane.placement == saved.placement
 }

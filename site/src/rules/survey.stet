@@ -94,6 +94,12 @@ pub fn Survey.possible(self) -> List<Peg> {
   possible_pegs(@touches)
 }
 
+// Those of some pegs that no barrier has swept over.
+pub fn Survey.unswept(self, pegs: [Peg]) -> List<Peg> {
+  possible = @possible()
+  pegs.filter(peg => possible.has(peg))
+}
+
 pub fn Survey.proved(self) -> List<Peg> {
   // Nobody is ever told that a peg is a corner when it isn't.
   claim every peg in result { @house.corners.has(peg) }

@@ -69,7 +69,7 @@ test "Certain arrives and stays Certain, and Sure to crash crashes, however a jo
     stray = Point(rng.float() - 0.5, rng.float() - 0.5).times(F64(attempt) / 4.0)
     degrees = (good.degrees + F64(rng.below(3 * attempt + 1))).clamp(-180.0, 180.0)
     place(edit work, Placement { ..good.shifted(stray), degrees })
-    has_arrived = street.crash_of(load_of(house, work.placement.pose_for(house))) is none
+    has_arrived = street.crash_of(load_of(house, work.crane.placement.pose_for(house))) is none
 
     var before = Outlook.risky
     for _ in 0..job.allowance() {

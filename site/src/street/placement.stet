@@ -1,4 +1,5 @@
-// How a house is set on the trailer.
+// How a house is set on the trailer. The Crane has a Grip in the yard, and a Placement, which is
+// the three sliders. Together they give the Pose that carries the yard onto the trailer.
 import ../geometry/point { Point, point_of }
 import ../geometry/polygon
 import ../geometry/pose { Pose }
@@ -48,6 +49,13 @@ pub fn Placement.pose_about(self, grip: Point) -> Pose {
 }
 
 pub fn Placement.pose_for(self, gripped: Footprint) -> Pose { @pose_about(grip_on(gripped)) }
+
+// All that says where the load is. It has no grip until Load first opens. It can have a placement
+// before that, from a job that was saved before grips were kept.
+pub data Crane { grip: Grip? = none, placement: Placement = Placement {} }
+  where placement.is_settled()
+
+pub fn Crane.pose(self) -> Pose? { @placement.pose_about(try @grip) }
 
 pub fn load_of(footprint: Footprint, pose: Pose) -> List<Point> {
   pose.carry_all(footprint.corners.map(point_of))
