@@ -14,17 +14,18 @@ pub table Star | goal: Str {
   thrifty      | "Measured within par"
 }
 
-// Once a crash has shown the house, the measuring can earn nothing more.
-pub data Attempt { assignment: Assignment, drawing: Footprint, pose: Pose, has_seen_house: Bool }
+// How things stand as a trip sets off. Once a crash has shown the house, the measuring can earn
+// nothing more.
+pub data Departure { assignment: Assignment, drawing: Footprint, pose: Pose, has_seen_house: Bool }
 
 pub data Trip { pose: Pose, house: List<Point>, crash: Crash?, stars: List<Star> }
 
-pub fn make_trip(street: Street, attempt: Attempt) -> Trip {
-  spec survey = attempt.assignment.survey
-  spec par = attempt.assignment.job.par
+pub fn make_trip(street: Street, departure: Departure) -> Trip {
+  spec survey = departure.assignment.survey
+  spec par = departure.assignment.job.par
 
   // The house that was measured is the one that travels, and that's tried against the street.
-  claim identical(result.pose, attempt.pose)
+  claim identical(result.pose, departure.pose)
   claim identical(result.house, load_of(survey.measured_house(), result.pose))
   claim (result.crash is none)
     == (street.white_space.meets(result.house) and street.snags(result.house).is_empty())
@@ -33,12 +34,12 @@ pub fn make_trip(street: Street, attempt: Attempt) -> Trip {
   }
 
   spec has_arrived = result.crash is none
-  spec is_first_try = has_arrived and not attempt.has_seen_house
+  spec is_first_try = has_arrived and not departure.has_seen_house
   claim result.stars.has(:delivered) == has_arrived
   claim result.stars.has(:exact)
     == (is_first_try and every peg: Peg {
       spec is_corner = survey.measured_house().corners.has(peg)
-      survey.proved().has(peg) == is_corner and attempt.drawing.corners.has(peg) == is_corner
+      survey.proved().has(peg) == is_corner and departure.drawing.corners.has(peg) == is_corner
     })
 
   spec worst_load = load_of(survey.worst_case(), result.pose)
@@ -58,27 +59,27 @@ pub fn make_trip(street: Street, attempt: Attempt) -> Trip {
   // It's the number of stars that's saved, so none may be counted twice.
   claim result.stars.size <= if is_first_try { 3 } else if has_arrived { 1 } else { 0 }
 
-  pose = attempt.pose
-  house = load_of(attempt.assignment.job.hidden_house(), pose)
+  pose = departure.pose
+  house = load_of(departure.assignment.job.hidden_house(), pose)
   crash = street.crash_of(house)
 
   // Whether the player could know, before setting off, that the house would get through.
-  is_certain = street.crash_of(load_of(attempt.assignment.survey.worst_case(), pose)) is none
-  stars = Star.all.filter(star => crash is none and is_earned(star, attempt, is_certain))
+  is_certain = street.crash_of(load_of(departure.assignment.survey.worst_case(), pose)) is none
+  stars = Star.all.filter(star => crash is none and is_earned(star, departure, is_certain))
   Trip { pose, house, crash, stars }
 }
 
-fn is_earned(star: Star, attempt: Attempt, is_certain: Bool) -> Bool {
-  if attempt.has_seen_house { return star == :delivered }
+fn is_earned(star: Star, departure: Departure, is_certain: Bool) -> Bool {
+  if departure.has_seen_house { return star == :delivered }
   match star {
     :delivered => true
-    :exact => attempt.is_exact()
-    :thrifty => attempt.assignment.survey.spent <= attempt.assignment.job.par
-      and (attempt.is_exact() or is_certain)
+    :exact => departure.is_exact()
+    :thrifty => departure.assignment.survey.spent <= departure.assignment.job.par
+      and (departure.is_exact() or is_certain)
   }
 }
 
-fn Attempt.is_exact(self) -> Bool {
+fn Departure.is_exact(self) -> Bool {
   house = @assignment.job.hidden_house()
   house.has_same_corners(@drawing.corners) and house.has_same_corners(@assignment.survey.proved())
 }
