@@ -1,7 +1,7 @@
 // The job in hand, and how far the player has got with it.
 import storage
 import ./geometry/point { Point }
-import ./history { History }
+import ./history { Drag, History }
 import ./rules/compass { Bearing }
 import ./rules/footprint { Footprint }
 import ./rules/grid { Peg }
@@ -102,8 +102,8 @@ fn play(change: fn(edit Work)) {
   @saved_work.set(@work.saved())
 }
 
-fn play_undoably(change: fn(edit Work), carries_on: Bool = false) {
-  @history.remember(@work, carries_on)
+fn play_undoably(change: fn(edit Work), drag: Drag = :not_begun) {
+  @history.remember(@work, drag: drag)
   play(change)
 }
 
@@ -127,9 +127,8 @@ pub fn pin_worst_case() { play_undoably(it => it.pin_worst_case()) }
 
 pub fn clear_pins() { play_undoably(it => it.clear_pins()) }
 
-// A move carries on if it's part of a drag that has already made one, and is undone with that.
-pub fn set_placement(wanted: Placement, carries_on: Bool) {
-  play_undoably(it => it.set_placement(wanted), carries_on: carries_on)
+pub fn set_placement(wanted: Placement, drag: Drag) {
+  play_undoably(it => it.set_placement(wanted), drag: drag)
 }
 
 pub fn center_load() { play_undoably(it => it.center_load()) }

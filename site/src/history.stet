@@ -3,13 +3,17 @@ import ./rules/grid { Peg }
 import ./street/placement { Crane }
 import ./work { Work }
 
+// A drag makes many moves, and they're all one change. So are those of a key that's held down. Each
+// control on Load keeps a Drag, which is under way from its first move until its next press.
+pub type Drag = not_begun | under_way
+
 // How things stood before each change, oldest first. Undo passes over any entry that would leave
 // them as they stand, so a change that came to nothing doesn't count.
 pub type History {
   pins: List<List<Peg>> = [],
   cranes: List<Crane> = [],
-  // Whether a drag can still add to the latest change, which it can't once Undo has been pressed.
-  is_open: Bool = false,
+  // Undo cuts off any drag that's under way, so that the rest of it is a new change.
+  latest_drag: Drag = :not_begun,
 }
   claim every earlier in @pins {
     every i in 0..earlier.size { not earlier[..i].has(earlier[i]) }
@@ -18,13 +22,12 @@ pub type History {
 
 pub fn History.new() -> History { History {} }
 
-// Call this just before each move that can be undone. A drag makes many, and all but its first
-// carry on the same change.
-pub fn History.remember(edit self, work: Work, carries_on: Bool) {
-  if carries_on and @is_open { return }
+// Call this just before each move that can be undone.
+pub fn History.remember(edit self, work: Work, drag: Drag = :not_begun) {
+  if drag == :under_way and @latest_drag == :under_way { return }
   if work.stage == :draw { @pins.push(work.pins) }
   if work.stage == :load { @cranes.push(work.crane) }
-  @is_open = true
+  @latest_drag = :under_way
 }
 
 pub fn History.can_undo(self, work: Work) -> Bool { @latest_change(work) is not none }
@@ -44,7 +47,7 @@ pub fn History.undo(edit self, edit work: Work) {
   claim (old self).can_undo(old work) == differs(work, old work)
 
   latest = @latest_change(work) else return
-  @is_open = false
+  @latest_drag = :not_begun
   if work.stage == :draw {
     work.set_pins(work.assignment.survey.unswept(@pins[latest]))
     @pins.truncate(latest)
@@ -98,12 +101,12 @@ spec fn is_one_change(before: Work, after: Work) -> Bool {
 pub fn undone(take history: History, before: Work, passed: [Work], take after: Work) -> Work {
   claim if is_one_change(before, old after) { result == before }
 
-  history.remember(before, false)
+  history.remember(before)
   spec begun = history
   for passing in passed {
     invariant identical(history, begun)
 
-    history.remember(passing, true)
+    history.remember(passing, drag: :under_way)
   }
 
   // The entry that was just made is the one that Undo goes back to.

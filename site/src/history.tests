@@ -62,7 +62,7 @@ fn Model.regrip(edit self, work: Work) {
 }
 
 fn make(edit work: Work, edit history: History, move: Move) {
-  history.remember(work, false)
+  history.remember(work)
   match move {
     :pin(choice) => work.toggle_pin(pegs[choice])
     :pin_flags => work.pin_proved_corners()
@@ -70,7 +70,7 @@ fn make(edit work: Work, edit history: History, move: Move) {
     :pull_pins => work.clear_pins()
     :drag(halfway, end) => {
       work.set_placement(Placement { right: F64(halfway) })
-      history.remember(work, true)
+      history.remember(work, drag: :under_way)
       work.set_placement(Placement { right: F64(end) })
     }
     else => work.center_load()
@@ -128,7 +128,7 @@ test "every peg can be pinned and then undone, a pin at a time" {
   var work = Work(shed_job), history = History()
   work.go_to(:draw)
   for peg in all_pegs() {
-    history.remember(work, false)
+    history.remember(work)
     work.toggle_pin(peg)
   }
 

@@ -3,6 +3,7 @@ import ../game
 import ../geometry/point { Point, point_of }
 import ../geometry/polygon { extent }
 import ../geometry/pose { Pose }
+import ../history { Drag }
 import ../street/placement { Placement, load_of }
 import ./forecast { Marks }
 import ./scenery { Rig, Road, Roadside }
@@ -10,15 +11,20 @@ import ./svg
 import ./yard { Flag }
 
 const deck_width = 22.0
+const deck_height = 14.0
 const knob_distance = 3.6
 
-// A drag, how things stood when it began, and whether it has made a move since.
-data Hold {
-  pointer: Int,
-  is_on_knob: Bool,
-  from: Point,
-  placement: Placement,
-  has_moved: Bool = false,
+// A press this near the knob takes hold of it, and any other takes hold of the load.
+const knob_reach = 1.2
+
+// A pointer that's down on the deck, and how things stood when it was pressed.
+data Hold { pointer: Int, is_on_knob: Bool, from: Point, placement: Placement }
+
+// Only the main button takes hold.
+fn hold_by(press: PointerEvent, knob: Point, placement: Placement) -> Hold? {
+  if press.button != 0 { return none }
+  from = svg.pointer_place(press, deck_width)
+  Hold { pointer: press.id, is_on_knob: from.distance_to(knob) < knob_reach, from, placement }
 }
 
 pub view LoadScene() {
@@ -30,21 +36,17 @@ pub view LoadScene() {
 
 view Deck() {
   var hold: Hold? = none
+  var drag = Drag.not_begun
   live pivot = Point(game.placement.forward, game.placement.right)
   live knob = @pivot.plus(Point(knob_distance, 0.0).turned(game.placement.degrees))
 
   fn take_hold(event: PointerEvent) {
-    if event.button != 0 or @hold is not none { return }
-    from = svg.pointer_place(event, deck_width)
-    @hold = Hold {
-      pointer: event.id,
-      is_on_knob: from.distance_to(@knob) < 1.2,
-      from,
-      placement: game.placement,
-    }
+    if @hold is not none { return }
+    @hold = hold_by(event, @knob, game.placement)
+    @drag = :not_begun
   }
 
-  fn drag(event: PointerEvent) {
+  fn follow(event: PointerEvent) {
     held = @hold else return
     if held.pointer != event.id { return }
     place = svg.pointer_place(event, deck_width)
@@ -54,8 +56,8 @@ view Deck() {
       held.placement.shifted(place.minus(held.from))
     }
 
-    game.set_placement(wanted, held.has_moved)
-    @hold = Hold { ..held, has_moved: true }
+    game.set_placement(wanted, @drag)
+    @drag = :under_way
   }
 
   fn let_go(event: PointerEvent) {
@@ -64,11 +66,11 @@ view Deck() {
 
   <svg
     class="deck"
-    viewBox="-11 -7 22 14"
+    viewBox={svg.view_box(deck_width, deck_height)}
     role="img"
     aria-label="The load on the trailer"
     on.pointerdown={take_hold(event)}
-    on.pointermove={drag(event)}
+    on.pointermove={follow(event)}
     on.pointerup={let_go(event)}
     on.pointercancel={let_go(event)}
   >

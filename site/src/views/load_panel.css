@@ -1,6 +1,3 @@
-.slider { display: grid; grid-template-columns: 4.5rem 1fr 2.8rem; align-items: center; gap: 0.5rem }
-.reading { text-align: end; font-variant-numeric: tabular-nums }
-
 .key { display: flex; justify-content: space-between; padding: 0; list-style: none; font-size: 0.85rem }
 .key li { display: flex; align-items: center; gap: 0.4rem; margin: 0 }
 .key svg { height: 1.2rem }
