@@ -4,7 +4,7 @@ import ./geometry/point { Point }
 import ./history { Drag, History }
 import ./rules/compass { Bearing }
 import ./rules/footprint { Footprint }
-import ./rules/grid { Peg }
+import ./rules/grid { Peg, all_pegs }
 import ./rules/jobs { JobNumber, job_numbered }
 import ./rules/progress { Progress }
 import ./street/forecast { Forecast }
@@ -36,6 +36,9 @@ pub live worst_case = @work.worst_case()
 
 pub live pins = @work.pins
 pub live drawing = Footprint.around(@pins)
+
+// The smallest drawing covers just the three pegs at its corners.
+pub const most_left_out = all_pegs().size - 3
 
 // Once a crash has shown the house, the drawing is its true footprint, and leaves none of it out.
 pub live left_out: List<Peg> = if not @has_seen_house and @drawing is some(drawing) {

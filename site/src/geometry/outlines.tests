@@ -2,6 +2,8 @@
 import ./point { Point }
 import ./polygon { edges }
 
+pub fn area(outline: [Point]) -> F64 { edges(outline).sum(((from, to)) => from.cross(to)) / 2.0 }
+
 // Whether a place is inside an outline, or within `slack` of its edge. It counts the edges that
 // cross a ray to the east.
 pub fn holds(outline: [Point], place: Point, slack: F64) -> Bool {

@@ -5,8 +5,6 @@ pub fn edges(polygon: [Point]) -> List<(Point, Point)> {
   List.filled_by(polygon.size, i => (polygon[i], polygon[(i + 1) % polygon.size]))
 }
 
-pub fn area(polygon: [Point]) -> F64 { edges(polygon).sum(((from, to)) => from.cross(to)) / 2.0 }
-
 pub fn middle_of(corners: [Point]) -> Point {
   var total = origin
   for corner in corners { total = total.plus(corner) }

@@ -1,3 +1,5 @@
+import ./outlines { area }
+
 const square = [Point(0.0, 0.0), Point(4.0, 0.0), Point(4.0, 4.0), Point(0.0, 4.0)]
 
 test "clipping keeps the near side of a line" {

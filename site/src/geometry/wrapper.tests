@@ -3,9 +3,8 @@ import ../rules/footprint { Footprint }
 import ../rules/grid { Peg, all_pegs, pegs_at }
 import ../rules/jobs { job_numbered }
 import ../rules/survey { Survey }
-import ./outlines { holds }
+import ./outlines { area, holds }
 import ./point { point_of }
-import ./polygon { area }
 
 // These reach well past the lawn, row by row from the north, as the pegs are listed.
 fn grid_points_under(outline: [Point], slack: F64) -> List<Point> {

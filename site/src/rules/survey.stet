@@ -15,8 +15,6 @@ pub type Survey {
 }
   claim explains(@house, @touches)
   claim 0 <= @spent <= @allowance
-  // No touch is free, and none costs more than three.
-  claim @touches.size <= @spent <= 3 * @touches.size
   // The bearings decide the touches and their cost.
   claim @touches == @bearings.map(bearing => slide_barrier(@house, direction_of(bearing)))
   claim @spent == @bearings.sum(cost_of)

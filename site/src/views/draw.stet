@@ -6,6 +6,9 @@ import ./svg
 import ./undo { UndoButton }
 import ./yard { Flags, Yard }
 
+// The picture stops just outside the lawn, so that the pegs are as large as they can be.
+const picture_width = 15.2
+
 pub view DrawScene() {
   // Tab stops at just this peg, and the arrow keys move on from it.
   var current = game.possible[0]
@@ -19,7 +22,7 @@ pub view DrawScene() {
 
   <svg
     class="yard"
-    viewBox="-7.6 -7.6 15.2 15.2"
+    viewBox={svg.view_box(picture_width, picture_width)}
     role="group"
     aria-label="Pegs"
     on.keydown.left.prevent={step(-1, 0)}
@@ -75,7 +78,7 @@ pub view DrawPanel() {
     class.bad={not game.left_out.is_empty()}
     role="status"
   >
-    <SteadyText words={advice()} longest={peg_warning(134)}/>
+    <SteadyText words={advice()} longest={circled_pegs_warning(game.most_left_out)}/>
   </p>
   <div class="controls">
     <button
@@ -99,9 +102,9 @@ fn advice() -> Text {
     return "The whole house is certain to be inside your string."
   }
 
-  peg_warning(game.left_out.size)
+  circled_pegs_warning(game.left_out.size)
 }
 
-fn peg_warning(count: Int) -> Text {
+fn circled_pegs_warning(count: Int) -> Text {
   "Your string leaves out {count.with_noun("circled peg", "circled pegs")} that the house could cover."
 }

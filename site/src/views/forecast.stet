@@ -2,6 +2,7 @@
 import icons { Icon }
 import ../game
 import ../geometry/point { Point, point_of }
+import ../rules/evidence { worst_case_of }
 import ../street/forecast { Forecast, Outlook }
 import ./steady_text { SteadyText }
 import ./svg
@@ -27,7 +28,10 @@ pub view ForecastNote(now: Forecast) {
 fn title(outlook: Outlook) -> Text { "Forecast: {outlook.label}" }
 
 const push_or_move = "Push where the wrapper sticks out, or turn, shift or center the load."
-const longest_advice = "{sides_hit(16)}. {push_or_move}"
+
+// Every side of the untouched wrapper can be marked, and no count of sides has more digits.
+const untouched_sides = worst_case_of([]).corners.size
+const longest_advice = "{sides_hit(untouched_sides)}. {push_or_move}"
 
 fn sides_hit(count: Int) -> Text {
   "{count.with_noun("marked side", "marked sides")} would hit something"

@@ -50,13 +50,15 @@ view Key() {
   </ul>
 }
 
-const longest_advice = "{snag_warning(:lamp)} {peg_warning(134)}"
+// "A lamppost" takes more room than any other obstacle's name.
+const widest_kind = Kind.lamp
+const longest_advice = "{snag_warning(widest_kind)} {sticking_out_warning(game.most_left_out)}"
 
 fn snag_warning(kind: Kind) -> Text {
   "Your drawing would hit {kind.noun}. It’s ringed on the map."
 }
 
-fn peg_warning(count: Int) -> Text {
+fn sticking_out_warning(count: Int) -> Text {
   pegs = count.with_noun("peg", "pegs")
   "Your string leaves out {pegs}, so the house could stick out of the drawing."
 }
@@ -73,5 +75,5 @@ fn advice() -> Text {
   }
 
   if game.is_certain or game.left_out.is_empty() { return fit }
-  "{fit} {peg_warning(game.left_out.size)}"
+  "{fit} {sticking_out_warning(game.left_out.size)}"
 }
